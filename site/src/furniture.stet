@@ -1,0 +1,54 @@
+// The things in a playroom, and what it means for them to fit together and to be at rest.
+import ./grid { Cell, Spin }
+
+pub table Kind | label: Str        | is_loose: Bool {
+  shelf        | "a shelf"         | false
+  toy_shelf    | "the toy's shelf" | false
+  sofa         | "the sofa"        | true
+  armchair     | "the armchair"    | true
+  dresser      | "the dresser"     | true
+  mattress     | "the mattress"    | true
+  bookcase     | "the bookcase"    | true
+  atlas        | "the big atlas"   | true
+  books        | "a pile of books" | true
+  cushion      | "a cushion"       | true
+  drum         | "the drum"        | true
+}
+
+pub data Piece { kind: Kind, cells: List<Cell> }
+
+pub fn Piece.turned(self, size: Int, spin: Spin) -> Piece {
+  Piece { kind: @kind, cells: @cells.map(cell => cell.turned(size, spin)) }
+}
+
+pub fn Piece.lowered(self) -> Piece {
+  Piece { kind: @kind, cells: @cells.map(cell => cell.below()) }
+}
+
+// Every piece is within the walls, and no square has two pieces in it.
+pub spec fn fits(pieces: [Piece], size: Int) -> Bool {
+  every i in 0..pieces.size {
+    every cell in pieces[i].cells {
+      cell.is_inside(size) and every j in 0..pieces.size { i == j or not pieces[j].cells.has(cell) }
+    }
+  }
+}
+
+// The piece is screwed to the wall, or some part of it is on the floor or on another piece.
+pub spec fn is_held_up(pieces: [Piece], index: Int) -> Bool {
+  not pieces[index].kind.is_loose or any cell in pieces[index].cells {
+    cell.y == 0 or any j in 0..pieces.size { j != index and pieces[j].cells.has(cell.below()) }
+  }
+}
+
+// `after` is the same piece, moved straight down in one piece if it's loose, or not moved at all.
+pub spec fn fell_straight(before: Piece, after: Piece) -> Bool {
+  after.kind == before.kind
+    and after.cells.size == before.cells.size
+    and every k in 0..before.cells.size {
+      drop = before.cells[k].y - after.cells[k].y
+      after.cells[k].x == before.cells[k].x
+        and drop == before.cells[0].y - after.cells[0].y
+        and (if before.kind.is_loose { drop >= 0 } else { drop == 0 })
+    }
+}

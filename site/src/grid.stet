@@ -1,0 +1,29 @@
+// The squares that a room is measured in, and where a quarter turn takes them.
+
+// x counts from the left of the screen, and y counts up from whichever side is now the floor.
+pub data Cell { x: Int, y: Int }
+
+pub fn Cell.below(self) -> Cell { Cell { x: @x, y: @y - 1 } }
+
+pub fn Cell.above(self) -> Cell { Cell { x: @x, y: @y + 1 } }
+
+pub fn Cell.is_inside(self, size: Int) -> Bool { 0 <= @x < size and 0 <= @y < size }
+
+// The sign counts clockwise quarters, as the player sees them.
+pub table Spin  | sign: Int {
+  clockwise     | 1
+  anticlockwise | -1
+}
+
+// Where this square is after a room that's `size` squares wide has turned a quarter.
+pub fn Cell.turned(self, size: Int, spin: Spin) -> Cell {
+  match spin {
+    :clockwise => Cell { x: @y, y: size - 1 - @x }
+    :anticlockwise => Cell { x: size - 1 - @y, y: @x }
+  }
+}
+
+// Like a clock's hand, the top left corner goes to the top right.
+expect Cell { x: 0, y: 4 }.turned(5, :clockwise) == Cell { x: 4, y: 4 }
+expect Cell { x: 1, y: 0 }.turned(5, :clockwise) == Cell { x: 0, y: 3 }
+expect Cell { x: 1, y: 0 }.turned(5, :anticlockwise) == Cell { x: 4, y: 1 }

@@ -1,0 +1,29 @@
+import ./furniture { Kind }
+
+fn piece(kind: Kind, squares: [(Int, Int)]) -> Piece {
+  Piece { kind, cells: squares.map(((x, y)) => Cell { x, y }) }
+}
+
+fn room_of(pieces: [Piece]) -> Room { Room.furnished(4, pieces) else panic("the pieces don't fit") }
+
+test "pieces that overlap, or stick out, don't make a room" {
+  expect Room.furnished(4, [piece(:atlas, [(0, 0), (1, 0)]), piece(:drum, [(1, 0)])]) is none
+  expect Room.furnished(4, [piece(:atlas, [(3, 0), (4, 0)])]) is none
+}
+
+test "a turn carries the floor's furniture up a wall, and it then falls in a stack" {
+  room = room_of([piece(:drum, [(3, 0)]), piece(:atlas, [(0, 0), (1, 0)])]).turned(:anticlockwise)
+  expect room.pieces == [piece(:drum, [(3, 3)]), piece(:atlas, [(3, 0), (3, 1)])]
+  expect room.settled().pieces == [piece(:drum, [(3, 2)]), piece(:atlas, [(3, 0), (3, 1)])]
+}
+
+test "a shelf stays up, and catches a piece by one end" {
+  shelf = piece(:shelf, [(1, 1)])
+  room = room_of([shelf, piece(:atlas, [(1, 3), (2, 3)])])
+  expect room.settled().pieces == [shelf, piece(:atlas, [(1, 2), (2, 2)])]
+}
+
+test "a stack falls together, whichever piece is listed first" {
+  room = room_of([piece(:drum, [(0, 3)]), piece(:books, [(0, 2)])])
+  expect room.settled().pieces == [piece(:drum, [(0, 1)]), piece(:books, [(0, 0)])]
+}

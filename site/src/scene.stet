@@ -1,0 +1,134 @@
+// The child in her room, at a moment when nothing is moving, and the two things that can happen
+// next: she does a cartwheel, or the room does a quarter turn.
+import ./furniture { Piece }
+import ./grid { Cell, Spin }
+import ./room { Room }
+
+// Like a wheel, she spins clockwise to go right. The room then spins the other way.
+pub table Way | step: Int | her_spin: Spin | room_spin: Spin {
+  left        | -1        | :anticlockwise | :clockwise
+  right       | 1         | :clockwise     | :anticlockwise
+}
+
+pub type Scene { pub readonly room: Room, pub readonly child: Cell }
+  claim @room.is_settled()
+  // She has a square to herself, and something to stand on.
+  claim @room.is_free(@child) and not @room.is_free(@child.below())
+
+// Lets the furniture settle, and drops her in. Returns none if something is in her square.
+pub fn Scene.arranged(room: Room, child: Cell) -> Scene? {
+  settled = room.settled()
+  if not settled.is_free(child) { return none }
+  Scene { child: footing(settled, child), room: settled }
+}
+
+// Where she comes down if she's let go at `from`.
+fn footing(room: Room, from: Cell) -> Cell {
+  proved require room.is_free(from)
+  claim result.x == from.x and result.y <= from.y
+  claim every y in result.y..=from.y { room.is_free(Cell { x: from.x, y }) }
+  claim room.is_free(result) and not room.is_free(result.below())
+
+  var cell = from
+  while room.is_free(cell.below()) { cell = cell.below() }
+  cell
+}
+
+// One cartwheel takes her one square along. She can go up one step, or down any drop. Returns none
+// if she has no room.
+pub fn Scene.cartwheel(self, way: Way) -> Scene? {
+  claim if result is some(next) {
+    next.room == @room and next.child.x == @child.x + way.step and next.child.y <= @child.y + 1
+  }
+
+  ahead = Cell { x: @child.x + way.step, y: @child.y }
+  if @room.is_free(ahead) { return Scene { room: @room, child: footing(@room, ahead) } }
+  if not @room.is_free(@child.above()) or not @room.is_free(ahead.above()) { return none }
+  Scene { room: @room, child: ahead.above() }
+}
+
+// She has to be beside the toy's shelf or on top of it. From below, the shelf is in her way.
+pub fn Scene.can_reach_toy(self) -> Bool {
+  reach = [
+    Cell { x: @child.x - 1, y: @child.y },
+    Cell { x: @child.x + 1, y: @child.y },
+    @child.below(),
+  ]
+  @room.pieces.any(piece => piece.kind == :toy_shelf and reach.any(cell => piece.cells.has(cell)))
+}
+
+// Some part of the piece is in the square at the start of its fall, at the end, or on the way.
+pub spec fn passes_through(start: Piece, end: Piece, square: Cell) -> Bool {
+  any k in 0..start.cells.size {
+    start.cells[k].x == square.x and end.cells[k].y <= square.y <= start.cells[k].y
+  }
+}
+
+// Nothing touches her, if the room turns a quarter from here and its furniture falls.
+pub spec fn Scene.is_safe_to_turn(self, spin: Spin) -> Bool {
+  turned = @room.turned(spin)
+  every i in 0..turned.pieces.size {
+    not passes_through(turned.pieces[i], turned.settled().pieces[i], @child)
+  }
+}
+
+// The room has turned exactly one quarter and has settled, and she's still in her column.
+pub spec fn Scene.is_quarter_after(self, before: Scene, spin: Spin) -> Bool {
+  @room == before.room.turned(spin).settled()
+    and @child.x == before.child.x
+    and @child.y <= before.child.y
+}
+
+// The piece at `index` would reach her after falling `drop` squares. If that's 0, the turn itself
+// would put the piece on her.
+pub data Hit { index: Int, drop: Int }
+
+pub type Tumble = safe(Scene) | hit(Hit)
+
+// She stays where she is while the room turns a quarter behind her and its furniture falls. Then
+// she comes down on whatever is under her.
+pub fn Scene.tumble(self, spin: Spin) -> Tumble {
+  claim (result is :safe(_)) == @is_safe_to_turn(spin)
+  claim if result is :safe(next) { next.is_quarter_after(self, spin) }
+
+  turned = @room.turned(spin)
+  settled = turned.settled()
+  if first_hit(turned, settled, @child) is some(hit) { return :hit(hit) }
+  :safe(Scene { child: footing(settled, @child), room: settled })
+}
+
+fn first_hit(turned: Room, settled: Room, child: Cell) -> Hit? {
+  proved require settled.fell_from(turned)
+  claim (result is none) == every i in 0..turned.pieces.size {
+    not passes_through(turned.pieces[i], settled.pieces[i], child)
+  }
+
+  claim if result is some(hit) {
+    0 <= hit.index < turned.pieces.size
+      and passes_through(turned.pieces[hit.index], settled.pieces[hit.index], child)
+  }
+
+  var first: Hit? = none
+  for index, piece in turned.pieces {
+    drop = drop_onto(piece, settled.pieces[index], child) else continue
+    if first is some(earlier) and earlier.drop <= drop { continue }
+    first = Hit { index, drop }
+  }
+
+  first
+}
+
+// How far a piece falls before it's in the square, or none if it never is.
+fn drop_onto(start: Piece, end: Piece, square: Cell) -> Int? {
+  proved require start.cells.size == end.cells.size
+  claim (result is not none) == passes_through(start, end, square)
+
+  var least: Int? = none
+  for k, cell in start.cells {
+    if cell.x != square.x or not (end.cells[k].y <= square.y <= cell.y) { continue }
+    drop = cell.y - square.y
+    least = min(drop, least else drop)
+  }
+
+  least
+}
