@@ -1,0 +1,28 @@
+// One try at one room.
+import ./run { Move, Run, plan }
+import ./scene { Scene }
+
+pub type Game { pub readonly scene: Scene, pub readonly runs: Int, pub readonly has_toy: Bool }
+
+pub fn Game.new(scene: Scene) -> Game { Game { scene, runs: 0, has_toy: false } }
+
+// Returns what happened, or what would have, for the page to show.
+pub fn Game.play(edit self, move: Move) -> Run {
+  claim result == plan(old @scene, move)
+
+  // A run that's refused moves nothing, and isn't counted.
+  claim if result.refusal is none {
+    @scene == result.end() and @runs == old @runs + 1
+  } else {
+    identical(self, old self)
+  }
+
+  planned = plan(@scene, move)
+  if planned.refusal is none {
+    @scene = planned.end()
+    @runs += 1
+    @has_toy = @has_toy or planned.gets_toy()
+  }
+
+  planned
+}

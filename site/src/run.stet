@@ -1,0 +1,91 @@
+// A run: some cartwheels in a row, and then a quarter turn of the room for each of them.
+import ./scene { Hit, Scene, Way }
+
+pub type Count = Int where it >= 1
+pub data Move { way: Way, count: Count }
+
+pub type Refusal = blocked | hit(Hit)
+
+// Everything that a move would lead to, up to the moment that gets it refused, if one does.
+pub data Run {
+  move: Move,
+  // The scene before she starts, and after each cartwheel.
+  steps: List<Scene>,
+  // The scene when she stops, and after each quarter turn has settled.
+  quarters: List<Scene>,
+  refusal: Refusal?,
+} where steps.size >= 1 and quarters.size >= 1
+
+pub fn Run.landing(self) -> read Scene { @steps[@steps.size - 1] }
+
+pub fn Run.end(self) -> read Scene { @quarters[@quarters.size - 1] }
+
+// She takes the toy as she passes, or when the room has stopped, but not while it's spinning.
+pub fn Run.gets_toy(self) -> Bool {
+  @refusal is none and (@steps.any(step => step.can_reach_toy()) or @end().can_reach_toy())
+}
+
+pub fn plan(start: Scene, move: Move) -> Run {
+  spec spin = move.way.room_spin
+  claim result.move == move and result.steps[0] == start and result.quarters[0] == result.landing()
+
+  // The count settles where she lands, and the room turns that many quarters against her spin.
+  claim if result.refusal is none {
+    result.steps.size == move.count + 1
+      and result.quarters.size == move.count + 1
+      and result.end().child.x == start.child.x + move.count * move.way.step
+      and result.end().room.turns == start.room.turns - move.count * move.way.her_spin.sign
+  }
+
+  // Each quarter begins where the last one settled, and in none of them does anything touch her.
+  claim every i in 1..result.quarters.size {
+    result.quarters[i].is_quarter_after(result.quarters[i - 1], spin)
+      and result.quarters[i - 1].is_safe_to_turn(spin)
+  }
+
+  // A run is only refused for a reason that's true.
+  claim if result.refusal is some(:hit(_)) {
+    result.quarters.size <= move.count and not result.end().is_safe_to_turn(spin)
+  }
+
+  claim if result.refusal is some(:blocked) {
+    result.steps.size <= move.count and result.landing().cartwheel(move.way) is none
+  }
+
+  steps = cartwheels(start, move)
+  var quarters: List<Scene> = [steps[steps.size - 1]]
+  if steps.size <= move.count { return Run { move, steps, quarters, refusal: :blocked } }
+
+  for done in 0..move.count {
+    match quarters[done].tumble(move.way.room_spin) {
+      :safe(next) => quarters.push(next)
+      :hit(hit) => return Run { move, steps, quarters, refusal: :hit(hit) }
+    }
+  }
+
+  Run { move, steps, quarters, refusal: none }
+}
+
+// The start, and then the scene after each of the move's cartwheels that she has room for.
+fn cartwheels(start: Scene, move: Move) -> List<Scene> {
+  claim 1 <= result.size <= move.count + 1 and result[0] == start
+  claim every i in 0..result.size {
+    result[i].room == start.room and result[i].child.x == start.child.x + i * move.way.step
+  }
+
+  claim if result.size <= move.count { result[result.size - 1].cartwheel(move.way) is none }
+
+  var steps: List<Scene> = [start]
+  for done in 0..move.count {
+    next = steps[done].cartwheel(move.way) else return steps
+    steps.push(next)
+  }
+
+  steps
+}
+
+// The move that would land her in a column, or none if she's there already.
+pub fn move_to(scene: Scene, column: Int) -> Move? {
+  distance = column - scene.child.x
+  Move { way: if distance < 0 { :left } else { :right }, count: try Count.of(distance.abs()) }
+}
