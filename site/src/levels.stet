@@ -1,0 +1,221 @@
+// The playrooms, in the order that they're played. layout.stet has the key to their letters.
+import ./layout
+import ./scene { Scene }
+
+pub type Toy = teddy | duck | rocket | rabbit | boat | robot
+
+pub data Level {
+  name: Text,
+  toy: Toy,
+  // The fewest runs that get her to the toy.
+  par: Int,
+  // The wallpaper's color, in degrees round the color wheel.
+  hue: Int,
+  tip: Text,
+  picture: Text,
+}
+
+pub fn Level.start(self) -> Scene {
+  layout.parse(@picture) else panic("a level's picture isn't of a scene at rest")
+}
+
+pub const levels: List<Level> = [
+  Level {
+    name: "Three Little Steps",
+    toy: :teddy,
+    par: 1,
+    hue: 42,
+    tip: "She can cartwheel up one step at a time. Land her beside the teddy.",
+    picture: """
+      .......
+      .......
+      .......
+      ....*..
+      ...b...
+      ..Sc...
+      @cSSS..
+      """,
+  },
+  Level {
+    name: "The Wrong Way First",
+    toy: :duck,
+    par: 2,
+    hue: 190,
+    tip: "There are no stairs yet. Go left, and see what a quarter turn builds.",
+    picture: """
+      ......
+      ...*..
+      b....#
+      c.....
+      A.....
+      AA@c..
+      """,
+  },
+  Level {
+    name: "Over the Sofa",
+    toy: :rocket,
+    par: 3,
+    hue: 140,
+    tip: "Shelves are screwed to the wall. They turn with the room, but never fall.",
+    picture: """
+      .......
+      .......
+      ..*....
+      .......
+      ....c..
+      ...#S..
+      @bSSSBB
+      """,
+  },
+  Level {
+    name: "Mind Your Head",
+    toy: :rabbit,
+    par: 3,
+    hue: 345,
+    tip: "Furniture piles up on the side that she's heading for, so don't go too far.",
+    picture: """
+      .......
+      .......
+      .#...*.
+      .......
+      .......
+      d...A..
+      bc@AAbc
+      """,
+  },
+  Level {
+    name: "The Long Shelf",
+    toy: :boat,
+    par: 3,
+    hue: 215,
+    tip: "Two short runs turn the room as far as one long one, but cross different ground.",
+    picture: """
+      .......
+      .......
+      ..*...b
+      ....b.c
+      ....##c
+      ......S
+      @...SSS
+      """,
+  },
+  Level {
+    name: "Top Drawer",
+    toy: :robot,
+    par: 4,
+    hue: 22,
+    tip: "The dresser is too tall whichever way up it is, so it needs a step of its own.",
+    picture: """
+      .......
+      ..b..c.
+      ..K..*.
+      ..K....
+      c.#....
+      DD.....
+      DD....@
+      """,
+  },
+  Level {
+    name: "Sleepover",
+    toy: :teddy,
+    par: 4,
+    hue: 265,
+    tip: "A mattress is a wall on its end, and a bridge on its side.",
+    picture: """
+      ........
+      ........
+      d.....*.
+      c.......
+      #.......
+      ........
+      .b...A..
+      MMM@AAbc
+      """,
+  },
+  Level {
+    name: "Moving Day",
+    toy: :duck,
+    par: 4,
+    hue: 90,
+    tip: "Every fourth column brings the room back the same way up.",
+    picture: """
+      .........
+      .........
+      .##......
+      .*.......
+      .........
+      .....#K..
+      ...cb.K..
+      ...Ac.S.d
+      @.AASSS.b
+      """,
+  },
+  Level {
+    name: "There and Back",
+    toy: :rabbit,
+    par: 5,
+    hue: 170,
+    tip: "Turning the room back doesn't put the furniture back.",
+    picture: """
+      .......
+      .......
+      ....*.c
+      ......#
+      .#..c..
+      ....S..
+      .b@.SSS
+      """,
+  },
+  Level {
+    name: "The Leaning Tower",
+    toy: :boat,
+    par: 5,
+    hue: 50,
+    tip: "What's stacked against the wall now will be spread out after a turn.",
+    picture: """
+      ........
+      ........
+      ...b..*.
+      ..##d..c
+      ....#..K
+      .......K
+      .......S
+      cb@..SSS
+      """,
+  },
+  Level {
+    name: "Round the World",
+    toy: :robot,
+    par: 6,
+    hue: 200,
+    tip: "Decide which way up the room should end, and work backward.",
+    picture: """
+      ........
+      ......c#
+      ......*.
+      ..##....
+      ........
+      ........
+      ....A..d
+      .c@bAABB
+      """,
+  },
+  Level {
+    name: "Floor Routine",
+    toy: :rocket,
+    par: 6,
+    hue: 310,
+    tip: "Long runs, and plenty of them. Stick the landing!",
+    picture: """
+      .........
+      .........
+      ..c..b...
+      ..*..#...
+      .........
+      .....#...
+      ....#...c
+      .bA.....S
+      dAAc.@SSS
+      """,
+  },
+]

@@ -1,0 +1,25 @@
+import ./game { Game }
+import ./solver { shortest_solution }
+
+fn stands_on_furniture(scene: Scene) -> Bool {
+  scene.room.pieces.any(piece => piece.kind.is_loose and piece.cells.has(scene.child.below()))
+}
+
+test "par is the fewest runs that solve a room, and the last of them climbs furniture" {
+  level = levels[each(0..levels.size)]
+  moves = shortest_solution(level.start()) else panic("the room can't be solved")
+  expect moves.size == level.par
+
+  var game = Game(level.start())
+  for move in moves[..level.par - 1] { _ = game.play(move) }
+  expect not game.has_toy
+  last = game.play(moves[level.par - 1])
+  expect game.has_toy and game.runs == level.par
+  expect last.steps.count(stands_on_furniture) >= 2
+}
+
+test "each room starts with her on the floor, and one toy at least three squares up" {
+  scene = levels[each(0..levels.size)].start()
+  [shelf] = scene.room.pieces.filter(piece => piece.kind == :toy_shelf) else panic("not one toy")
+  expect scene.child.y == 0 and shelf.cells[0].y >= 3
+}
