@@ -2,7 +2,7 @@
 import ./grid { Cell, Spin }
 
 pub table Kind | label: Str        | is_loose: Bool {
-  shelf        | "a shelf"         | false
+  cupboard     | "a cupboard"      | false
   toy_shelf    | "the toy's shelf" | false
   sofa         | "the sofa"        | true
   armchair     | "the armchair"    | true

@@ -6,7 +6,7 @@ import ./room { Room }
 import ./scene { Scene }
 
 table letter_of(kind: Kind) -> u8 {
-  :shelf     => '#'
+  :cupboard  => '#'
   :toy_shelf => '*'
   :sofa      => 'S'
   :armchair  => 'A'

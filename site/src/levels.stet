@@ -11,6 +11,8 @@ pub data Level {
   par: Int,
   // The wallpaper's color, in degrees round the color wheel.
   hue: Int,
+  // How many squares the window is to the right of the middle.
+  window: F64,
   tip: Text,
   picture: Text,
 }
@@ -25,6 +27,7 @@ pub const levels: List<Level> = [
     toy: :teddy,
     par: 1,
     hue: 42,
+    window: -2.0,
     tip: "She can cartwheel up one step at a time. Land her beside the teddy.",
     picture: """
       .......
@@ -41,6 +44,7 @@ pub const levels: List<Level> = [
     toy: :duck,
     par: 2,
     hue: 190,
+    window: -1.0,
     tip: "There are no stairs yet. Go left, and see what a quarter turn builds.",
     picture: """
       ......
@@ -56,7 +60,8 @@ pub const levels: List<Level> = [
     toy: :rocket,
     par: 3,
     hue: 140,
-    tip: "Shelves are screwed to the wall. They turn with the room, but never fall.",
+    window: 2.0,
+    tip: "Cupboards are screwed to the wall. They turn with the room, but never fall.",
     picture: """
       .......
       .......
@@ -72,6 +77,7 @@ pub const levels: List<Level> = [
     toy: :rabbit,
     par: 3,
     hue: 345,
+    window: 0.0,
     tip: "Furniture piles up on the side that she's heading for, so don't go too far.",
     picture: """
       .......
@@ -84,10 +90,11 @@ pub const levels: List<Level> = [
       """,
   },
   Level {
-    name: "The Long Shelf",
+    name: "Cupboard Love",
     toy: :boat,
     par: 3,
     hue: 215,
+    window: 1.0,
     tip: "Two short runs turn the room as far as one long one, but cross different ground.",
     picture: """
       .......
@@ -104,6 +111,7 @@ pub const levels: List<Level> = [
     toy: :robot,
     par: 4,
     hue: 22,
+    window: -2.4,
     tip: "The dresser is too tall whichever way up it is, so it needs a step of its own.",
     picture: """
       .......
@@ -120,6 +128,7 @@ pub const levels: List<Level> = [
     toy: :teddy,
     par: 4,
     hue: 265,
+    window: -1.0,
     tip: "A mattress is a wall on its end, and a bridge on its side.",
     picture: """
       ........
@@ -137,6 +146,7 @@ pub const levels: List<Level> = [
     toy: :duck,
     par: 4,
     hue: 90,
+    window: 2.0,
     tip: "Every fourth column brings the room back the same way up.",
     picture: """
       .........
@@ -155,6 +165,7 @@ pub const levels: List<Level> = [
     toy: :rabbit,
     par: 5,
     hue: 170,
+    window: -2.0,
     tip: "Turning the room back doesn't put the furniture back.",
     picture: """
       .......
@@ -171,6 +182,7 @@ pub const levels: List<Level> = [
     toy: :boat,
     par: 5,
     hue: 50,
+    window: -2.7,
     tip: "What's stacked against the wall now will be spread out after a turn.",
     picture: """
       ........
@@ -188,6 +200,7 @@ pub const levels: List<Level> = [
     toy: :robot,
     par: 6,
     hue: 200,
+    window: -2.5,
     tip: "Decide which way up the room should end, and work backward.",
     picture: """
       ........
@@ -205,6 +218,7 @@ pub const levels: List<Level> = [
     toy: :rocket,
     par: 6,
     hue: 310,
+    window: 3.0,
     tip: "Long runs, and plenty of them. Stick the landing!",
     picture: """
       .........

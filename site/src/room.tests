@@ -17,10 +17,10 @@ test "a turn carries the floor's furniture up a wall, and it then falls in a sta
   expect room.settled().pieces == [piece(:drum, [(3, 2)]), piece(:atlas, [(3, 0), (3, 1)])]
 }
 
-test "a shelf stays up, and catches a piece by one end" {
-  shelf = piece(:shelf, [(1, 1)])
-  room = room_of([shelf, piece(:atlas, [(1, 3), (2, 3)])])
-  expect room.settled().pieces == [shelf, piece(:atlas, [(1, 2), (2, 2)])]
+test "a cupboard stays up, and catches a piece by one end" {
+  cupboard = piece(:cupboard, [(1, 1)])
+  room = room_of([cupboard, piece(:atlas, [(1, 3), (2, 3)])])
+  expect room.settled().pieces == [cupboard, piece(:atlas, [(1, 2), (2, 2)])]
 }
 
 test "a stack falls together, whichever piece is listed first" {

@@ -10,7 +10,7 @@ test "a cartwheel goes along, up one step, or down any drop" {
   expect after_cartwheel("@.. c.. c..", :right) == "... c.. c@."
 }
 
-test "a wall, a double step or a low shelf stops a cartwheel" {
+test "a wall, a double step or a low cupboard stops a cartwheel" {
   expect after_cartwheel(each("... ... ..@", "... .c. @c.", "... #.. @c."), :right) is none
 }
 
@@ -34,11 +34,11 @@ test "a hit names the piece that would reach her first" {
   expect scene.room.pieces[hit.index].kind == :cushion and hit.drop == 1
 }
 
-test "a shelf that the turn would put in her square is a hit" {
+test "a cupboard that the turn would put in her square is a hit" {
   expect scene_of("... #.. .@.").tumble(:anticlockwise) == :hit(Hit { index: 0, drop: 0 })
 }
 
-test "a shelf over her head catches what would have hit her" {
+test "a cupboard over her head catches what would have hit her" {
   :safe(next) = scene_of(".... .... .... .#c@").tumble(:anticlockwise) else panic("it's safe")
   expect picture_of(next) == ".... ...c ...# ...@"
 }

@@ -1,0 +1,51 @@
+// Puts the room and all that's in it together, on a square canvas of any size.
+import browser
+import math { tau }
+import ../furniture { Piece }
+import ../levels { Level }
+import ../room { Room }
+import ./pieces { draw_piece }
+import ./shapes { Pen, placed }
+import ./walls { draw_walls }
+
+// How much of the canvas's width is inside the room. style.css lines the columns up with this.
+const room_share = 0.88
+const quarter_turn = tau / 4.0
+
+pub fn draw_picture(pen: Pen, level: Level, room: Room) {
+  width = F64(pen.canvas.width)
+  square = width * room_share / F64(room.size)
+  pen.reset_transform()
+  pen.clear_rect(0, 0, width, width)
+
+  // From here on, the middle of the square at (x, y) is at (x, -y).
+  middle = F64(room.size - 1) / 2.0
+  pen.translate(width / 2.0, width / 2.0)
+  pen.scale(square, square)
+  pen.translate(-middle, middle)
+
+  angle = F64(room.turns) * quarter_turn
+  placed(pen, middle, -middle, angle, () => draw_walls(pen, room.size, level.hue, level.window))
+  for index, piece in room.pieces {
+    (x, y) = middle_of(piece)
+    placed(pen, x, -y, angle, () => {
+      if is_mirrored(piece, angle) { pen.scale(-1, 1) }
+      draw_piece(pen, piece.kind, index)
+    })
+  }
+}
+
+fn middle_of(piece: Piece) -> (F64, F64) {
+  (halfway(piece.cells.map(cell => cell.x)), halfway(piece.cells.map(cell => cell.y)))
+}
+
+fn halfway(numbers: [Int]) -> F64 {
+  sorted = numbers.sorted()
+  F64(sorted[0] + sorted[sorted.size - 1]) / 2.0
+}
+
+// A seat is drawn with its back on the left, so it's mirrored if most of it is on its own right.
+fn is_mirrored(piece: Piece, angle: F64) -> Bool {
+  (x, y) = middle_of(piece)
+  piece.cells.sum(cell => (F64(cell.x) - x) * angle.cos() - (F64(cell.y) - y) * angle.sin()) > 0.1
+}
