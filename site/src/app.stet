@@ -1,10 +1,11 @@
 import browser
 import ./art/picture { draw_picture }
+import ./frame { Frame }
 import ./levels { levels }
 
 fn paint(canvas: HTMLCanvasElement, index: Int) {
   pen = canvas.get_context("2d") else return
-  draw_picture(pen, levels[index], levels[index].start().room)
+  draw_picture(pen, levels[index], Frame.still(levels[index].start()))
 }
 
 view Page() {

@@ -3,7 +3,9 @@ import browser
 import math { tau }
 import ../furniture { Piece }
 import ../levels { Level }
-import ../room { Room }
+import ../frame { Frame }
+import ./child { draw_child }
+import ./toys { draw_toy }
 import ./pieces { draw_piece }
 import ./shapes { Pen, placed }
 import ./walls { draw_walls }
@@ -12,7 +14,8 @@ import ./walls { draw_walls }
 const room_share = 0.88
 const quarter_turn = tau / 4.0
 
-pub fn draw_picture(pen: Pen, level: Level, room: Room) {
+pub fn draw_picture(pen: Pen, level: Level, frame: Frame, clock: F64 = 0.0) {
+  room = frame.room
   width = F64(pen.canvas.width)
   square = width * room_share / F64(room.size)
   pen.reset_transform()
@@ -24,6 +27,15 @@ pub fn draw_picture(pen: Pen, level: Level, room: Room) {
   pen.scale(square, square)
   pen.translate(-middle, middle)
 
+  draw_room(pen, level, frame)
+  child = frame.child
+  toy = if frame.has_toy { some(level.toy) } else { none }
+  placed(pen, child.x, -child.y, child.spin * tau, () => draw_child(pen, child.mood, toy, clock))
+}
+
+fn draw_room(pen: Pen, level: Level, frame: Frame) {
+  room = frame.room
+  middle = F64(room.size - 1) / 2.0
   angle = F64(room.turns) * quarter_turn
   placed(pen, middle, -middle, angle, () => draw_walls(pen, room.size, level.hue, level.window))
   for index, piece in room.pieces {
@@ -32,6 +44,10 @@ pub fn draw_picture(pen: Pen, level: Level, room: Room) {
       if is_mirrored(piece, angle) { pen.scale(-1, 1) }
       draw_piece(pen, piece.kind, index)
     })
+
+    if piece.kind == :toy_shelf and not frame.has_toy {
+      placed(pen, x, -y, 0.0, () => draw_toy(pen, level.toy))
+    }
   }
 }
 
