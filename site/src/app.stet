@@ -1,24 +1,47 @@
-import browser
-import ./art/picture { draw_picture }
-import ./frame { Frame }
+// A puzzle in which each cartwheel stores a quarter turn of dizziness, and the room then spins.
 import ./levels { levels }
-
-fn paint(canvas: HTMLCanvasElement, index: Int) {
-  pen = canvas.get_context("2d") else return
-  draw_picture(pen, levels[index], Frame.still(levels[index].start()))
-}
+import ./play
+import ./stage { Stage }
+import ./wording
 
 view Page() {
   <main class="dark">
-    <h1>"Dizzy After Cartwheels"</h1>
-    for index, level in levels key index {
-      <canvas
-        width="400"
-        height="400"
-        role="img"
-        aria-label={level.name}
-        on.mount={paint(element, index)}
-      ></canvas>
-    }
+    <header>
+      <h1><em>"Dizzy"</em> " After Cartwheels"</h1>
+    </header>
+    <Brief/>
+    <Stage/>
+    <section class="panel" aria-label="Her next run"><NextRun/></section>
   </main>
+}
+
+view Brief() {
+  <section class="brief">
+    <hgroup>
+      <p>"Room {play.level_index + 1} of {levels.size}"</p>
+      <h2>{play.level.name}</h2>
+    </hgroup>
+    <dl class="score">
+      <div><dt>"Runs"</dt><dd>"{play.game.runs}"</dd></div>
+      <div><dt>"Par"</dt><dd>"{play.level.par}"</dd></div>
+    </dl>
+    <p class="tip">{play.level.tip}</p>
+  </section>
+}
+
+view NextRun() {
+  <div class="message" role="status">
+    if play.game.has_toy {
+      <h3>"She got the {play.level.toy.name}!"</h3>
+    } else if play.aimed_run is some(run) {
+      <h3>
+        {wording.name_move(run.move)}
+        if play.was_refused { " is refused" }
+      </h3>
+      <p class.danger={run.refusal is not none}>{wording.describe(run)}</p>
+    } else {
+      <h3>"How many cartwheels?"</h3>
+      <p>"Pick a number under the room to see where it leads."</p>
+    }
+  </div>
 }

@@ -1,3 +1,42 @@
-import test_tabs { css, open_tab }
+import test_tabs { css }
+import ./page_helpers { message, open_game, score }
 
-test "every room is drawn" with test_tabs { expect open_tab("/").count(css("canvas")) == 12 }
+with test_tabs
+
+test "the first room is solved by cartwheeling up its steps" {
+  tab = open_game()
+  expect tab.texts(css(".count")) == ["1", "2", "3", "4", "5", "6"]
+  expect score(tab) == ["0", "1"]
+  tab.click("3 cartwheels right")
+  expect message(tab)[0] == "She got the teddy!" and score(tab) == ["1", "1"]
+  tab.click("1 cartwheel left")
+  expect score(tab) == ["1", "1"]
+}
+
+test "pointing at a column says how the room would turn, and moves nothing" {
+  tab = open_game()
+  tab.hover("1 cartwheel right")
+  expect message(tab) == ["1 cartwheel right", "The room turns 1 quarter anticlockwise."]
+  expect score(tab) == ["0", "1"]
+}
+
+test "a run that would drop something on her is refused, with the reason" {
+  tab = open_game()
+  before = tab.name_of(css("#room"))
+  expect before.starts_with("A playroom. She's at A1. The toy's shelf: E4. The sofa: C1 D1 E1 C2.")
+  tab.click("6 cartwheels right")
+  expect message(tab)
+    == ["6 cartwheels right is refused", "A cushion would fall on her in quarter 1."]
+  expect tab.name_of(css("#room")) == before and score(tab) == ["0", "1"]
+  tab.hover("1 cartwheel right")
+  expect message(tab)[0] == "1 cartwheel right"
+}
+
+test "a finger's first tap on a column aims, and its second goes" {
+  tab = open_game(has_touch: true)
+  tab.tap("1 cartwheel right")
+  tab.tap("3 cartwheels right")
+  expect message(tab)[0] == "3 cartwheels right" and score(tab) == ["0", "1"]
+  tab.tap("3 cartwheels right")
+  expect score(tab) == ["1", "1"]
+}

@@ -1,18 +1,19 @@
 // The things in a playroom, and what it means for them to fit together and to be at rest.
 import ./grid { Cell, Spin }
 
+// A label begins a sentence. What isn't loose is screwed to the wall.
 pub table Kind | label: Str        | is_loose: Bool {
-  cupboard     | "a cupboard"      | false
-  toy_shelf    | "the toy's shelf" | false
-  sofa         | "the sofa"        | true
-  armchair     | "the armchair"    | true
-  dresser      | "the dresser"     | true
-  mattress     | "the mattress"    | true
-  bookcase     | "the bookcase"    | true
-  atlas        | "the big atlas"   | true
-  books        | "a pile of books" | true
-  cushion      | "a cushion"       | true
-  drum         | "the drum"        | true
+  cupboard     | "A cupboard"      | false
+  toy_shelf    | "The toy's shelf" | false
+  sofa         | "The sofa"        | true
+  armchair     | "The armchair"    | true
+  dresser      | "The dresser"     | true
+  mattress     | "The mattress"    | true
+  bookcase     | "The bookcase"    | true
+  atlas        | "The big atlas"   | true
+  books        | "A pile of books" | true
+  cushion      | "A cushion"       | true
+  drum         | "The drum"        | true
 }
 
 pub data Piece { kind: Kind, cells: List<Cell> }

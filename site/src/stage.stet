@@ -1,0 +1,79 @@
+// The big picture of the room, with a button over each column.
+import browser
+import icons { Icon }
+import ./art/picture { draw_picture }
+import ./frame { Frame }
+import ./play
+import ./run { Run }
+import ./wording
+
+pub view Stage() {
+  <div class="stage" class.refusing={play.was_refused}>
+    <canvas
+      id="room"
+      role="img"
+      aria-label={wording.describe_scene(play.game.scene)}
+      on.mount={await animate(element)}
+    ></canvas>
+    <div
+      class="landings"
+      role="group"
+      aria-label="Where she lands"
+      class.resting={not play.can_move}
+    >
+      for column, run in play.runs key column { <Landing column={column} run={run}/> }
+    </div>
+  </div>
+}
+
+view Landing(column: Int, run: Run?) {
+  // A finger can't hover, so its first tap on a column only aims.
+  var is_first_tap = false
+
+  fn press() {
+    play.aim_at(column)
+    if not @is_first_tap { play.go() }
+    @is_first_tap = false
+  }
+
+  <button
+    id="column-{column}"
+    class="plain"
+    class.aimed={play.aim == column}
+    class.refused={run?.refusal is not none}
+    aria-label={if run is some(planned) { wording.name_move(planned.move) } else { "She's here" }}
+    on.pointerdown={@is_first_tap = event.touch and play.aim != column}
+    on.pointercancel={@is_first_tap = false}
+    on.mousemove={play.aim_at(column)}
+    on.focus={play.aim_at(column)}
+    on.click={press()}
+  >
+    if run is some(planned) {
+      <span class="count">"{planned.move.count}"</span>
+    } else {
+      <span class="here"><Icon name={icons.footprints}/></span>
+    }
+  </button>
+}
+
+fn animate(canvas: HTMLCanvasElement) {
+  pen = canvas.get_context("2d") else return
+  loop {
+    now = await Window.next_frame()
+    match_screen(canvas)
+    draw_picture(
+      pen,
+      play.level,
+      Frame.still(play.game.scene, play.game.has_toy),
+      clock: now / 1000.0,
+    )
+  }
+}
+
+// Gives the canvas a pixel for each of the screen's, so that it's sharp at any size.
+fn match_screen(canvas: HTMLCanvasElement) {
+  pixels = (F64(canvas.client_width) * window.device_pixel_ratio).to_int_clamped(1, 2048)
+  if canvas.width == pixels and canvas.height == pixels { return }
+  canvas.width = pixels
+  canvas.height = pixels
+}

@@ -1,0 +1,34 @@
+// How the page puts a run into words.
+import ./grid { Cell }
+import ./run { Move, Refusal, Run }
+import ./scene { Scene }
+
+pub fn name_move(move: Move) -> Text {
+  "{move.count.with_noun("cartwheel", "cartwheels")} {move.way.name}"
+}
+
+// What the run does to the room, or why it's refused.
+pub fn describe(run: Run) -> Text {
+  if run.refusal is some(refusal) { return explain(run, refusal) }
+  quarters = run.move.count.with_noun("quarter", "quarters")
+  "The room turns {quarters} {run.move.way.room_spin.name}."
+}
+
+fn explain(run: Run, refusal: Refusal) -> Text {
+  :hit(hit) = refusal
+    else return "There's no room for cartwheel {run.steps.size}. She can climb one step, if nothing's over her."
+
+  culprit = run.end().room.pieces[hit.index].kind.label
+  harm = if hit.drop == 0 { "swing into" } else { "fall on" }
+  "{culprit} would {harm} her in quarter {run.quarters.size}."
+}
+
+// What the picture shows, for someone who can't see it.
+pub fn describe_scene(scene: Scene) -> Text {
+  pieces =
+    scene.room.pieces.map(piece => "{piece.kind.label}: {piece.cells.map(name_square).join(" ")}.")
+  "A playroom. She's at {name_square(scene.child)}. {pieces.join(" ")}"
+}
+
+// As on a chessboard, A1 is at the bottom left.
+fn name_square(cell: Cell) -> Text { "{Char(u8(Int('A') + cell.x))}{cell.y + 1}" }
