@@ -31,7 +31,10 @@ view Brief() {
 
 view NextRun() {
   <div class="message" role="status">
-    if play.game.has_toy {
+    if play.replay is some(replay) {
+      <h3>{wording.name_move(replay.run.move)}</h3>
+      <p aria-hidden="true">{wording.narrate(replay.run, replay.beat)}</p>
+    } else if play.is_won {
       <h3>"She got the {play.level.toy.name}!"</h3>
     } else if play.aimed_run is some(run) {
       <h3>
@@ -44,4 +47,5 @@ view NextRun() {
       <p>"Pick a number under the room to see where it leads."</p>
     }
   </div>
+  if play.replay is not none { <button on.click={play.skip_replay()}>"Skip"</button> }
 }

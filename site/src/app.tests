@@ -1,4 +1,4 @@
-import test_tabs { css }
+import test_tabs { css, wait }
 import ./page_helpers { message, open_game, score }
 
 with test_tabs
@@ -39,4 +39,33 @@ test "a finger's first tap on a column aims, and its second goes" {
   expect message(tab)[0] == "3 cartwheels right" and score(tab) == ["0", "1"]
   tab.tap("3 cartwheels right")
   expect score(tab) == ["1", "1"]
+}
+
+test "a run plays out a cartwheel at a time, and then a quarter at a time" {
+  tab = open_game(has_motion: true)
+  tab.click("2 cartwheels right")
+  var told = List<Text>()
+  while tab.is_visible("Skip") {
+    line = message(tab)[1]
+    if told.last() != line { told.push(line) }
+    wait(300ms)
+  }
+
+  expect told == [
+    "Cartwheel 1 of 2…",
+    "Cartwheel 2 of 2…",
+    "She's dizzy by 2 quarters…",
+    "Quarter 1 of 2…",
+    "Quarter 2 of 2…",
+  ]
+}
+
+test "clicks are ignored while a run plays out, and Skip goes to its end" {
+  tab = open_game(has_motion: true)
+  tab.double_click("1 cartwheel right")
+  tab.click(css("#column-2"))
+  tab.click("Skip")
+  wait(1s)
+  expect message(tab)[0] == "How many cartwheels?" and score(tab) == ["1", "1"]
+  expect tab.name_of(css("#room")).starts_with("A playroom. She's at B1.")
 }

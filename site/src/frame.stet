@@ -1,7 +1,10 @@
 // One instant of the game, as it should be drawn. Unlike a scene, it can be between squares.
-import ./grid { Cell }
+import ./grid { Cell, Spin }
 import ./room { Room }
 import ./scene { Scene }
+
+// In squares a second, each second.
+const gravity = 44.0
 
 pub type Mood = ready | wheeling | dizzy | scared | proud
 
@@ -12,9 +15,41 @@ pub fn Figure.at(cell: Cell, mood: Mood) -> Figure {
   Figure { x: F64(cell.x), y: F64(cell.y), mood }
 }
 
-pub data Frame { room: Room, child: Figure, has_toy: Bool = false }
+pub data Frame {
+  room: Room,
+  child: Figure,
+  has_toy: Bool = false,
+  // The quarter turns that she has stored.
+  dizziness: F64 = 0.0,
+  // How far the room is into its next quarter, where 1 is clockwise and -1 is anticlockwise.
+  tilt: F64 = 0.0,
+  // While furniture is falling, `room` has where it will land, and this has how far each piece
+  // falls.
+  falls: List<Int> = [],
+  seconds_falling: F64 = 0.0,
+}
 
 pub fn Frame.still(scene: Scene, has_toy: Bool = false) -> Frame {
   child = Figure.at(scene.child, if has_toy { :proud } else { :ready })
   Frame { room: scene.room, child, has_toy }
 }
+
+// The room has turned a quarter since `before`, and its furniture has been falling for `seconds`.
+pub fn Frame.falling(before: Scene, spin: Spin, seconds: F64) -> Frame {
+  turned = before.room.turned(spin)
+  room = turned.settled()
+  falls =
+    List.filled_by(room.pieces.size, i => turned.pieces[i].cells[0].y - room.pieces[i].cells[0].y)
+  Frame { room, child: Figure.at(before.child, :dizzy), falls, seconds_falling: seconds }
+}
+
+// How far a piece has still to fall. Everything falls at one rate, so nothing catches up with
+// what's under it in the air.
+pub fn Frame.lift(self, index: Int) -> F64 {
+  fall = @falls.get(index) else return 0.0
+  max(F64(fall) - fallen_in(@seconds_falling), 0.0)
+}
+
+pub fn fallen_in(seconds: F64) -> F64 { gravity * seconds * seconds / 2.0 }
+
+pub fn time_to_fall(squares: Int) -> F64 { (2.0 * F64(squares) / gravity).sqrt() }

@@ -1,8 +1,10 @@
 import test_tabs { BrowserTab, css, open_blank_tab }
 
-pub fn open_game(has_touch: Bool = false) -> BrowserTab {
+// Without motion, a run is over as soon as it's made.
+pub fn open_game(has_touch: Bool = false, has_motion: Bool = false) -> BrowserTab {
   tab = open_blank_tab()
   if has_touch { tab.add_touch_screen() }
+  tab.set_reduced_motion(not has_motion)
   tab.visit("/")
   tab.set_frame_rate(10)
   tab

@@ -2,7 +2,6 @@
 import browser
 import icons { Icon }
 import ./art/picture { draw_picture }
-import ./frame { Frame }
 import ./play
 import ./run { Run }
 import ./wording
@@ -61,12 +60,7 @@ fn animate(canvas: HTMLCanvasElement) {
   loop {
     now = await Window.next_frame()
     match_screen(canvas)
-    draw_picture(
-      pen,
-      play.level,
-      Frame.still(play.game.scene, play.game.has_toy),
-      clock: now / 1000.0,
-    )
+    draw_picture(pen, play.level, play.frame(), clock: now / 1000.0)
   }
 }
 

@@ -2,6 +2,7 @@
 import ./grid { Cell }
 import ./run { Move, Refusal, Run }
 import ./scene { Scene }
+import ./show { Beat }
 
 pub fn name_move(move: Move) -> Text {
   "{move.count.with_noun("cartwheel", "cartwheels")} {move.way.name}"
@@ -21,6 +22,15 @@ fn explain(run: Run, refusal: Refusal) -> Text {
   culprit = run.end().room.pieces[hit.index].kind.label
   harm = if hit.drop == 0 { "swing into" } else { "fall on" }
   "{culprit} would {harm} her in quarter {run.quarters.size}."
+}
+
+pub fn narrate(run: Run, beat: Beat) -> Text {
+  count = run.move.count
+  match beat {
+    :cartwheel(number) => "Cartwheel {number} of {count}…"
+    :wobble => "She's dizzy by {count.with_noun("quarter", "quarters")}…"
+    :turn(number) | :fall(number) => "Quarter {number} of {count}…"
+  }
 }
 
 // What the picture shows, for someone who can't see it.

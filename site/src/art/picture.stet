@@ -3,9 +3,10 @@ import browser
 import math { tau }
 import ../furniture { Piece }
 import ../levels { Level }
-import ../frame { Frame }
+import ../frame { Frame, time_to_fall }
 import ./child { draw_child }
 import ./toys { draw_toy }
+import ./effects { draw_dizziness, draw_dust }
 import ./pieces { draw_piece }
 import ./shapes { Pen, placed }
 import ./walls { draw_walls }
@@ -27,10 +28,25 @@ pub fn draw_picture(pen: Pen, level: Level, frame: Frame, clock: F64 = 0.0) {
   pen.scale(square, square)
   pen.translate(-middle, middle)
 
+  pen.save()
+  tilt_room(pen, middle, frame.tilt * quarter_turn)
   draw_room(pen, level, frame)
+  draw_landings(pen, frame)
+  pen.restore()
+
   child = frame.child
   toy = if frame.has_toy { some(level.toy) } else { none }
+  placed(pen, child.x, -child.y, 0.0, () => draw_dizziness(pen, frame.dizziness, clock))
   placed(pen, child.x, -child.y, child.spin * tau, () => draw_child(pen, child.mood, toy, clock))
+}
+
+// The room shrinks as it tilts, so that its corners stay on the canvas.
+fn tilt_room(pen: Pen, middle: F64, angle: F64) {
+  shrink = 1.0 / (angle.cos().abs() + angle.sin().abs())
+  pen.translate(middle, -middle)
+  pen.rotate(angle)
+  pen.scale(shrink, shrink)
+  pen.translate(-middle, middle)
 }
 
 fn draw_room(pen: Pen, level: Level, frame: Frame) {
@@ -39,15 +55,26 @@ fn draw_room(pen: Pen, level: Level, frame: Frame) {
   angle = F64(room.turns) * quarter_turn
   placed(pen, middle, -middle, angle, () => draw_walls(pen, room.size, level.hue, level.window))
   for index, piece in room.pieces {
-    (x, y) = middle_of(piece)
+    (x, resting_y) = middle_of(piece)
+    y = resting_y + frame.lift(index)
     placed(pen, x, -y, angle, () => {
       if is_mirrored(piece, angle) { pen.scale(-1, 1) }
       draw_piece(pen, piece.kind, index)
     })
 
+    // The toy rolls round inside its shelf, and so stays upright.
     if piece.kind == :toy_shelf and not frame.has_toy {
-      placed(pen, x, -y, 0.0, () => draw_toy(pen, level.toy))
+      placed(pen, x, -y, -frame.tilt * quarter_turn, () => draw_toy(pen, level.toy))
     }
+  }
+}
+
+fn draw_landings(pen: Pen, frame: Frame) {
+  for index, fall in frame.falls {
+    if fall == 0 { continue }
+    foot = frame.room.pieces[index].cells.min_by(cell => cell.y) else continue
+    age = frame.seconds_falling - time_to_fall(fall)
+    placed(pen, F64(foot.x), 0.5 - F64(foot.y), 0.0, () => draw_dust(pen, age))
   }
 }
 

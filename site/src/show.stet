@@ -1,0 +1,93 @@
+// Spreads a run out in time, as beats that play one after another. The run is already decided, so
+// nothing here can change the game.
+import math { pi }
+import ./frame { Figure, Frame, fallen_in, time_to_fall }
+import ./run { Run }
+
+// Cartwheels and quarters are counted from 1.
+pub type Beat = cartwheel(Int) | wobble | turn(Int) | fall(Int)
+
+// Long enough to see how things have landed, before the next quarter.
+const rest_seconds = 0.3
+
+pub fn beats(run: Run) -> List<Beat> {
+  var all = List<Beat>()
+  for number in 1..run.steps.size { all.push(:cartwheel(number)) }
+  all.push(:wobble)
+  for number in 1..run.quarters.size {
+    all.push(:turn(number))
+    all.push(:fall(number))
+  }
+
+  all
+}
+
+pub fn seconds_for(run: Run, beat: Beat) -> F64 {
+  match beat {
+    :cartwheel(_) => 0.55
+    :wobble => 0.45
+    :turn(_) => 0.65
+    :fall(number) => {
+      furthest = falling(run, number, 0.0).falls.max() else 0
+      time_to_fall(max(furthest, her_fall(run, number))) + rest_seconds
+    }
+  }
+}
+
+// `progress` goes from 0 to 1 over the beat.
+pub fn frame_at(run: Run, beat: Beat, progress: F64) -> Frame {
+  var frame = match beat {
+    :cartwheel(number) => cartwheeling(run, number, progress)
+    :wobble => turning(run, 1, 0.0)
+    :turn(number) => turning(run, number, eased(progress))
+    :fall(number) => falling(run, number, progress * seconds_for(run, beat))
+  }
+
+  stood_on = if beat is :cartwheel(number) { number } else { run.steps.size }
+  frame.has_toy = run.steps[..stood_on].any(step => step.can_reach_toy())
+  frame
+}
+
+fn cartwheeling(run: Run, number: Int, progress: F64) -> Frame {
+  Frame {
+    room: run.landing().room,
+    child: mid_cartwheel(run, number, progress),
+    dizziness: F64(number - 1) + progress,
+  }
+}
+
+// She rises early and drops late, which takes her round the corner of a step.
+pub fn mid_cartwheel(run: Run, number: Int, progress: F64) -> Figure {
+  (from, to) = (run.steps[number - 1].child, run.steps[number].child)
+  height = if to.y > from.y { 1.0 - (1.0 - progress).powi(3) } else { progress.powi(4) }
+  across = if to.y < from.y { 1.0 - (1.0 - progress).powi(2) } else { eased(progress) }
+  Figure {
+    x: F64(from.x) + F64(to.x - from.x) * across,
+    y: F64(from.y) + F64(to.y - from.y) * height + 0.06 * (progress * pi).sin(),
+    mood: :wheeling,
+    spin: F64(run.move.way.her_spin.sign) * (progress + eased(progress)) / 2.0,
+  }
+}
+
+fn turning(run: Run, number: Int, amount: F64) -> Frame {
+  before = run.quarters[number - 1]
+  Frame {
+    room: before.room,
+    tilt: F64(run.move.way.room_spin.sign) * amount,
+    child: Figure.at(before.child, :dizzy),
+    dizziness: F64(run.move.count - number + 1) - amount,
+  }
+}
+
+fn falling(run: Run, number: Int, seconds: F64) -> Frame {
+  var frame = Frame.falling(run.quarters[number - 1], run.move.way.room_spin, seconds)
+  frame.child.y -= min(fallen_in(seconds), F64(her_fall(run, number)))
+  frame.dizziness = F64(run.move.count - number)
+  frame
+}
+
+fn her_fall(run: Run, number: Int) -> Int {
+  run.quarters[number - 1].child.y - run.quarters[number].child.y
+}
+
+fn eased(progress: F64) -> F64 { progress * progress * (3.0 - 2.0 * progress) }

@@ -1,0 +1,72 @@
+import ./levels { levels }
+import ./run { plan }
+import ./solver { shortest_solution }
+
+fn winning_runs(level_index: Int) -> List<Run> {
+  var scene = levels[level_index].start(), runs = List<Run>()
+  for move in shortest_solution(scene) else panic("the room can't be solved") {
+    run = plan(scene, move)
+    scene = run.end()
+    runs.push(run)
+  }
+
+  runs
+}
+
+// Where she's drawn, and then each square of furniture, measured from the middle of the room.
+fn drawn_squares(frame: Frame) -> List<(F64, F64)> {
+  middle = F64(frame.room.size - 1) / 2.0
+  (sine, cosine) = ((frame.tilt * pi / 2.0).sin(), (frame.tilt * pi / 2.0).cos())
+  var squares: List<(F64, F64)> = [(frame.child.x - middle, frame.child.y - middle)]
+  for index, piece in frame.room.pieces {
+    for cell in piece.cells {
+      (x, y) = (F64(cell.x) - middle, F64(cell.y) + frame.lift(index) - middle)
+      squares.push((x * cosine + y * sine, y * cosine - x * sine))
+    }
+  }
+
+  squares
+}
+
+fn gap(a: (F64, F64), b: (F64, F64)) -> F64 { max((a.0 - b.0).abs(), (a.1 - b.1).abs()) }
+
+fn expect_alike(before: Frame, after: Frame) {
+  expect before.dizziness == after.dizziness
+  squares = drawn_squares(after)
+  for i, square in drawn_squares(before) { expect gap(square, squares[i]) < 0.001 }
+}
+
+test "nothing jumps between beats, from where a run starts to where it ends" {
+  for run in winning_runs(each(0..levels.size)) {
+    var last = Frame.still(run.steps[0])
+    for beat in beats(run) {
+      expect_alike(last, frame_at(run, beat, 0.0))
+      last = frame_at(run, beat, 1.0)
+    }
+
+    expect_alike(last, Frame.still(run.end()))
+  }
+}
+
+test "in mid-fall, furniture overlaps neither other furniture nor her" {
+  for run in winning_runs(each(0..levels.size)) {
+    for number in 1..=run.move.count {
+      for moment in 0..=20 {
+        squares = drawn_squares(frame_at(run, :fall(number), F64(moment) / 20.0))
+        for i, square in squares { expect squares[..i].all(other => gap(square, other) > 0.999) }
+      }
+    }
+  }
+}
+
+test "going right, she's seen to spin clockwise and the room anticlockwise" {
+  run = winning_runs(0)[0]
+  expect frame_at(run, :cartwheel(2), 0.5).child.spin == 0.5
+  expect frame_at(run, :turn(2), 0.5).tilt == -0.5
+}
+
+test "she has the toy, and three quarters stored, once the third cartwheel has landed" {
+  run = winning_runs(0)[0]
+  expect not frame_at(run, :cartwheel(3), 0.9).has_toy
+  expect frame_at(run, :wobble, 0.0).has_toy and frame_at(run, :wobble, 0.0).dizziness == 3.0
+}
