@@ -36,6 +36,11 @@ main {
 }
 
 h1, h2, h3, p, dl, dd { margin: 0 }
+canvas { display: block; width: 100%; aspect-ratio: 1 }
+
+button:not(.plain) { border: none; background: var(--haze); color: var(--cream) }
+button:not(.plain):enabled:hover { filter: brightness(1.15) }
+button.primary { background: var(--gold); color: var(--night) }
 
 main > header { grid-area: title; display: flex; align-items: center; gap: 0.25rem }
 h1 { flex: 1; font-size: 1.1rem; line-height: 1.1 }
@@ -51,7 +56,6 @@ h1 em { display: inline-block; rotate: -8deg; color: var(--gold); font-size: 2.2
 /* The stage */
 
 .stage { grid-area: stage; position: relative; align-self: start; padding-bottom: 3rem }
-.stage canvas { display: block; width: 100%; aspect-ratio: 1 }
 
 /* The inset leaves the 88% of the canvas that's inside the room. */
 .landings { position: absolute; inset: 6% 6% 0; display: flex; transition: opacity 0.2s }
@@ -97,6 +101,23 @@ h1 em { display: inline-block; rotate: -8deg; color: var(--gold); font-size: 2.2
 .message h3 { font-size: 1.15rem }
 .message p { color: var(--mist) }
 .message .danger { color: var(--coral) }
+.panel > button { margin-top: auto; min-height: 2.75rem; font-size: 1.05rem; font-weight: 700 }
+
+.prompt { margin-top: auto; color: var(--gold); text-align: center }
+@media (pointer: coarse) { .for-mouse { display: none } }
+@media not (pointer: coarse) { .for-touch { display: none } }
+
+.rules { display: grid; gap: 1.1rem; margin: 0.5rem 0 0; padding: 0; list-style: none }
+.rules li { display: grid; grid-template-columns: auto 1fr; gap: 0.8rem; align-items: center; margin: 0 }
+.rules svg { box-sizing: content-box; width: 1.5rem; height: 1.5rem; padding: 0.55rem; border-radius: 50%; background: var(--haze); color: var(--gold) }
+
+/* The pictures shrink in a short window, so that the button under them stays in sight. */
+.forecast { --across: 2; display: grid; grid-template-columns: repeat(var(--across), 1fr); gap: 0.4rem; align-self: center; width: clamp(12rem, 100dvh - 28rem, 100%); margin: 0; padding: 0; list-style: none }
+.forecast.single { --across: 1 }
+.forecast.long { --across: 3 }
+.forecast li { min-width: 0; margin: 0; border-radius: 8px; color: var(--mist); font-size: 0.8rem; text-align: center }
+.forecast .current { background: var(--gold); color: var(--night) }
+.forecast .danger { color: var(--coral) }
 
 /* On a phone, everything is in one column. */
 @media (max-width: 46rem), (orientation: portrait) and (max-width: 64rem) {
@@ -106,4 +127,6 @@ h1 em { display: inline-block; rotate: -8deg; color: var(--gold); font-size: 2.2
     gap: 0.5rem;
     padding: 0.75rem;
   }
+
+  .panel .forecast { --across: 3; width: 100% }
 }

@@ -2,7 +2,7 @@
 import ./levels { levels }
 import ./play
 import ./stage { Stage }
-import ./wording
+import ./panel { Panel }
 
 view Page() {
   <main class="dark">
@@ -11,7 +11,7 @@ view Page() {
     </header>
     <Brief/>
     <Stage/>
-    <section class="panel" aria-label="Her next run"><NextRun/></section>
+    <Panel/>
   </main>
 }
 
@@ -27,25 +27,4 @@ view Brief() {
     </dl>
     <p class="tip">{play.level.tip}</p>
   </section>
-}
-
-view NextRun() {
-  <div class="message" role="status">
-    if play.replay is some(replay) {
-      <h3>{wording.name_move(replay.run.move)}</h3>
-      <p aria-hidden="true">{wording.narrate(replay.run, replay.beat)}</p>
-    } else if play.is_won {
-      <h3>"She got the {play.level.toy.name}!"</h3>
-    } else if play.aimed_run is some(run) {
-      <h3>
-        {wording.name_move(run.move)}
-        if play.was_refused { " is refused" }
-      </h3>
-      <p class.danger={run.refusal is not none}>{wording.describe(run)}</p>
-    } else {
-      <h3>"How many cartwheels?"</h3>
-      <p>"Pick a number under the room to see where it leads."</p>
-    }
-  </div>
-  if play.replay is not none { <button on.click={play.skip_replay()}>"Skip"</button> }
 }

@@ -26,7 +26,7 @@ test "a run that would drop something on her is refused, with the reason" {
   expect before.starts_with("A playroom. She's at A1. The toy's shelf: E4. The sofa: C1 D1 E1 C2.")
   tab.click("6 cartwheels right")
   expect message(tab)
-    == ["6 cartwheels right is refused", "A cushion would fall on her in quarter 1."]
+    == ["6 cartwheels right: refused!", "A cushion would fall on her in quarter 1."]
   expect tab.name_of(css("#room")) == before and score(tab) == ["0", "1"]
   tab.hover("1 cartwheel right")
   expect message(tab)[0] == "1 cartwheel right"

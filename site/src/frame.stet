@@ -27,6 +27,8 @@ pub data Frame {
   // falls.
   falls: List<Int> = [],
   seconds_falling: F64 = 0.0,
+  // The piece that would hit her, which is marked in red.
+  culprit: Int? = none,
 }
 
 pub fn Frame.still(scene: Scene, has_toy: Bool = false) -> Frame {

@@ -32,8 +32,13 @@ pub live can_move = @replay is none and not @game.has_toy
 pub live is_won = @replay is none and @game.has_toy
 
 pub fn frame() -> Frame {
-  playing = @replay else return Frame.still(@game.scene, @game.has_toy)
-  show.frame_at(playing.run, playing.beat, @beat_progress)
+  if @replay is some(playing) {
+    return show.frame_at(playing.run, playing.beat, @beat_progress)
+  }
+
+  var still = Frame.still(@game.scene, has_toy: @game.has_toy)
+  if @aimed_run?.refusal is some(:hit(hit)) { still.culprit = hit.index }
+  still
 }
 
 pub fn aim_at(column: Int) {
@@ -48,10 +53,11 @@ pub fn go() {
   @was_refused = run.refusal is not none
   if @was_refused { return }
   @aim = none
-
-  // A spinning room can make the player dizzy too.
-  if not Window.matches_media("(prefers-reduced-motion: reduce)") { play_out(run) }
+  if wants_motion() { play_out(run) }
 }
+
+// A spinning room can make the player dizzy too.
+pub fn wants_motion() -> Bool { not Window.matches_media("(prefers-reduced-motion: reduce)") }
 
 action play_out(run: Run) {
   restart if running

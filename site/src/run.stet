@@ -20,9 +20,11 @@ pub fn Run.landing(self) -> read Scene { @steps[@steps.size - 1] }
 
 pub fn Run.end(self) -> read Scene { @quarters[@quarters.size - 1] }
 
+pub fn Run.passes_toy(self) -> Bool { @steps.any(step => step.can_reach_toy()) }
+
 // She takes the toy as she passes, or when the room has stopped, but not while it's spinning.
 pub fn Run.gets_toy(self) -> Bool {
-  @refusal is none and (@steps.any(step => step.can_reach_toy()) or @end().can_reach_toy())
+  @refusal is none and (@passes_toy() or @end().can_reach_toy())
 }
 
 pub fn plan(start: Scene, move: Move) -> Run {

@@ -48,6 +48,23 @@ pub fn frame_at(run: Run, beat: Beat, progress: F64) -> Frame {
   frame
 }
 
+// A picture of the end of each quarter. If something would hit her, the last one shows that coming.
+pub fn stills(run: Run) -> List<Frame> {
+  var frames = List.filled_by(run.quarters.size - 1, i => {
+    is_last = i + 1 == run.move.count
+    Frame.still(run.quarters[i + 1], has_toy: run.gets_toy() and (is_last or run.passes_toy()))
+  })
+
+  if run.refusal is some(:hit(hit)) {
+    var frame = Frame.falling(run.end(), run.move.way.room_spin, time_to_fall(max(hit.drop - 1, 0)))
+    frame.child.mood = :scared
+    frame.culprit = hit.index
+    frames.push(frame)
+  }
+
+  frames
+}
+
 fn cartwheeling(run: Run, number: Int, progress: F64) -> Frame {
   Frame {
     room: run.landing().room,

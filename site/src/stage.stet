@@ -2,6 +2,7 @@
 import browser
 import icons { Icon }
 import ./art/picture { draw_picture }
+import ./art/trail { draw_trail }
 import ./play
 import ./run { Run }
 import ./wording
@@ -60,7 +61,9 @@ fn animate(canvas: HTMLCanvasElement) {
   loop {
     now = await Window.next_frame()
     match_screen(canvas)
-    draw_picture(pen, play.level, play.frame(), clock: now / 1000.0)
+    clock = if play.wants_motion() { now / 1000.0 } else { 0.0 }
+    draw_picture(pen, play.level, play.frame(), clock: clock)
+    if play.aimed_run is some(run) { draw_trail(pen, run, clock) }
   }
 }
 

@@ -1,7 +1,8 @@
 // The flourishes that show what's happening to her and to the furniture.
 import browser
 import math { tau }
-import ./shapes { Pen, curve, disc, gold, ink, star }
+import ../grid { Cell }
+import ./shapes { Pen, alarm, curve, disc, gold, ink, line, placed, star }
 
 // A ring round her, of which each stored turn fills a quarter. The fifth begins a second ring.
 pub fn draw_dizziness(pen: Pen, quarters: F64, clock: F64) {
@@ -29,5 +30,17 @@ pub fn draw_dust(pen: Pen, age: F64) {
   for side in [-1.0, 1.0] {
     disc(pen, color, side * (0.35 + 0.4 * spread), -0.12 * spread, 0.08 + 0.1 * spread)
     disc(pen, color, side * (0.25 + 0.3 * spread), -0.28 * spread, 0.05 + 0.06 * spread)
+  }
+}
+
+// Outlines the squares of the piece that would hit her, leaving out the edges that they share.
+pub fn draw_warning(pen: Pen, cells: [Cell]) {
+  for cell in cells {
+    for side, (right, up) in [(0, 1), (1, 0), (0, -1), (-1, 0)] {
+      if cells.has(Cell { x: cell.x + right, y: cell.y + up }) { continue }
+      placed(pen, F64(cell.x), -F64(cell.y), F64(side) * tau / 4.0, () => {
+        line(pen, alarm, 0.1, [(-0.5, -0.5), (0.5, -0.5)])
+      })
+    }
   }
 }

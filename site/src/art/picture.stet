@@ -6,7 +6,7 @@ import ../levels { Level }
 import ../frame { Frame, time_to_fall }
 import ./child { draw_child }
 import ./toys { draw_toy }
-import ./effects { draw_dizziness, draw_dust }
+import ./effects { draw_dizziness, draw_dust, draw_warning }
 import ./pieces { draw_piece }
 import ./shapes { Pen, placed }
 import ./walls { draw_walls }
@@ -15,6 +15,7 @@ import ./walls { draw_walls }
 const room_share = 0.88
 const quarter_turn = tau / 4.0
 
+// It leaves the pen measuring in the room's squares, for anything that's drawn over it.
 pub fn draw_picture(pen: Pen, level: Level, frame: Frame, clock: F64 = 0.0) {
   room = frame.room
   width = F64(pen.canvas.width)
@@ -32,6 +33,7 @@ pub fn draw_picture(pen: Pen, level: Level, frame: Frame, clock: F64 = 0.0) {
   tilt_room(pen, middle, frame.tilt * quarter_turn)
   draw_room(pen, level, frame)
   draw_landings(pen, frame)
+  mark_culprit(pen, frame)
   pen.restore()
 
   child = frame.child
@@ -76,6 +78,12 @@ fn draw_landings(pen: Pen, frame: Frame) {
     age = frame.seconds_falling - time_to_fall(fall)
     placed(pen, F64(foot.x), 0.5 - F64(foot.y), 0.0, () => draw_dust(pen, age))
   }
+}
+
+fn mark_culprit(pen: Pen, frame: Frame) {
+  index = frame.culprit else return
+  cells = frame.room.pieces[index].cells
+  placed(pen, 0.0, -frame.lift(index), 0.0, () => draw_warning(pen, cells))
 }
 
 fn middle_of(piece: Piece) -> (F64, F64) {

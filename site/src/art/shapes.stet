@@ -7,6 +7,7 @@ pub type Pen = CanvasRenderingContext2D
 
 pub const ink = "#3a2647"
 pub const cream = "#fff6e3"
+pub const alarm = "#e11d2e"
 pub const gold = "#ffcf4a"
 
 pub fn box(pen: Pen, color: Str, x: F64, y: F64, width: F64, height: F64, round: F64 = 0.05) {
@@ -66,7 +67,7 @@ pub fn curve(
   stroke(pen, color, width)
 }
 
-pub fn stroke(pen: Pen, color: Str, width: F64) {
+fn stroke(pen: Pen, color: Str, width: F64) {
   pen.stroke_style = color
   pen.line_width = width
   pen.line_cap = :round

@@ -1,0 +1,77 @@
+// Reads the canvases back, a square at a time, and compares them with pictures worked out by hand.
+import test_tabs { BrowserTab, TestColor, css, wait }
+import ./page_helpers { open_game }
+
+with test_tabs
+
+// The first room is seven squares wide. A square's middle has whole numbers, from the bottom left.
+fn color_in(tab: BrowserTab, canvas: Str, x: F64, y: F64) -> TestColor {
+  width = tab.bounding_box(canvas).width
+  square = width * 0.88 / 7.0
+  tab.color_at(canvas, width / 2.0 + (x - 3.0) * square, width / 2.0 - (y - 3.0) * square)
+}
+
+// Wallpaper is pale, and shows as a dot. Her leotard shows as `@`, and anything else as `#`.
+// Each square is read off its middle, to miss pale details such as the pages of a book.
+fn read_back(tab: BrowserTab, canvas: Str) -> Text {
+  wait(200ms)
+  var picture = ""
+  for y in reverse 0..7 {
+    for x in 0..7 {
+      color = color_in(tab, canvas, F64(x) + 0.13, F64(y) - 0.25)
+      is_leotard = (color.r - 232).abs() < 12 and color.g < 80 and (color.b - 109).abs() < 15
+      is_pale = [color.r, color.g, color.b].all(part => part > 160)
+      picture.add(if is_leotard { "@" } else if is_pale { "." } else { "#" })
+    }
+
+    if y > 0 { picture.add(" ") }
+  }
+
+  picture
+}
+
+fn quarter(number: Int) -> Text { css(".forecast li:nth-child({number}) canvas") }
+
+fn is_alarm(color: TestColor) -> Bool { color.r > 200 and color.g < 60 and color.b < 70 }
+
+const at_the_start = "....... ....... ....... ....#.. ...#... ..##... @####.."
+const after_one_right = "....... ....... ...#... ......# .....## .....## .@..#.#"
+
+test "the room is drawn as it starts, and then as the forecast promised" {
+  tab = open_game()
+  expect read_back(tab, css("#room")) == at_the_start
+  tab.hover("1 cartwheel right")
+  expect read_back(tab, quarter(1)) == after_one_right
+  tab.click("1 cartwheel right")
+  expect read_back(tab, css("#room")) == after_one_right
+}
+
+test "the forecast has a picture of each quarter, and follows the pointer" {
+  tab = open_game()
+  tab.hover("3 cartwheels right")
+  tab.hover("2 cartwheels right")
+  expect tab.texts(css(".forecast li")) == ["Quarter 1", "Quarter 2"]
+  expect read_back(tab, quarter(1)) == "....... ....... ...#... ......# .....## .....## ..@.#.#"
+  expect read_back(tab, quarter(2)) == "....... ....... ....... ..#.... ....... ...#### ..@.###"
+}
+
+test "the piece that would hit her is outlined, in the room and as it falls" {
+  tab = open_game()
+  tab.hover("5 cartwheels right")
+  wait(200ms)
+  expect tab.is_visible("The sofa would fall on her in quarter 2.")
+  expect is_alarm(color_in(tab, css("#room"), 4.0, 0.5))
+  expect is_alarm(color_in(tab, quarter(2), 5.0, 0.5))
+  tab.hover("1 cartwheel right")
+  wait(200ms)
+  expect not is_alarm(color_in(tab, css("#room"), 4.0, 0.5))
+}
+
+test "each button is under the column that she'd land in" {
+  tab = open_game()
+  (room, button) = (tab.bounding_box(css("#room")), tab.bounding_box("6 cartwheels right"))
+  expect (button.x + button.width).is_near(room.x + room.width * 0.94, 1.0)
+  tab.hover("2 cartwheels right")
+  wait(200ms)
+  expect color_in(tab, css("#room"), 2.38, 2.0) == TestColor { r: 255, g: 255, b: 255, a: 255 }
+}
