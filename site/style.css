@@ -86,6 +86,8 @@ h1 em { display: inline-block; rotate: -8deg; color: var(--gold); font-size: 2.2
 .landings .refused.aimed .count { background: var(--coral); box-shadow: none; color: var(--night) }
 .landings :focus-visible span { outline: 2px solid var(--cream); outline-offset: 2px }
 
+.banner { position: absolute; inset: 9% 9% auto; width: fit-content; margin-inline: auto; padding: 0.6rem 1.2rem; border-radius: 18px; background: var(--night); text-align: center; pointer-events: none }
+
 @media (prefers-reduced-motion: no-preference) {
   .refusing canvas { animation: shake 0.35s }
 }
@@ -100,6 +102,7 @@ h1 em { display: inline-block; rotate: -8deg; color: var(--gold); font-size: 2.2
 .panel { grid-area: panel; display: flex; flex-direction: column; gap: 0.7rem; padding: 1rem; border-radius: 18px; background: var(--dusk) }
 .message h3 { font-size: 1.15rem }
 .message p { color: var(--mist) }
+.message .hint { color: var(--gold) }
 .message .danger { color: var(--coral) }
 .panel > button { margin-top: auto; min-height: 2.75rem; font-size: 1.05rem; font-weight: 700 }
 
@@ -118,6 +121,9 @@ h1 em { display: inline-block; rotate: -8deg; color: var(--gold); font-size: 2.2
 .forecast li { min-width: 0; margin: 0; border-radius: 8px; color: var(--mist); font-size: 0.8rem; text-align: center }
 .forecast .current { background: var(--gold); color: var(--night) }
 .forecast .danger { color: var(--coral) }
+
+.tools { grid-area: tools; display: flex; gap: 0.5rem }
+.tools button { flex: auto; min-height: 2.75rem }
 
 /* On a phone, everything is in one column. */
 @media (max-width: 46rem), (orientation: portrait) and (max-width: 64rem) {

@@ -1,17 +1,21 @@
 // A puzzle in which each cartwheel stores a quarter turn of dizziness, and the room then spins.
+import widgets/tooltips
+import ./controls { Tools, press_key }
 import ./levels { levels }
 import ./play
 import ./stage { Stage }
 import ./panel { Panel }
 
 view Page() {
-  <main class="dark">
+  <main class="dark" on.keydown={press_key(event)}>
     <header>
       <h1><em>"Dizzy"</em> " After Cartwheels"</h1>
     </header>
     <Brief/>
     <Stage/>
     <Panel/>
+    <Tools/>
+    <tooltips.Tooltips/>
   </main>
 }
 

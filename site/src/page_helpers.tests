@@ -13,4 +13,10 @@ pub fn open_game(has_touch: Bool = false, has_motion: Bool = false) -> BrowserTa
 // The runs so far, and then the par.
 pub fn score(tab: BrowserTab) -> List<Text> { tab.texts(css(".score dd")) }
 
+// Her square, as the picture's label gives it.
+pub fn her_square(tab: BrowserTab) -> Text {
+  (_, rest) = tab.name_of(css("#room")).cut_text("She's at ")
+  (rest else panic("the label doesn't say where she is")).first_bytes(2)
+}
+
 pub fn message(tab: BrowserTab) -> List<Text> { tab.texts(css(".message > *")) }

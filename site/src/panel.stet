@@ -13,7 +13,7 @@ pub view Panel() {
     } else if play.aimed_run is some(run) {
       <Forecast run={run}/>
       if run.refusal is none {
-        <p class="prompt for-mouse">"Click the column to go."</p>
+        <p class="prompt for-mouse">"Click, or press Enter, to go."</p>
         <p class="prompt for-touch">"Tap the column again to go."</p>
       }
     } else if not play.is_won {
@@ -31,9 +31,12 @@ view Message() {
   } else if play.aimed_run is some(run) {
     <h3>
       {wording.name_move(run.move)}
-      if play.was_refused { ": refused!" }
+      if play.remark == :refused { ": refused!" }
     </h3>
     <p class.danger={run.refusal is not none}>{wording.describe(run)}</p>
+    if play.remark == :hinted and play.solution is some(moves) {
+      <p class="hint">"Hint: this way, the toy is {moves.size.with_noun("run", "runs")} away."</p>
+    }
   } else {
     <h3>"How many cartwheels?"</h3>
     <p>"Pick a number under the room."</p>

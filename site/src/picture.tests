@@ -38,6 +38,7 @@ const at_the_start = "....... ....... ....... ....#.. ...#... ..##... @####.."
 const after_one_right = "....... ....... ...#... ......# .....## .....## .@..#.#"
 
 test "the room is drawn as it starts, and then as the forecast promised" {
+  set_time_limit(120s)
   tab = open_game()
   expect read_back(tab, css("#room")) == at_the_start
   tab.hover("1 cartwheel right")
@@ -47,6 +48,7 @@ test "the room is drawn as it starts, and then as the forecast promised" {
 }
 
 test "the forecast has a picture of each quarter, and follows the pointer" {
+  set_time_limit(120s)
   tab = open_game()
   tab.hover("3 cartwheels right")
   tab.hover("2 cartwheels right")

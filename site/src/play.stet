@@ -1,20 +1,25 @@
 // The state of the game in hand, and the things that a player can do to it.
+import extra/undo
 import ./game { Game }
 import ./levels { levels }
+import ./scene { Way }
+import ./solver { shortest_solution }
 import ./frame { Frame }
 import ./run { Run, move_to, plan }
 import ./show { Beat }
 
+pub type Remark = hinted | refused
 pub data Replay { run: Run, beat: Beat }
 
 pub var level_index = 0
 pub var game = Game(levels[0].start())
+var history = undo.History<Game>.new()
 
 // The column that the player is thinking of landing her in.
 pub var aim: Int? = none
 
-// Whether they went on to try that run, and it was refused.
-pub var was_refused = false
+// Whether that column came from a hint, or they've tried it and been refused.
+pub var remark: Remark? = none
 
 // The game takes a run all at once, and the page then plays it out.
 pub var replay: Replay? = none
@@ -30,6 +35,9 @@ pub live runs = List.filled_by(@game.scene.room.size, column => {
 pub live aimed_run = if @aim is some(column) { @runs[column] } else { none }
 pub live can_move = @replay is none and not @game.has_toy
 pub live is_won = @replay is none and @game.has_toy
+pub live can_undo = @history.can_undo()
+pub live solution = shortest_solution(@game.scene)
+pub live is_stuck = @can_move and @solution is none
 
 pub fn frame() -> Frame {
   if @replay is some(playing) {
@@ -44,15 +52,39 @@ pub fn frame() -> Frame {
 pub fn aim_at(column: Int) {
   if not @can_move or @aim == column { return }
   @aim = column
-  @was_refused = false
+  @remark = none
+}
+
+pub fn nudge_aim(way: Way) {
+  column = (@aim else @game.scene.child.x) + way.step
+  if 0 <= column < @game.scene.room.size { aim_and_focus(column) }
+}
+
+pub fn hint() {
+  if not @can_move { return }
+  move = @solution?.first() else return
+  aim_and_focus(@game.scene.child.x + move.count * move.way.step)
+  @remark = :hinted
+}
+
+// With the focus on a column, Enter goes there.
+fn aim_and_focus(column: Int) {
+  if not @can_move { return }
+  aim_at(column)
+  Window.focus("column-{column}")
 }
 
 pub fn go() {
   move = @aimed_run?.move else return
+  before = copy @game
   run = @game.play(move)
-  @was_refused = run.refusal is not none
-  if @was_refused { return }
-  @aim = none
+  if run.refusal is not none {
+    @remark = :refused
+    return
+  }
+
+  @history.record(before)
+  clear_stage()
   if wants_motion() { play_out(run) }
 }
 
@@ -85,4 +117,22 @@ fn advance_beat(seconds: F64) {
 pub fn skip_replay() {
   play_out.stop()
   @replay = none
+}
+
+pub fn undo_run() {
+  if @history.undo(edit @game) { clear_stage() }
+}
+
+// This can be undone too, so a slip of the finger loses nothing.
+pub fn start_over() {
+  if @game.runs == 0 { return }
+  @history.record(@game)
+  @game = Game(@level.start())
+  clear_stage()
+}
+
+fn clear_stage() {
+  skip_replay()
+  @aim = none
+  @remark = none
 }

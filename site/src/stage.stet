@@ -8,7 +8,7 @@ import ./run { Run }
 import ./wording
 
 pub view Stage() {
-  <div class="stage" class.refusing={play.was_refused}>
+  <div class="stage" class.refusing={play.remark == :refused}>
     <canvas
       id="room"
       role="img"
@@ -19,11 +19,24 @@ pub view Stage() {
       class="landings"
       role="group"
       aria-label="Where she lands"
+      on.keydown={go_by_key(event)}
       class.resting={not play.can_move}
     >
       for column, run in play.runs key column { <Landing column={column} run={run}/> }
     </div>
+    if play.is_stuck {
+      <p class="banner" role="alert">
+        "She can't reach the {play.level.toy.name} from here. Undo, or start over."
+      </p>
+    }
   </div>
+}
+
+// A key takes the run that's being shown, even if the pointer has aimed away from the focus.
+fn go_by_key(event: KeyEvent) {
+  if event.key is not "Enter" | " " { return }
+  event.prevent_default()
+  play.go()
 }
 
 view Landing(column: Int, run: Run?) {

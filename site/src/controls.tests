@@ -1,0 +1,72 @@
+import test_tabs { css, wait }
+import ./page_helpers { her_square, message, open_game, score }
+
+with test_tabs
+
+test "Undo takes back a run, and Start over takes back all of them until it's undone too" {
+  tab = open_game()
+  tidy = tab.name_of(css("#room"))
+  expect tab.is_disabled("Undo") and tab.is_disabled("Start over")
+  tab.click("1 cartwheel right")
+  after_one = tab.name_of(css("#room"))
+  tab.click("1 cartwheel right")
+  tab.click("Start over")
+  expect tab.name_of(css("#room")) == tidy and score(tab)[0] == "0"
+  tab.click("Undo")
+  expect her_square(tab) == "C1" and score(tab)[0] == "2"
+  tab.click("Undo")
+  expect tab.name_of(css("#room")) == after_one and score(tab)[0] == "1"
+}
+
+test "a refused run leaves nothing to undo" {
+  tab = open_game()
+  tab.click("6 cartwheels right")
+  expect tab.is_disabled("Undo")
+}
+
+test "undoing or starting over in mid-spin ends the spin for good" {
+  tab = open_game(has_motion: true)
+  tab.click("3 cartwheels right")
+  wait(2500ms)
+  tab.press(each("z", "r"))
+  wait(1s)
+  expect her_square(tab) == "A1" and message(tab)[0] == "How many cartwheels?"
+}
+
+test "the arrow keys aim, stopping at the walls, and Enter or Space goes" {
+  tab = open_game()
+  tab.press("left")
+  for _ in 0..9 { tab.press("right") }
+  expect message(tab)[0] == "6 cartwheels right"
+  for _ in 0..4 { tab.press("left") }
+  tab.press(each("enter", "space"))
+  expect her_square(tab) == "C1" and score(tab)[0] == "1"
+}
+
+test "Enter takes the run that's shown, when the pointer has moved on from the focus" {
+  tab = open_game()
+  tab.press("right")
+  tab.hover("2 cartwheels right")
+  tab.press("enter")
+  expect her_square(tab) == "C1"
+}
+
+test "a hint aims at the best run, and leaves the player to take it" {
+  tab = open_game()
+  tab.click("Hint")
+  expect message(tab) == [
+    "3 cartwheels right",
+    "The room turns 3 quarters anticlockwise.",
+    "Hint: this way, the toy is 1 run away.",
+  ]
+  expect score(tab)[0] == "0"
+}
+
+test "the page says so when the toy is out of reach for good" {
+  tab = open_game()
+  warning = "She can't reach the teddy from here. Undo, or start over."
+  tab.click("2 cartwheels right")
+  expect tab.is_visible(warning) and tab.is_disabled("Hint")
+  tab.click("Undo")
+  expect not tab.is_visible(warning) and tab.is_enabled("Hint")
+}
