@@ -122,8 +122,36 @@ h1 em { display: inline-block; rotate: -8deg; color: var(--gold); font-size: 2.2
 .forecast .current { background: var(--gold); color: var(--night) }
 .forecast .danger { color: var(--coral) }
 
+.stars { display: flex; justify-content: center; gap: 0.1em; color: var(--haze) }
+.stars svg { display: block; width: 1em; height: 1em; fill: currentColor }
+.stars .earned { color: var(--gold) }
+
+.victory { display: grid; flex: 1; gap: 0.75rem; align-content: center; text-align: center }
+.victory .stars { font-size: clamp(2.5rem, 6vw, 4.5rem) }
+.victory p { color: var(--mist) }
+
+@media (prefers-reduced-motion: no-preference) {
+  .victory .earned { animation: cartwheel-in 0.6s backwards }
+  .victory .earned:nth-child(2) { animation-delay: 0.2s }
+  .victory .earned:nth-child(3) { animation-delay: 0.4s }
+}
+
+@keyframes cartwheel-in {
+  from { scale: 0; rotate: -1turn }
+}
+
 .tools { grid-area: tools; display: flex; gap: 0.5rem }
 .tools button { flex: auto; min-height: 2.75rem }
+
+/* The list of rooms */
+
+dialog.picker { width: min(64rem, 100vw - 1.5rem); max-width: none; background: var(--dusk); color: var(--cream) }
+.picker header { display: flex; align-items: center; gap: 1rem }
+.picker header p { flex: 1; color: var(--gold) }
+.rooms { display: grid; grid-template-columns: repeat(auto-fill, minmax(9rem, 1fr)); gap: 0.4rem }
+.rooms button { display: grid; grid-template-columns: 100%; gap: 0.2rem; align-content: start; padding: 0.4rem; border-radius: 12px; text-align: center }
+.rooms button:is(:hover, .current) { background: var(--night) }
+.rooms .name { font-size: 0.8rem; white-space: normal }
 
 /* On a phone, everything is in one column. */
 @media (max-width: 46rem), (orientation: portrait) and (max-width: 64rem) {

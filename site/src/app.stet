@@ -2,6 +2,7 @@
 import widgets/tooltips
 import ./controls { Tools, press_key }
 import ./levels { levels }
+import ./picker { Picker }
 import ./play
 import ./stage { Stage }
 import ./panel { Panel }
@@ -10,6 +11,7 @@ view Page() {
   <main class="dark" on.keydown={press_key(event)}>
     <header>
       <h1><em>"Dizzy"</em> " After Cartwheels"</h1>
+      <Picker/>
     </header>
     <Brief/>
     <Stage/>

@@ -1,5 +1,5 @@
 import test_tabs { css, wait }
-import ./page_helpers { message, open_game, score }
+import ./page_helpers { choose_room, message, open_game, score }
 
 with test_tabs
 
@@ -68,4 +68,14 @@ test "clicks are ignored while a run plays out, and Skip goes to its end" {
   wait(1s)
   expect message(tab)[0] == "How many cartwheels?" and score(tab) == ["1", "1"]
   expect tab.name_of(css("#room")).starts_with("A playroom. She's at B1.")
+}
+
+test "a run is refused if something is in her way, or would be turned onto her" {
+  tab = open_game()
+  choose_room(tab, 2)
+  tab.click("2 cartwheels left")
+  expect message(tab)[1].starts_with("There's no room for cartwheel 2.")
+  tab.click("3 cartwheels right")
+  expect message(tab)[1] == "The armchair would swing into her in quarter 1."
+  expect score(tab) == ["0", "2"]
 }

@@ -20,3 +20,8 @@ pub fn her_square(tab: BrowserTab) -> Text {
 }
 
 pub fn message(tab: BrowserTab) -> List<Text> { tab.texts(css(".message > *")) }
+
+pub fn choose_room(tab: BrowserTab, number: Int) {
+  tab.click("Rooms")
+  tab.click(css(".rooms button:nth-child({number})"))
+}

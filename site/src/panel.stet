@@ -2,6 +2,7 @@
 import icons { Icon }
 import ./forecast { Forecast }
 import ./play
+import ./victory { Victory }
 import ./wording
 
 pub view Panel() {
@@ -16,7 +17,9 @@ pub view Panel() {
         <p class="prompt for-mouse">"Click, or press Enter, to go."</p>
         <p class="prompt for-touch">"Tap the column again to go."</p>
       }
-    } else if not play.is_won {
+    } else if play.is_won {
+      <Victory/>
+    } else {
       <Rules/>
     }
   </section>
@@ -28,6 +31,7 @@ view Message() {
     <p aria-hidden="true">{wording.narrate(replay.run, replay.beat)}</p>
   } else if play.is_won {
     <h3>"She got the {play.level.toy.name}!"</h3>
+    <p>{wording.judge(play.game.runs, play.level.par)}</p>
   } else if play.aimed_run is some(run) {
     <h3>
       {wording.name_move(run.move)}

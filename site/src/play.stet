@@ -2,6 +2,7 @@
 import extra/undo
 import ./game { Game }
 import ./levels { levels }
+import ./saved
 import ./scene { Way }
 import ./solver { shortest_solution }
 import ./frame { Frame }
@@ -11,8 +12,8 @@ import ./show { Beat }
 pub type Remark = hinted | refused
 pub data Replay { run: Run, beat: Beat }
 
-pub var level_index = 0
-pub var game = Game(levels[0].start())
+pub var level_index = saved.last_level_index()
+pub var game = Game(levels[@level_index].start())
 var history = undo.History<Game>.new()
 
 // The column that the player is thinking of landing her in.
@@ -84,6 +85,7 @@ pub fn go() {
   }
 
   @history.record(before)
+  if @game.has_toy { saved.record_win(@level, @game.runs) }
   clear_stage()
   if wants_motion() { play_out(run) }
 }
@@ -129,6 +131,14 @@ pub fn start_over() {
   @history.record(@game)
   @game = Game(@level.start())
   clear_stage()
+}
+
+pub fn open_level(index: Int) {
+  clear_stage()
+  @history.clear()
+  @level_index = index
+  @game = Game(@level.start())
+  saved.remember_level(@level)
 }
 
 fn clear_stage() {

@@ -1,6 +1,7 @@
 // The big picture of the room, with a button over each column.
 import browser
 import icons { Icon }
+import ./art/effects { draw_confetti }
 import ./art/picture { draw_picture }
 import ./art/trail { draw_trail }
 import ./play
@@ -77,6 +78,7 @@ fn animate(canvas: HTMLCanvasElement) {
     clock = if play.wants_motion() { now / 1000.0 } else { 0.0 }
     draw_picture(pen, play.level, play.frame(), clock: clock)
     if play.aimed_run is some(run) { draw_trail(pen, run, clock) }
+    if play.is_won { draw_confetti(pen, play.game.scene.room.size, clock) }
   }
 }
 

@@ -33,6 +33,16 @@ pub fn narrate(run: Run, beat: Beat) -> Text {
   }
 }
 
+pub fn judge(runs: Int, par: Int) -> Text {
+  verdict = if runs == par {
+    "and it can't be done in fewer"
+  } else {
+    "but it can be done in {par}"
+  }
+
+  "That took {runs.with_noun("run", "runs")}, {verdict}."
+}
+
 // What the picture shows, for someone who can't see it.
 pub fn describe_scene(scene: Scene) -> Text {
   pieces =

@@ -2,7 +2,7 @@
 import browser
 import math { tau }
 import ../grid { Cell }
-import ./shapes { Pen, alarm, curve, disc, gold, ink, line, placed, star }
+import ./shapes { Pen, alarm, curve, disc, gold, ink, line, oval, placed, star }
 
 // A ring round her, of which each stored turn fills a quarter. The fifth begins a second ring.
 pub fn draw_dizziness(pen: Pen, quarters: F64, clock: F64) {
@@ -42,5 +42,18 @@ pub fn draw_warning(pen: Pen, cells: [Cell]) {
         line(pen, alarm, 0.1, [(-0.5, -0.5), (0.5, -0.5)])
       })
     }
+  }
+}
+
+// Multiples of an irrational number scatter the flakes evenly, with nothing to remember.
+pub fn draw_confetti(pen: Pen, size: Int, clock: F64) {
+  span = F64(size) - 0.4
+  for flake in 0..70 {
+    n = F64(flake)
+    speed = 0.12 + 0.12 * (n * 0.318).floor_mod(1.0)
+    x = (n * 0.618).floor_mod(1.0) * span - 0.3 + 0.12 * (clock * 2.0 + n).sin()
+    y = (n * 0.414 + clock * speed).floor_mod(1.0) * span - span + 0.4
+    flutter = 0.01 + 0.04 * (clock * 5.0 + n).sin().abs()
+    oval(pen, "hsl({flake * 47} 85% 60%)", x, y, 0.08, flutter, tilt: clock * 2.0 + n)
   }
 }

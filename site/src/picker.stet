@@ -1,0 +1,52 @@
+// The list of rooms to choose from.
+import icons { Icon }
+import widgets/dialog
+import ./frame { Frame }
+import ./levels { levels }
+import ./play
+import ./saved
+import ./scores { most_stars }
+import ./snapshot { Snapshot }
+import ./victory { Stars }
+
+pub view Picker() {
+  var is_open = false
+
+  fn choose(index: Int) {
+    @is_open = false
+    if index != play.level_index or play.game.has_toy { play.open_level(index) }
+  }
+
+  <button class="icon" aria-label="Rooms" data-tip="Choose a room" on.click={@is_open = true}>
+    <Icon name={icons.layout_grid}/>
+  </button>
+  if @is_open {
+    <dialog.Dialog class="picker" aria-label="Playrooms" on.close={@is_open = false}>
+      <header>
+        <h2>"Playrooms"</h2>
+        <p>"{saved.total_stars} of {levels.size * most_stars} stars"</p>
+        <button class="icon" aria-label="Close" on.click={@is_open = false}>
+          <Icon name={icons.x}/>
+        </button>
+      </header>
+      <div class="rooms">
+        for index in 0..levels.size { <Tile index={index} on.choose={choose(index)}/> }
+      </div>
+    </dialog.Dialog>
+  }
+}
+
+view Tile(index: Int, on.choose) {
+  level = levels[index]
+
+  <button
+    class="plain"
+    class.current={index == play.level_index}
+    autofocus={index == play.level_index}
+    on.click={on.choose()}
+  >
+    <Snapshot level={level} frame={Frame.still(level.start())}/>
+    <span class="name">"{index + 1}. {level.name}"</span>
+    <Stars count={saved.best.stars(level)}/>
+  </button>
+}

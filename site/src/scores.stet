@@ -1,0 +1,31 @@
+// The fewest runs in which a player has solved each room, and the stars that those earn.
+import json { Json }
+import ./levels { Level }
+
+pub const most_stars = 3
+
+// Rooms go by name, so that scores stay with them if they're put in another order.
+pub data Scores { fewest_runs: Map<Text, Int> = Map() }
+Scores is Json
+
+pub fn Scores.record(edit self, name: Str, runs: Int) {
+  claim @fewest_runs.get(name) == min(runs, (old @fewest_runs).get(name) else runs)
+
+  // Playing again never costs anyone a score.
+  claim every room, before in old @fewest_runs {
+    @fewest_runs.get(room) is some(now) and now <= before
+  }
+
+  @fewest_runs[name] = min(runs, @fewest_runs.get(name) else runs)
+}
+
+pub fn Scores.stars(self, level: Level) -> Int {
+  runs = @fewest_runs.get(level.name) else return 0
+  stars_for(runs, level.par)
+}
+
+pub fn stars_for(runs: Int, par: Int) -> Int {
+  if runs <= par { most_stars } else if runs <= par + 2 { 2 } else { 1 }
+}
+
+expect [4, 5, 6, 7, 99].map(runs => stars_for(runs, 4)) == [3, 2, 2, 1, 1]

@@ -1,0 +1,38 @@
+// What the panel shows once she has the toy.
+import icons { Icon }
+import ./levels { levels }
+import ./play
+import ./saved
+import ./scores { most_stars, stars_for }
+
+// The rooms in order, going on from this one and round to it again.
+live coming_up = List.filled_by(levels.size, i => (play.level_index + 1 + i) % levels.size)
+live next_unsolved = @coming_up.first_where(i => saved.best.stars(levels[i]) == 0)
+live next_to_better = @coming_up.first_where(i => saved.best.stars(levels[i]) < most_stars)
+
+pub view Victory() {
+  <div class="victory">
+    <Stars count={stars_for(play.game.runs, play.level.par)}/>
+    if @next_unsolved is none { <h3>"That's every toy in the house!"</h3> }
+    <p>"You have {saved.total_stars} of {levels.size * most_stars} stars."</p>
+  </div>
+  if @next_unsolved is some(index) {
+    <Onward index={index} label="Next room"/>
+  } else if @next_to_better is some(index) {
+    <Onward index={index} label="Try for more stars"/>
+  } else {
+    <Onward index={@coming_up[0]} label="Keep cartwheeling"/>
+  }
+}
+
+view Onward(index: Int, label: Str) {
+  <button class="primary" autofocus on.click={play.open_level(index)}>{label}</button>
+}
+
+pub view Stars(count: Int) {
+  <span class="stars" role="img" aria-label={count.with_noun("star", "stars")}>
+    for number in 1..=most_stars {
+      <span class.earned={number <= count}><Icon name={icons.star}/></span>
+    }
+  </span>
+}

@@ -1,0 +1,92 @@
+import test_tabs { BrowserTab, css, wait }
+import ./page_helpers { choose_room, her_square, message, open_game, score }
+
+with test_tabs
+
+fn follow_hints(tab: BrowserTab) {
+  while tab.is_enabled("Hint") {
+    tab.press("h")
+    tab.press("enter")
+  }
+}
+
+test "a win at par earns three stars, which outlast a reload, as does the room" {
+  tab = open_game()
+  tab.click("3 cartwheels right")
+  expect message(tab)[1] == "That took 1 run, and it can't be done in fewer."
+  expect tab.name_of(css(".stars")) == "3 stars"
+  tab.click("Next room")
+  expect score(tab) == ["0", "2"] and tab.is_disabled("Undo")
+  tab.reload()
+  expect tab.is_visible("Room 2 of 12")
+  tab.click("Rooms")
+  expect tab.is_visible("3 of 36 stars")
+  expect tab.name_of(css(".rooms button:nth-child(1) .stars")) == "3 stars"
+  expect tab.name_of(css(".rooms button:nth-child(2) .stars")) == "0 stars"
+}
+
+test "a slower win earns fewer stars, and doesn't spoil a better score" {
+  tab = open_game()
+  choose_room(tab, 3)
+  follow_hints(tab)
+  tab.click("Start over")
+  tab.click("1 cartwheel right")
+  follow_hints(tab)
+  expect message(tab) == ["She got the rocket!", "That took 4 runs, but it can be done in 3."]
+  expect tab.name_of(css(".stars")) == "2 stars" and tab.count(css(".earned")) == 2
+  expect tab.is_visible("You have 3 of 36 stars.")
+}
+
+test "the hints lead through every room at par, to the ending" {
+  set_time_limit(120s)
+  tab = open_game()
+  for number in 1..=12 {
+    expect tab.is_visible("Room {number} of 12")
+    follow_hints(tab)
+    expect tab.is_visible("You have {3 * number} of 36 stars.")
+    expect tab.is_visible("That's every toy in the house!") == (number == 12)
+    tab.press("enter")
+  }
+
+  expect tab.is_visible("Room 1 of 12")
+}
+
+test "solving the last room first isn't the ending" {
+  tab = open_game()
+  choose_room(tab, 12)
+  follow_hints(tab)
+  tab.click("Next room")
+  expect tab.is_visible("Room 1 of 12")
+}
+
+test "choosing the room that's open keeps the runs so far" {
+  tab = open_game()
+  tab.click("1 cartwheel right")
+  choose_room(tab, 1)
+  expect score(tab) == ["1", "1"]
+}
+
+test "a smaller room can be chosen in mid-spin, or while aiming beyond its walls" {
+  tab = open_game(has_motion: true)
+  choose_room(tab, 12)
+  tab.click(each("3 cartwheels left", "3 cartwheels right"))
+  choose_room(tab, 2)
+  wait(1s)
+  expect her_square(tab) == "C1" and message(tab)[0] == "How many cartwheels?"
+}
+
+test "wins in two tabs are both kept" {
+  (first, second) = (open_game(), open_game())
+  choose_room(second, 2)
+  follow_hints(first)
+  follow_hints(second)
+  expect first.is_visible("Room 1 of 12") and first.is_visible("You have 6 of 36 stars.")
+}
+
+test "nonsense in the browser's storage starts a new game" {
+  tab = open_game()
+  for key in ["scores", "room"] { tab.store(:local, key, "\"The Attic\"") }
+  tab.reload()
+  tab.click("3 cartwheels right")
+  expect tab.is_visible("You have 3 of 36 stars.")
+}
