@@ -4,6 +4,7 @@ import ./controls { Tools, press_key }
 import ./levels { levels }
 import ./picker { Picker }
 import ./play
+import ./sound
 import ./stage { Stage }
 import ./panel { Panel }
 
@@ -11,6 +12,7 @@ view Page() {
   <main class="dark" on.keydown={press_key(event)}>
     <header>
       <h1><em>"Dizzy"</em> " After Cartwheels"</h1>
+      <sound.Switch/>
       <Picker/>
     </header>
     <Brief/>

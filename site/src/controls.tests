@@ -70,3 +70,11 @@ test "the page says so when the toy is out of reach for good" {
   tab.click("Undo")
   expect not tab.is_visible(warning) and tab.is_enabled("Hint")
 }
+
+test "sound stays off once it's turned off" {
+  tab = open_game()
+  expect tab.attribute("Sound", "aria-pressed") == "true"
+  tab.click("Sound")
+  tab.reload()
+  expect tab.attribute("Sound", "aria-pressed") == "false"
+}

@@ -5,6 +5,8 @@ import ./levels { levels }
 import ./saved
 import ./scene { Way }
 import ./solver { shortest_solution }
+import ./sound
+import ./tunes
 import ./frame { Frame }
 import ./run { Run, move_to, plan }
 import ./show { Beat }
@@ -81,6 +83,7 @@ pub fn go() {
   run = @game.play(move)
   if run.refusal is not none {
     @remark = :refused
+    sound.play(tunes.refusal)
     return
   }
 
@@ -98,6 +101,7 @@ action play_out(run: Run) {
 
   for beat in show.beats(run) {
     @replay = Replay { run, beat }
+    sound.play(tunes.for_beat(run, beat))
     await advance_beat(show.seconds_for(run, beat))
   }
 

@@ -4,6 +4,8 @@ import ./levels { levels }
 import ./play
 import ./saved
 import ./scores { most_stars, stars_for }
+import ./sound
+import ./tunes
 
 // The rooms in order, going on from this one and round to it again.
 live coming_up = List.filled_by(levels.size, i => (play.level_index + 1 + i) % levels.size)
@@ -11,6 +13,8 @@ live next_unsolved = @coming_up.first_where(i => saved.best.stars(levels[i]) == 
 live next_to_better = @coming_up.first_where(i => saved.best.stars(levels[i]) < most_stars)
 
 pub view Victory() {
+  task cheer { sound.play(tunes.fanfare) }
+
   <div class="victory">
     <Stars count={stars_for(play.game.runs, play.level.par)}/>
     if @next_unsolved is none { <h3>"That's every toy in the house!"</h3> }
