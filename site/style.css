@@ -44,11 +44,25 @@ button.primary { background: var(--gold); color: var(--night) }
 
 main > header { grid-area: title; display: flex; align-items: center; gap: 0.25rem }
 h1 { flex: 1; font-size: 1.1rem; line-height: 1.1 }
-h1 em { display: inline-block; rotate: -8deg; color: var(--gold); font-size: 2.2rem; font-style: normal }
+
+h1 em {
+  display: inline-block;
+  rotate: -8deg;
+  color: var(--gold);
+  font-size: 2.2rem;
+  font-style: normal;
+}
 
 .brief { grid-area: brief; display: grid; grid-template-columns: 1fr auto; gap: 0.3rem 1rem }
 .brief hgroup { display: block }
-.brief :is(hgroup p, dt) { color: var(--mist); font-size: 0.72rem; letter-spacing: 0.08em; text-transform: uppercase }
+
+.brief :is(hgroup p, dt) {
+  color: var(--mist);
+  font-size: 0.72rem;
+  letter-spacing: 0.08em;
+  text-transform: uppercase;
+}
+
 .brief :is(h2, dd) { font-size: 1.3rem; font-weight: 700; line-height: 1.3 }
 .score { display: flex; gap: 1rem; text-align: center }
 .tip { grid-column: 1 / -1; min-height: 2lh; color: var(--mist) }
@@ -78,15 +92,57 @@ h1 em { display: inline-block; rotate: -8deg; color: var(--gold); font-size: 2.2
   -webkit-tap-highlight-color: transparent;
 }
 
-.landings span { display: grid; place-items: center; width: min(2.6rem, 88%); aspect-ratio: 1; border-radius: 50% }
+.landings span {
+  display: grid;
+  place-items: center;
+  width: min(2.6rem, 88%);
+  aspect-ratio: 1;
+  border-radius: 50%;
+}
+
+.landings .again {
+  position: absolute;
+  bottom: 2.9rem;
+  padding: 0 0.5rem;
+  border-radius: 1rem;
+  background: var(--gold);
+  color: var(--night);
+  white-space: nowrap;
+}
+
 .landings .here { color: var(--gold); font-size: 1.3rem }
-.landings .count { background: var(--cream); color: var(--night); font-size: 1.15rem; font-weight: 700; transition: scale 0.15s }
+
+.landings .count {
+  background: var(--cream);
+  color: var(--night);
+  font-size: 1.15rem;
+  font-weight: 700;
+  transition: scale 0.15s;
+}
+
 .landings .aimed .count { background: var(--gold); scale: 1.15 }
-.landings .refused .count { background: none; box-shadow: inset 0 0 0 2px var(--haze); color: var(--mist); text-decoration: line-through }
+
+.landings .refused .count {
+  background: none;
+  box-shadow: inset 0 0 0 2px var(--haze);
+  color: var(--mist);
+  text-decoration: line-through;
+}
+
 .landings .refused.aimed .count { background: var(--coral); box-shadow: none; color: var(--night) }
 .landings :focus-visible span { outline: 2px solid var(--cream); outline-offset: 2px }
 
-.banner { position: absolute; inset: 9% 9% auto; width: fit-content; margin-inline: auto; padding: 0.6rem 1.2rem; border-radius: 18px; background: var(--night); text-align: center; pointer-events: none }
+.banner {
+  position: absolute;
+  inset: 9% 9% auto;
+  width: fit-content;
+  margin-inline: auto;
+  padding: 0.6rem 1.2rem;
+  border-radius: 18px;
+  background: var(--night);
+  text-align: center;
+  pointer-events: none;
+}
 
 @media (prefers-reduced-motion: no-preference) {
   .refusing canvas { animation: shake 0.35s }
@@ -99,26 +155,80 @@ h1 em { display: inline-block; rotate: -8deg; color: var(--gold); font-size: 2.2
 
 /* The panel */
 
-.panel { grid-area: panel; display: flex; flex-direction: column; gap: 0.7rem; padding: 1rem; border-radius: 18px; background: var(--dusk) }
+.panel {
+  grid-area: panel;
+  display: flex;
+  flex-direction: column;
+  gap: 0.7rem;
+  padding: 1rem;
+  border-radius: 18px;
+  background: var(--dusk);
+}
+
 .message h3 { font-size: 1.15rem }
 .message p { color: var(--mist) }
 .message .hint { color: var(--gold) }
 .message .danger { color: var(--coral) }
-.panel > button { margin-top: auto; min-height: 2.75rem; font-size: 1.05rem; font-weight: 700 }
+.panel > button { margin-top: auto }
+.panel button { min-height: 2.75rem; font-size: 1.05rem; font-weight: 700 }
 
 .prompt { margin-top: auto; color: var(--gold); text-align: center }
+.keys { margin-top: auto; color: var(--mist); text-align: center }
+.keys kbd kbd { margin-inline: 0.1rem; border: none; background: var(--haze); color: var(--cream) }
 @media (pointer: coarse) { .for-mouse { display: none } }
 @media not (pointer: coarse) { .for-touch { display: none } }
 
-.rules { display: grid; gap: 1.1rem; margin: 0.5rem 0 0; padding: 0; list-style: none }
-.rules li { display: grid; grid-template-columns: auto 1fr; gap: 0.8rem; align-items: center; margin: 0 }
-.rules svg { box-sizing: content-box; width: 1.5rem; height: 1.5rem; padding: 0.55rem; border-radius: 50%; background: var(--haze); color: var(--gold) }
+.rules {
+  display: grid;
+  gap: clamp(0.5rem, 8dvh - 2.5rem, 1.6rem);
+  margin: 0.5rem 0 0;
+  padding: 0;
+  list-style: none;
+}
+
+.rules li {
+  display: grid;
+  grid-template-columns: auto 1fr;
+  gap: 0.8rem;
+  align-items: center;
+  margin: 0;
+}
+
+.rules svg {
+  box-sizing: content-box;
+  width: 1.5rem;
+  height: 1.5rem;
+  padding: 0.55rem;
+  border-radius: 50%;
+  background: var(--haze);
+  color: var(--gold);
+}
 
 /* The pictures shrink in a short window, so that the button under them stays in sight. */
-.forecast { --across: 2; display: grid; grid-template-columns: repeat(var(--across), 1fr); gap: 0.4rem; align-self: center; width: clamp(12rem, 100dvh - 28rem, 100%); margin: 0; padding: 0; list-style: none }
-.forecast.single { --across: 1 }
+.forecast {
+  --across: 2;
+  display: grid;
+  grid-template-columns: repeat(var(--across), 1fr);
+  gap: 0.4rem;
+  align-self: center;
+  width: clamp(12rem, 100dvh - 29rem, 100%);
+  margin: 0;
+  padding: 0;
+  list-style: none;
+}
+
+.forecast.single { --across: 1; width: clamp(12rem, 100dvh - 27.5rem, 100%) }
 .forecast.long { --across: 3 }
-.forecast li { min-width: 0; margin: 0; border-radius: 8px; color: var(--mist); font-size: 0.8rem; text-align: center }
+
+.forecast li {
+  min-width: 0;
+  margin: 0;
+  border-radius: 8px;
+  color: var(--mist);
+  font-size: 0.8rem;
+  text-align: center;
+}
+
 .forecast .current { background: var(--gold); color: var(--night) }
 .forecast .danger { color: var(--coral) }
 
@@ -128,6 +238,7 @@ h1 em { display: inline-block; rotate: -8deg; color: var(--gold); font-size: 2.2
 
 .victory { display: grid; flex: 1; gap: 0.75rem; align-content: center; text-align: center }
 .victory .stars { font-size: clamp(2.5rem, 6vw, 4.5rem) }
+.victory button { margin-top: 0.5rem }
 .victory p { color: var(--mist) }
 
 @media (prefers-reduced-motion: no-preference) {
@@ -145,11 +256,27 @@ h1 em { display: inline-block; rotate: -8deg; color: var(--gold); font-size: 2.2
 
 /* The list of rooms */
 
-dialog.picker { width: min(64rem, 100vw - 1.5rem); max-width: none; background: var(--dusk); color: var(--cream) }
+dialog.picker {
+  width: min(64rem, 100vw - 1.5rem);
+  max-width: none;
+  background: var(--dusk);
+  color: var(--cream);
+}
+
 .picker header { display: flex; align-items: center; gap: 1rem }
-.picker header p { flex: 1; color: var(--gold) }
+.picker header p { color: var(--gold) }
 .rooms { display: grid; grid-template-columns: repeat(auto-fill, minmax(9rem, 1fr)); gap: 0.4rem }
-.rooms button { display: grid; grid-template-columns: 100%; gap: 0.2rem; align-content: start; padding: 0.4rem; border-radius: 12px; text-align: center }
+
+.rooms button {
+  display: grid;
+  grid-template-columns: 100%;
+  gap: 0.2rem;
+  align-content: start;
+  padding: 0.4rem;
+  border-radius: 12px;
+  text-align: center;
+}
+
 .rooms button:is(:hover, .current) { background: var(--night) }
 .rooms .name { font-size: 0.8rem; white-space: normal }
 
@@ -162,5 +289,8 @@ dialog.picker { width: min(64rem, 100vw - 1.5rem); max-width: none; background: 
     padding: 0.75rem;
   }
 
+  h1 { font-size: 0.95rem }
+  h1 em { font-size: 1.7rem }
+  .panel { padding: 0.75rem }
   .panel .forecast { --across: 3; width: 100% }
 }

@@ -28,8 +28,9 @@ test "a run that would drop something on her is refused, with the reason" {
   expect message(tab)
     == ["6 cartwheels right: refused!", "A cushion would fall on her in quarter 1."]
   expect tab.name_of(css("#room")) == before and score(tab) == ["0", "1"]
+  expect tab.texts(css(".banner")) == ["A cushion would fall on her in quarter 1."]
   tab.hover("1 cartwheel right")
-  expect message(tab)[0] == "1 cartwheel right"
+  expect message(tab)[0] == "1 cartwheel right" and tab.count(css(".banner")) == 0
 }
 
 test "a finger's first tap on a column aims, and its second goes" {
@@ -78,4 +79,20 @@ test "a run is refused if something is in her way, or would be turned onto her" 
   tab.click("3 cartwheels right")
   expect message(tab)[1] == "The armchair would swing into her in quarter 1."
   expect score(tab) == ["0", "2"]
+}
+
+test "the page fits a phone, and the whole of it fits a small laptop" {
+  tab = open_game()
+  choose_room(tab, 12)
+  tab.resize(340, 640)
+  expect not tab.overflows_horizontally(css("html"))
+  tab.resize(1366, 680)
+  tab.click("Hint")
+  tools = tab.bounding_box(css(".tools"))
+  expect tools.y + tools.height <= 680.0
+}
+
+test "clicking and typing at random breaks nothing" {
+  set_time_limit(120s)
+  open_game(has_motion: each(false, true)).run_random_steps(40)
 }

@@ -40,7 +40,7 @@ pub const levels: List<Level> = [
       """,
   },
   Level {
-    name: "The Wrong Way First",
+    name: "Wrong Way First",
     toy: :duck,
     par: 2,
     hue: 190,
@@ -178,7 +178,7 @@ pub const levels: List<Level> = [
       """,
   },
   Level {
-    name: "The Leaning Tower",
+    name: "Leaning Tower",
     toy: :boat,
     par: 5,
     hue: 50,

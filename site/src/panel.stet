@@ -1,5 +1,6 @@
 // The panel beside the room, which says what's happening or what would.
 import icons { Icon }
+import widgets/shortcuts { KeyCaps }
 import ./forecast { Forecast }
 import ./play
 import ./victory { Victory }
@@ -15,7 +16,6 @@ pub view Panel() {
       <Forecast run={run}/>
       if run.refusal is none {
         <p class="prompt for-mouse">"Click, or press Enter, to go."</p>
-        <p class="prompt for-touch">"Tap the column again to go."</p>
       }
     } else if play.is_won {
       <Victory/>
@@ -66,4 +66,7 @@ view Rules() {
       "Get her beside the toy's shelf, or on top of it, in as few runs as you can."
     </li>
   </ul>
+  <p class="keys for-mouse">
+    <KeyCaps keys="left"/> <KeyCaps keys="right"/> " to aim, and " <KeyCaps keys="enter"/> " to go"
+  </p>
 }

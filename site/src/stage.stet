@@ -25,12 +25,19 @@ pub view Stage() {
     >
       for column, run in play.runs key column { <Landing column={column} run={run}/> }
     </div>
-    if play.is_stuck {
-      <p class="banner" role="alert">
-        "She can't reach the {play.level.toy.name} from here. Undo, or start over."
-      </p>
-    }
+    <Warning/>
   </div>
+}
+
+// This is over the room because on a phone the panel may be out of sight.
+view Warning() {
+  if play.remark == :refused and play.aimed_run is some(run) {
+    <p class="banner" role="alert">{wording.describe(run)}</p>
+  } else if play.is_stuck {
+    <p class="banner" role="alert">
+      "She can't reach the {play.level.toy.name} from here. Undo, or start over."
+    </p>
+  }
 }
 
 // A key takes the run that's being shown, even if the pointer has aimed away from the focus.
@@ -63,6 +70,9 @@ view Landing(column: Int, run: Run?) {
     on.click={press()}
   >
     if run is some(planned) {
+      if play.aim == column and planned.refusal is none {
+        <small class="again for-touch">"Tap again"</small>
+      }
       <span class="count">"{planned.move.count}"</span>
     } else {
       <span class="here"><Icon name={icons.footprints}/></span>

@@ -19,14 +19,14 @@ pub view Victory() {
     <Stars count={stars_for(play.game.runs, play.level.par)}/>
     if @next_unsolved is none { <h3>"That's every toy in the house!"</h3> }
     <p>"You have {saved.total_stars} of {levels.size * most_stars} stars."</p>
+    if @next_unsolved is some(index) {
+      <Onward index={index} label="Next room"/>
+    } else if @next_to_better is some(index) {
+      <Onward index={index} label="Try for more stars"/>
+    } else {
+      <Onward index={@coming_up[0]} label="Keep cartwheeling"/>
+    }
   </div>
-  if @next_unsolved is some(index) {
-    <Onward index={index} label="Next room"/>
-  } else if @next_to_better is some(index) {
-    <Onward index={index} label="Try for more stars"/>
-  } else {
-    <Onward index={@coming_up[0]} label="Keep cartwheeling"/>
-  }
 }
 
 view Onward(index: Int, label: Str) {
