@@ -19,6 +19,9 @@ pub table Kind | label: Str        | is_loose: Bool {
 pub data Piece { kind: Kind, cells: List<Cell> }
 
 pub fn Piece.turned(self, size: Int, spin: Spin) -> Piece {
+  claim result.kind == @kind and result.cells.size == @cells.size
+  claim every k in 0..@cells.size { result.cells[k] == @cells[k].turned(size, spin) }
+
   Piece { kind: @kind, cells: @cells.map(cell => cell.turned(size, spin)) }
 }
 

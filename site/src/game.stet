@@ -17,6 +17,10 @@ pub fn Game.play(edit self, move: Move) -> Run {
     identical(self, old self)
   }
 
+  // Whatever the move, nothing ends up in her square, and no furniture is lost.
+  claim every piece in @scene.room.pieces { not piece.cells.has(@scene.child) }
+  claim @scene.room.pieces.size == old @scene.room.pieces.size
+
   planned = plan(@scene, move)
   if planned.refusal is none {
     @scene = planned.end()

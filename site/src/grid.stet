@@ -17,6 +17,11 @@ pub table Spin  | sign: Int {
 
 // Where this square is after a room that's `size` squares wide has turned a quarter.
 pub fn Cell.turned(self, size: Int, spin: Spin) -> Cell {
+  // Measured in half squares from the middle of the room, this is a rotation by a right angle.
+  spec span = size - 1
+  claim 2 * result.x - span == spin.sign * (2 * @y - span)
+  claim 2 * result.y - span == -spin.sign * (2 * @x - span)
+
   match spin {
     :clockwise => Cell { x: @y, y: size - 1 - @x }
     :anticlockwise => Cell { x: size - 1 - @y, y: @x }

@@ -45,6 +45,8 @@ pub fn plan(start: Scene, move: Move) -> Run {
       and result.quarters[i - 1].is_safe_to_turn(spin)
   }
 
+  claim result.end().room.pieces.size == start.room.pieces.size
+
   // A run is only refused for a reason that's true.
   claim if result.refusal is some(:hit(_)) {
     result.quarters.size <= move.count and not result.end().is_safe_to_turn(spin)

@@ -41,6 +41,11 @@ pub fn Scene.cartwheel(self, way: Way) -> Scene? {
     next.room == @room and next.child.x == @child.x + way.step and next.child.y <= @child.y + 1
   }
 
+  // She's only ever stopped by something that's straight in front of her.
+  claim if result is none {
+    not @room.is_free(Cell { x: @child.x + way.step, y: @child.y })
+  }
+
   ahead = Cell { x: @child.x + way.step, y: @child.y }
   if @room.is_free(ahead) { return Scene { room: @room, child: footing(@room, ahead) } }
   if not @room.is_free(@child.above()) or not @room.is_free(ahead.above()) { return none }
