@@ -83,7 +83,7 @@ test "a run is refused if something is in her way, or would be turned onto her" 
 
 test "the page fits a phone, and the whole of it fits a small laptop" {
   tab = open_game()
-  choose_room(tab, 12)
+  choose_room(tab, 17)
   tab.resize(340, 640)
   expect not tab.overflows_horizontally(css("html"))
   tab.resize(1366, 680)

@@ -142,6 +142,23 @@ pub const levels: List<Level> = [
       """,
   },
   Level {
+    name: "Bare Necessities",
+    toy: :rocket,
+    par: 4,
+    hue: 5,
+    window: -2.0,
+    tip: "There are only four things to climb, so the cupboards will have to help.",
+    picture: """
+      .......
+      ....c..
+      ....*..
+      ......#
+      .......
+      ...#.K.
+      d.@..Kb
+      """,
+  },
+  Level {
     name: "Moving Day",
     toy: :duck,
     par: 4,
@@ -178,6 +195,24 @@ pub const levels: List<Level> = [
       """,
   },
   Level {
+    name: "Story Time",
+    toy: :teddy,
+    par: 5,
+    hue: 235,
+    window: -2.0,
+    tip: "She can drop from any height, so a run may go over a pile as well as up it.",
+    picture: """
+      ........
+      ........
+      ......*.
+      ........
+      ..#.....
+      ...#b...
+      .K..bA..
+      cK..AAc@
+      """,
+  },
+  Level {
     name: "Leaning Tower",
     toy: :boat,
     par: 5,
@@ -193,6 +228,25 @@ pub const levels: List<Level> = [
       .......K
       .......S
       cb@..SSS
+      """,
+  },
+  Level {
+    name: "Pillow Fight",
+    toy: :duck,
+    par: 5,
+    hue: 330,
+    window: 2.0,
+    tip: "Small things settle into stairs by themselves. Big things get in the way.",
+    picture: """
+      .........
+      .........
+      .c.......
+      .*.......
+      #........
+      .........
+      .....#...
+      bd....S.b
+      MMMcc@SSS
       """,
   },
   Level {
@@ -214,6 +268,43 @@ pub const levels: List<Level> = [
       """,
   },
   Level {
+    name: "Topsy-Turvy",
+    toy: :rabbit,
+    par: 6,
+    hue: 120,
+    window: 2.5,
+    tip: "The toy's shelf catches furniture, just as a cupboard does.",
+    picture: """
+      ........
+      ........
+      .*..#...
+      ........
+      ........
+      b...#...
+      b......S
+      cccd@SSS
+      """,
+  },
+  Level {
+    name: "The Long Way",
+    toy: :boat,
+    par: 6,
+    hue: 28,
+    window: -2.0,
+    tip: "A run that seems to lead away from the toy may be fetching a step.",
+    picture: """
+      .........
+      .........
+      .....##..
+      .........
+      .*.......
+      ...##....
+      ..b......
+      ..cdcSc..
+      ..BBbSSS@
+      """,
+  },
+  Level {
     name: "Floor Routine",
     toy: :rocket,
     par: 6,
@@ -230,6 +321,24 @@ pub const levels: List<Level> = [
       ....#...c
       .bA.....S
       dAAc.@SSS
+      """,
+  },
+  Level {
+    name: "Perfect Ten",
+    toy: :robot,
+    par: 7,
+    hue: 255,
+    window: 0.0,
+    tip: "Seven runs, and not one to spare.",
+    picture: """
+      ........
+      ..#.....
+      .....*..
+      ........
+      ..#.....
+      d..#....
+      cA......
+      AAc.bBB@
       """,
   },
 ]

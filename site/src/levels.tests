@@ -1,3 +1,4 @@
+import ./furniture { Kind }
 import ./game { Game }
 import ./solver { shortest_solution }
 
@@ -23,3 +24,27 @@ test "each room starts with her on the floor, and one toy at least three squares
   [shelf] = scene.room.pieces.filter(piece => piece.kind == :toy_shelf) else panic("not one toy")
   expect scene.child.y == 0 and shelf.cells[0].y >= 3
 }
+
+// The shapes that the art is drawn for, as the number of squares in each row from the bottom up.
+fn drawn_rows(kind: Kind) -> List<Int> {
+  match kind {
+    :sofa => [3, 1]
+    :armchair => [2, 1]
+    :dresser => [2, 2]
+    :mattress => [3]
+    :bookcase => [1, 1]
+    :atlas => [2]
+    else => [1]
+  }
+}
+
+test "each piece is the size that it's drawn" {
+  for piece in levels[each(0..levels.size)].start().room.pieces {
+    rows = List.filled_by(9, up => piece.cells.count(cell => cell.y == piece.cells[0].y + up))
+    drawn = drawn_rows(piece.kind)
+    expect rows[..drawn.size] == drawn and piece.cells.size == drawn.sum()
+  }
+}
+
+// Scores are saved by name.
+expect Set.of(levels.map(level => level.name)).size == levels.size

@@ -18,9 +18,9 @@ test "a win at par earns three stars, which outlast a reload, as does the room" 
   tab.click("Next room")
   expect score(tab) == ["0", "2"] and tab.is_disabled("Undo")
   tab.reload()
-  expect tab.is_visible("Room 2 of 12")
+  expect tab.is_visible("Room 2 of 18")
   tab.click("Rooms")
-  expect tab.is_visible("3 of 36 stars")
+  expect tab.is_visible("3 of 54 stars")
   expect tab.name_of(css(".rooms button:nth-child(1) .stars")) == "3 stars"
   expect tab.name_of(css(".rooms button:nth-child(2) .stars")) == "0 stars"
 }
@@ -34,29 +34,29 @@ test "a slower win earns fewer stars, and doesn't spoil a better score" {
   follow_hints(tab)
   expect message(tab) == ["She got the rocket!", "That took 4 runs, but it can be done in 3."]
   expect tab.name_of(css(".stars")) == "2 stars" and tab.count(css(".earned")) == 2
-  expect tab.is_visible("You have 3 of 36 stars.")
+  expect tab.is_visible("You have 3 of 54 stars.")
 }
 
 test "the hints lead through every room at par, to the ending" {
-  set_time_limit(120s)
+  set_time_limit(240s)
   tab = open_game()
-  for number in 1..=12 {
-    expect tab.is_visible("Room {number} of 12")
+  for number in 1..=18 {
+    expect tab.is_visible("Room {number} of 18")
     follow_hints(tab)
-    expect tab.is_visible("You have {3 * number} of 36 stars.")
-    expect tab.is_visible("That's every toy in the house!") == (number == 12)
+    expect tab.is_visible("You have {3 * number} of 54 stars.")
+    expect tab.is_visible("That's every toy in the house!") == (number == 18)
     tab.press("enter")
   }
 
-  expect tab.is_visible("Room 1 of 12")
+  expect tab.is_visible("Room 1 of 18")
 }
 
 test "solving the last room first isn't the ending" {
   tab = open_game()
-  choose_room(tab, 12)
+  choose_room(tab, 18)
   follow_hints(tab)
   tab.click("Next room")
-  expect tab.is_visible("Room 1 of 12")
+  expect tab.is_visible("Room 1 of 18")
 }
 
 test "choosing the room that's open keeps the runs so far" {
@@ -68,7 +68,7 @@ test "choosing the room that's open keeps the runs so far" {
 
 test "a smaller room can be chosen in mid-spin, or while aiming beyond its walls" {
   tab = open_game(has_motion: true)
-  choose_room(tab, 12)
+  choose_room(tab, 17)
   tab.click(each("3 cartwheels left", "3 cartwheels right"))
   choose_room(tab, 2)
   wait(1s)
@@ -80,7 +80,7 @@ test "wins in two tabs are both kept" {
   choose_room(second, 2)
   follow_hints(first)
   follow_hints(second)
-  expect first.is_visible("Room 1 of 12") and first.is_visible("You have 6 of 36 stars.")
+  expect first.is_visible("Room 1 of 18") and first.is_visible("You have 6 of 54 stars.")
 }
 
 test "nonsense in the browser's storage starts a new game" {
@@ -88,5 +88,5 @@ test "nonsense in the browser's storage starts a new game" {
   for key in ["scores", "room"] { tab.store(:local, key, "\"The Attic\"") }
   tab.reload()
   tab.click("3 cartwheels right")
-  expect tab.is_visible("You have 3 of 36 stars.")
+  expect tab.is_visible("You have 3 of 54 stars.")
 }
