@@ -1,10 +1,10 @@
 // Reads the canvases back, a square at a time, and compares them with pictures worked out by hand.
 import test_tabs { BrowserTab, TestColor, css, wait }
-import ./page_helpers { open_game }
+import ./page_helpers { choose_room, open_game }
 
 with test_tabs
 
-// The first room is seven squares wide. A square's middle has whole numbers, from the bottom left.
+// These rooms are seven squares wide. A square's middle has whole numbers, from the bottom left.
 fn color_in(tab: BrowserTab, canvas: Str, x: F64, y: F64) -> TestColor {
   width = tab.bounding_box(canvas).width
   square = width * 0.88 / 7.0
@@ -76,4 +76,33 @@ test "each button is under the column that she'd land in" {
   tab.hover("2 cartwheels right")
   wait(200ms)
   expect color_in(tab, css("#room"), 2.38, 2.0) == TestColor { r: 255, g: 255, b: 255, a: 255 }
+}
+
+test "a sofa that faces the other way is drawn that way round" {
+  tab = open_game()
+  choose_room(tab, 3)
+  expect read_back(tab, css("#room")) == "....... ....... ..#.... ....... ....#.. ...##.. @######"
+}
+
+const floorboards = TestColor { r: 185, g: 116, b: 63, a: 255 }
+
+test "going right swings the floor up through the bottom right, to be the right wall" {
+  tab = open_game(has_motion: true)
+  tab.click("1 cartwheel right")
+  wait(200ms)
+  expect color_in(tab, css("#room"), 3.3, -0.62) == floorboards
+
+  // A corner of the canvas is bare only while the room is tilted, so this steps a frame at a time.
+  for _ in 0..30 {
+    if color_in(tab, css("#room"), 6.0, 6.0).a == 0 { break }
+    wait(100ms)
+  }
+
+  expect color_in(tab, css("#room"), 6.0, 6.0).a == 0
+  expect List.filled_by(25, i => F64(i) / 10.0).any(out => {
+    color_in(tab, css("#room"), 4.3 + out, 2.0 - out) == floorboards
+  })
+
+  wait(2s)
+  expect color_in(tab, css("#room"), 6.62, 3.3) == floorboards
 }
