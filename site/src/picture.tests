@@ -106,3 +106,9 @@ test "going right swings the floor up through the bottom right, to be the right 
   wait(2s)
   expect color_in(tab, css("#room"), 6.62, 3.3) == floorboards
 }
+
+test "a refused run's last picture has the furniture in the air, just over her head" {
+  tab = open_game()
+  tab.hover("5 cartwheels right")
+  expect read_back(tab, quarter(2)) == "....... ....... ....... ..#.... ...#### ....##. .....@#"
+}
