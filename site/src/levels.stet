@@ -272,17 +272,17 @@ pub const levels: List<Level> = [
     toy: :rabbit,
     par: 6,
     hue: 120,
-    window: 2.5,
+    window: 0.5,
     tip: "The toy's shelf catches furniture, just as a cupboard does.",
     picture: """
       ........
       ........
-      .*..#...
+      .*.....c
+      .......#
       ........
-      ........
-      b...#...
-      b......S
-      cccd@SSS
+      .....#..
+      ..Sc...d
+      cbSSS@.b
       """,
   },
   Level {
@@ -290,18 +290,18 @@ pub const levels: List<Level> = [
     toy: :boat,
     par: 6,
     hue: 28,
-    window: -2.0,
+    window: 0.0,
     tip: "A run that seems to lead away from the toy may be fetching a step.",
     picture: """
       .........
+      ..#......
+      ......#..
+      .......*.
       .........
-      .....##..
       .........
-      .*.......
-      ...##....
-      ..b......
-      ..cdcSc..
-      ..BBbSSS@
+      ...#.....
+      cA...S.bc
+      AAc@bSSSd
       """,
   },
   Level {

@@ -1,5 +1,6 @@
 import ./furniture { Kind }
 import ./game { Game }
+import ./run { move_to, plan }
 import ./solver { shortest_solution }
 
 fn stands_on_furniture(scene: Scene) -> Bool {
@@ -48,3 +49,16 @@ test "each piece is the size that it's drawn" {
 
 // Scores are saved by name.
 expect Set.of(levels.map(level => level.name)).size == levels.size
+
+test "no room has so many scenes that searching them all would freeze the page" {
+  var waiting: List<Scene> = [levels[each(0..levels.size)].start()], seen = Set<Text>()
+  while waiting.pop() is some(scene) {
+    if seen.has(layout.print(scene)) { continue }
+    seen.add(layout.print(scene))
+    expect seen.size <= 300
+    for column in 0..scene.room.size {
+      run = plan(scene, move_to(scene, column) else continue)
+      if run.refusal is none and not run.gets_toy() { waiting.push(run.end()) }
+    }
+  }
+}

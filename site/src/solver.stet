@@ -4,6 +4,7 @@ import ./run { Move, move_to, plan }
 import ./scene { Scene }
 
 // Searches breadth first. Returns none if the toy can't be reached from here at all.
+// The page waits for this, so levels.tests limits how many scenes a room may have.
 pub fn shortest_solution(start: Scene) -> List<Move>? {
   var seen = Set<Text>(), waiting = Deque<(Scene, List<Move>)>()
   seen.add(layout.print(start))
