@@ -15,7 +15,7 @@ pub view Panel() {
     } else if play.aimed_run is some(run) {
       <Forecast run={run}/>
       if run.refusal is none {
-        <p class="prompt for-mouse">"Click, or press Enter, to go."</p>
+        <p class="prompt for-mouse">"Click the gold number to go."</p>
       }
     } else if play.is_won {
       <Victory/>
