@@ -2,11 +2,11 @@
 import widgets/tooltips
 import ./controls { Tools, press_key }
 import ./levels { levels }
+import ./panel { Panel }
 import ./picker { Picker }
 import ./play
 import ./sound
 import ./stage { Stage }
-import ./panel { Panel }
 
 view Page() {
   <main class="dark" on.keydown={press_key(event)}>

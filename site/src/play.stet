@@ -1,15 +1,15 @@
 // The state of the game in hand, and the things that a player can do to it.
 import extra/undo
+import ./frame { Frame }
 import ./game { Game }
 import ./levels { levels }
+import ./run { Run, move_to, plan }
 import ./saved
 import ./scene { Way }
+import ./show { Beat }
 import ./solver { shortest_solution }
 import ./sound
 import ./tunes
-import ./frame { Frame }
-import ./run { Run, move_to, plan }
-import ./show { Beat }
 
 pub type Remark = hinted | refused
 pub data Replay { run: Run, beat: Beat }

@@ -1,14 +1,14 @@
 // Puts the room and all that's in it together, on a square canvas of any size.
 import browser
 import math { tau }
+import ../frame { Frame, time_to_fall }
 import ../furniture { Piece }
 import ../levels { Level }
-import ../frame { Frame, time_to_fall }
 import ./child { draw_child }
-import ./toys { draw_toy }
 import ./effects { draw_dizziness, draw_dust, draw_warning }
 import ./pieces { draw_piece }
 import ./shapes { Pen, placed }
+import ./toys { draw_toy }
 import ./walls { draw_walls }
 
 // How much of the canvas's width is inside the room. style.css lines the columns up with this.
