@@ -73,6 +73,7 @@ pub fn Room.settled(self) -> Room {
 
   var room = self
   loop {
+    // Many falls of one square add up to one straight fall for each piece.
     invariant room.fell_from(self)
     decreases total_height(room.pieces)
 
