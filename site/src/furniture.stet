@@ -45,6 +45,18 @@ pub spec fn is_held_up(pieces: [Piece], index: Int) -> Bool {
   }
 }
 
+// `group` marks some of the pieces. They're all loose, and under them is only air or each other.
+pub spec fn can_fall_together(pieces: [Piece], group: [Bool]) -> Bool {
+  group.size == pieces.size and every i in 0..pieces.size {
+    if group[i] {
+      pieces[i].kind.is_loose and every cell in pieces[i].cells {
+        cell.y > 0
+          and every j in 0..pieces.size { group[j] or not pieces[j].cells.has(cell.below()) }
+      }
+    }
+  }
+}
+
 // `after` is the same piece, moved straight down in one piece if it's loose, or not moved at all.
 pub spec fn fell_straight(before: Piece, after: Piece) -> Bool {
   after.kind == before.kind

@@ -1,5 +1,5 @@
 // A square room that turns a quarter at a time, and whose furniture then falls.
-import ./furniture { Piece, fell_straight, fits, is_held_up }
+import ./furniture { Piece, can_fall_together, fell_straight, fits, is_held_up }
 import ./grid { Cell, Spin }
 
 pub type Room {
@@ -51,8 +51,19 @@ pub fn Room.turned(self, spin: Spin) -> Room {
   }
 }
 
+// Nothing can fall, alone or with others, so pieces can't hold each other up in mid-air.
 pub spec fn Room.is_settled(self) -> Bool {
-  every i in 0..@pieces.size { is_held_up(@pieces, i) }
+  every group: List<Bool> {
+    if can_fall_together(@pieces, group) { not group.has(true) }
+  }
+}
+
+pub proof fn each_settled_piece_is_held_up(room: Room, index: Int) {
+  require room.is_settled() and 0 <= index < room.pieces.size
+  claim is_held_up(room.pieces, index)
+
+  alone = range_list(0, room.pieces.size).map(i => i == index)
+  prove alone[index] and not can_fall_together(room.pieces, alone)
 }
 
 // Nothing was lost, added, bent or moved, except by falling.
@@ -77,32 +88,71 @@ pub fn Room.settled(self) -> Room {
     invariant room.fell_from(self)
     decreases total_height(room.pieces)
 
-    index = room.next_to_fall() else return room
-    room.lower(index)
+    group = room.unsupported()
+    if not group.has(true) { return room }
+    room.lower(group)
   }
 }
 
-fn Room.next_to_fall(self) -> Int? {
-  claim if result is some(i) {
-    0 <= i < @pieces.size and not is_held_up(@pieces, i)
-  } else {
-    @is_settled()
-  }
+// Marks all that can fall. It starts with everything loose, and strikes out whatever is on the
+// floor or on an unmarked piece.
+fn Room.unsupported(self) -> List<Bool> {
+  claim can_fall_together(@pieces, result) and @has_all_that_can_fall(result)
 
-  for i, piece in @pieces {
-    if piece.kind.is_loose
-        and piece.cells.all(cell => cell.y > 0 and not is_taken(@pieces, cell.below(), i)) {
-      return i
+  var group = @pieces.map(piece => piece.kind.is_loose)
+  loop {
+    invariant @has_all_that_can_fall(group)
+    decreases group.count(is_marked => is_marked)
+
+    spec before = group.count(is_marked => is_marked)
+    var has_changed = false
+    for i, piece in @pieces {
+      invariant @has_all_that_can_fall(group)
+      invariant group.count(is_marked => is_marked) <= before - Int(has_changed)
+      invariant has_changed or every k in 0..i { not (group[k] and @is_caught(@pieces[k], group)) }
+
+      if group[i] and @is_caught(piece, group) {
+        group[i] = false
+        has_changed = true
+      }
+    }
+
+    if not has_changed { return group }
+  }
+}
+
+spec fn Room.has_all_that_can_fall(self, marked: [Bool]) -> Bool {
+  marked.size == @pieces.size and every group: List<Bool> {
+    if can_fall_together(@pieces, group) {
+      every i in 0..group.size { marked[i] or not group[i] }
     }
   }
-
-  none
 }
 
-fn Room.lower(edit self, index: Int) {
-  proved require 0 <= index < @pieces.size and not is_held_up(@pieces, index)
+// Whether some part of the piece is on the floor, or on a piece that's outside the group.
+fn Room.is_caught(self, piece: Piece, group: [Bool]) -> Bool {
+  proved require group.size == @pieces.size
+
+  piece.cells.any(cell => cell.y <= 0 or @holds_up(group, cell.below()))
+}
+
+// Whether a piece that's outside the group is in this square.
+fn Room.holds_up(self, group: [Bool], cell: Cell) -> Bool {
+  proved require group.size == @pieces.size
+  claim result == any j in 0..@pieces.size { not group[j] and @pieces[j].cells.has(cell) }
+
+  for j, piece in @pieces {
+    if not group[j] and piece.cells.has(cell) { return true }
+  }
+
+  false
+}
+
+fn Room.lower(edit self, group: [Bool]) {
+  proved require can_fall_together(@pieces, group) and group.has(true)
   claim @fell_from(old self)
   claim 0 <= total_height(@pieces) < total_height(old @pieces)
 
-  @pieces[index] = @pieces[index].lowered()
+  @pieces =
+    List.filled_by(group.size, i => if group[i] { @pieces[i].lowered() } else { @pieces[i] })
 }

@@ -27,3 +27,15 @@ test "a stack falls together, whichever piece is listed first" {
   room = room_of([piece(:drum, [(0, 3)]), piece(:books, [(0, 2)])])
   expect room.settled().pieces == [piece(:drum, [(0, 1)]), piece(:books, [(0, 0)])]
 }
+
+fn hook(left: Int, bottom: Int) -> Piece {
+  piece(:sofa, [(0, 0), (1, 0), (1, 1), (1, 2), (0, 2)].map(((x, y)) => (left + x, bottom + y)))
+}
+
+test "pieces that each rest on the other fall together, until one of them is caught" {
+  cupboard = piece(:cupboard, [(0, 1)])
+  expect room_of([hook(1, 1), piece(:atlas, [(0, 2), (1, 2)])]).settled().pieces
+    == [hook(1, 0), piece(:atlas, [(0, 1), (1, 1)])]
+  caught = room_of([hook(1, 1), piece(:atlas, [(0, 2), (1, 2)]), cupboard])
+  expect caught.settled() == caught
+}

@@ -45,3 +45,8 @@ test "reaching the toy doesn't excuse a run that would drop something on her" {
   expect further.landing().can_reach_toy() and further.refusal is some(:hit(_))
   expect not further.gets_toy()
 }
+
+test "a sofa with books inside it doesn't hang from the ceiling" {
+  run = going_right("...... ...... ..*... ...... ...SbS @..SSS", 1)
+  expect picture_of(run.end()) == "...... ...... ...... ..*.SS ....bS .@..SS"
+}
