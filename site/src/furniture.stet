@@ -68,3 +68,19 @@ pub spec fn fell_straight(before: Piece, after: Piece) -> Bool {
         and (if before.kind.is_loose { drop >= 0 } else { drop == 0 })
     }
 }
+
+// In each column, what was underneath is still underneath. So nothing has fallen through anything.
+pub spec fn keeps_order(before: [Piece], after: [Piece]) -> Bool {
+  require before.size == after.size
+  require every i in 0..before.size { before[i].cells.size == after[i].cells.size }
+
+  every i in 0..before.size {
+    every j in 0..before.size {
+      every k, upper in before[i].cells {
+        every l, lower in before[j].cells {
+          if upper.x == lower.x and upper.y > lower.y { after[i].cells[k].y > after[j].cells[l].y }
+        }
+      }
+    }
+  }
+}

@@ -1,6 +1,8 @@
 // A square room that turns a quarter at a time, and whose furniture then falls.
-import ./furniture { Piece, can_fall_together, fell_straight, fits, is_held_up }
+import ./furniture { Piece, can_fall_together, fell_straight, fits, is_held_up, keeps_order }
 import ./grid { Cell, Spin }
+
+part proofs/room
 
 pub type Room {
   pub readonly size: Int,
@@ -58,20 +60,20 @@ pub spec fn Room.is_settled(self) -> Bool {
   }
 }
 
-pub proof fn each_settled_piece_is_held_up(room: Room, index: Int) {
-  require room.is_settled() and 0 <= index < room.pieces.size
-  claim is_held_up(room.pieces, index)
-
-  alone = range_list(0, room.pieces.size).map(i => i == index)
-  prove alone[index] and not can_fall_together(room.pieces, alone)
-}
-
-// Nothing was lost, added, bent or moved, except by falling.
+// Nothing was lost, added, bent or moved, except by falling through empty squares.
 pub spec fn Room.fell_from(self, before: Room) -> Bool {
   @size == before.size
     and @turns == before.turns
     and @pieces.size == before.pieces.size
     and every i in 0..@pieces.size { fell_straight(before.pieces[i], @pieces[i]) }
+    and keeps_order(before.pieces, @pieces)
+}
+
+// The two have the same pieces in the same places, though they may list them in another order.
+pub spec fn Room.is_like(self, other: Room) -> Bool {
+  @size == other.size
+    and (every piece in @pieces { other.pieces.has(piece) })
+    and every piece in other.pieces { @pieces.has(piece) }
 }
 
 // Every fall makes this smaller, which is why the falling comes to an end.

@@ -39,3 +39,9 @@ test "pieces that each rest on the other fall together, until one of them is cau
   caught = room_of([hook(1, 1), piece(:atlas, [(0, 2), (1, 2)]), cupboard])
   expect caught.settled() == caught
 }
+
+test "a piece stops at the first thing under it, even if there's room further down" {
+  under = each(piece(:cupboard, [(1, 1)]), piece(:armchair, [(0, 0), (0, 1), (1, 1)]))
+  expect room_of([piece(:drum, [(1, 3)]), under]).settled().pieces
+    == [piece(:drum, [(1, 2)]), under]
+}

@@ -1,0 +1,71 @@
+// What follows from the claims on settling.
+part of room
+
+pub proof fn each_settled_piece_is_held_up(room: Room, index: Int) {
+  require room.is_settled() and 0 <= index < room.pieces.size
+  claim is_held_up(room.pieces, index)
+
+  alone = range_list(0, room.pieces.size).map(i => i == index)
+  prove alone[index] and not can_fall_together(room.pieces, alone)
+}
+
+// The claims on `settled` leave it no choice: each piece has just one place where it can end up.
+pub proof fn a_fall_has_one_ending(a: Room, b: Room, a_end: Room, b_end: Room) {
+  require a.is_like(b)
+  require a_end.fell_from(a) and a_end.is_settled() and b_end.fell_from(b) and b_end.is_settled()
+  claim a_end.is_like(b_end)
+
+  settled_is_lowest(a, b, a_end, b_end)
+  settled_is_lowest(b, a, b_end, a_end)
+  prove every i in 0..a.pieces.size {
+    every j in 0..b.pieces.size {
+      if a.pieces[i] == b.pieces[j] { a_end.pieces[i] == b_end.pieces[j] }
+    }
+  } by {
+    equal_falls_end_alike(a.pieces[i], a_end.pieces[i], b_end.pieces[j])
+  }
+}
+
+proof fn equal_falls_end_alike(start: Piece, a: Piece, b: Piece) {
+  require fell_straight(start, a) and fell_straight(start, b)
+  require start.cells.size > 0 and a.cells[0].y == b.cells[0].y
+  claim a == b
+
+  prove every k in 0..start.cells.size { a.cells[k] == b.cells[k] }
+}
+
+// If some pieces had stopped higher than they do in another fall, those could still fall together.
+proof fn settled_is_lowest(a: Room, b: Room, a_end: Room, b_end: Room) {
+  require a.is_like(b) and a_end.fell_from(a) and b_end.fell_from(b) and a_end.is_settled()
+  claim every i in 0..a.pieces.size {
+    every j in 0..b.pieces.size {
+      if a.pieces[i] == b.pieces[j] { a_end.pieces[i].cells[0].y <= b_end.pieces[j].cells[0].y }
+    }
+  }
+
+  twins = a.pieces.map(piece => b.pieces.find(piece) else 0)
+  prove every i in 0..a.pieces.size {
+    twins[i] < b.pieces.size and b.pieces[twins[i]] == a.pieces[i]
+  }
+
+  higher = range_list(0, a.pieces.size)
+    .map(i => a_end.pieces[i].cells[0].y > b_end.pieces[twins[i]].cells[0].y)
+  prove every i in 0..a.pieces.size {
+    if higher[i] {
+      every k, cell in a_end.pieces[i].cells { cell.y > b_end.pieces[twins[i]].cells[k].y >= 0 }
+    }
+  }
+
+  prove every i in 0..a.pieces.size {
+    every j in 0..a.pieces.size {
+      if higher[i] and not higher[j] {
+        every upper in a_end.pieces[i].cells {
+          every lower in a_end.pieces[j].cells { upper.x != lower.x or upper.y != lower.y + 1 }
+        }
+      }
+    }
+  }
+
+  prove can_fall_together(a_end.pieces, higher)
+  prove every i in 0..a.pieces.size { not higher[i] }
+}
