@@ -3,11 +3,23 @@
 // x counts from the left of the screen, and y counts up from whichever side is now the floor.
 pub data Cell { x: Int, y: Int }
 
-pub fn Cell.below(self) -> Cell { Cell { x: @x, y: @y - 1 } }
+pub fn Cell.below(self) -> Cell {
+  claim result.x == @x and result.y + 1 == @y
 
-pub fn Cell.above(self) -> Cell { Cell { x: @x, y: @y + 1 } }
+  Cell { x: @x, y: @y - 1 }
+}
 
-pub fn Cell.is_inside(self, size: Int) -> Bool { 0 <= @x < size and 0 <= @y < size }
+pub fn Cell.above(self) -> Cell {
+  claim result.below() == self
+
+  Cell { x: @x, y: @y + 1 }
+}
+
+pub fn Cell.is_inside(self, size: Int) -> Bool {
+  claim result == (min(@x, @y) >= 0 and max(@x, @y) < size)
+
+  0 <= @x < size and 0 <= @y < size
+}
 
 // The sign counts clockwise quarters, as the player sees them.
 pub table Spin  | sign: Int {

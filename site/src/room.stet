@@ -16,6 +16,12 @@ pub type Room {
 
 // Returns none if the pieces don't fit.
 pub fn Room.furnished(size: Int, pieces: [Piece]) -> Room? {
+  claim (result is not none)
+    == (fits(pieces, size) and every piece in pieces { piece.cells.size > 0 })
+  claim if result is some(room) {
+    room.size == size and room.pieces == pieces and room.turns == 0
+  }
+
   for i, piece in pieces {
     if piece.cells.is_empty() { return none }
     if not piece.cells.all(cell => cell.is_inside(size) and not is_taken(pieces, cell, i)) {
@@ -38,6 +44,11 @@ fn is_taken(pieces: [Piece], cell: Cell, except: Int) -> Bool {
 }
 
 pub fn Room.is_free(self, cell: Cell) -> Bool {
+  claim result
+    == (cell.is_inside(@size) and every piece in @pieces {
+      every part in piece.cells { part != cell }
+    })
+
   cell.is_inside(@size) and not @pieces.any(piece => piece.cells.has(cell))
 }
 

@@ -39,6 +39,10 @@ pub fn plan(start: Scene, move: Move) -> Run {
       and result.end().room.turns == start.room.turns - move.count * move.way.her_spin.sign
   }
 
+  claim every i in 1..result.steps.size {
+    result.steps[i].is_cartwheel_after(result.steps[i - 1], move.way)
+  }
+
   // Each quarter begins where the last one settled, and in none of them does anything touch her.
   claim every i in 1..result.quarters.size {
     result.quarters[i].is_quarter_after(result.quarters[i - 1], spin)
@@ -77,6 +81,7 @@ fn cartwheels(start: Scene, move: Move) -> List<Scene> {
     result[i].room == start.room and result[i].child.x == start.child.x + i * move.way.step
   }
 
+  claim every i in 1..result.size { result[i].is_cartwheel_after(result[i - 1], move.way) }
   claim if result.size <= move.count { result[result.size - 1].cartwheel(move.way) is none }
 
   var steps: List<Scene> = [start]
@@ -90,6 +95,10 @@ fn cartwheels(start: Scene, move: Move) -> List<Scene> {
 
 // The move that would land her in a column, or none if she's there already.
 pub fn move_to(scene: Scene, column: Int) -> Move? {
+  claim every move: Move {
+    (result == move) == (scene.child.x + move.count * move.way.step == column)
+  }
+
   distance = column - scene.child.x
   Move { way: if distance < 0 { :left } else { :right }, count: try Count.of(distance.abs()) }
 }

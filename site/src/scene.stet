@@ -10,6 +10,13 @@ pub table Way | step: Int | her_spin: Spin | room_spin: Spin {
   right       | 1         | :clockwise     | :anticlockwise
 }
 
+// x grows to the right, and a spin's sign is clockwise.
+claim Way.right.step == 1 and Way.left.step == -1 and Spin.clockwise.sign == 1
+
+claim every way: Way {
+  way.her_spin.sign == way.step and way.room_spin.sign == -way.step
+}
+
 pub type Scene { pub readonly room: Room, pub readonly child: Cell }
   claim @room.is_settled()
   // She has a square to herself, and something to stand on.
@@ -34,12 +41,27 @@ fn footing(room: Room, from: Cell) -> Cell {
   cell
 }
 
-// One cartwheel takes her one square along. She can go up one step, or down any drop. Returns none
-// if she has no room.
+// She has come straight down from this height, with nothing in the way.
+pub spec fn Scene.has_dropped_from(self, height: Int) -> Bool {
+  @child.y <= height and every y in @child.y..=height { @room.is_free(Cell { x: @child.x, y }) }
+}
+
+// She's one square along, and has gone up one step with headroom, or else down any drop or none.
+pub spec fn Scene.is_cartwheel_after(self, before: Scene, way: Way) -> Bool {
+  has_climbed = @child.y == before.child.y + 1 and @room.is_free(before.child.above())
+  @room == before.room
+    and @child.x == before.child.x + way.step
+    and (has_climbed or @has_dropped_from(before.child.y))
+}
+
+// Returns none if she has no room.
 pub fn Scene.cartwheel(self, way: Way) -> Scene? {
   claim if result is some(next) {
     next.room == @room and next.child.x == @child.x + way.step and next.child.y <= @child.y + 1
   }
+
+  // There's at most one landing that the rule allows, and if there's one, she takes it.
+  claim every next: Scene { (result == next) == next.is_cartwheel_after(self, way) }
 
   // She's only ever stopped by something that's straight in front of her.
   claim if result is none {
@@ -77,11 +99,11 @@ pub spec fn Scene.is_safe_to_turn(self, spin: Spin) -> Bool {
   }
 }
 
-// The room has turned exactly one quarter and has settled, and she's still in her column.
+// The room has turned exactly one quarter and has settled, and she has come down her column.
 pub spec fn Scene.is_quarter_after(self, before: Scene, spin: Spin) -> Bool {
   @room == before.room.turned(spin).settled()
     and @child.x == before.child.x
-    and @child.y <= before.child.y
+    and @has_dropped_from(before.child.y)
 }
 
 // The piece at `index` would reach her after falling `drop` squares. If that's 0, the turn itself

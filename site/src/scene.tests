@@ -10,6 +10,17 @@ test "a cartwheel goes along, up one step, or down any drop" {
   expect after_cartwheel("@.. c.. c..", :right) == "... c.. c@."
 }
 
+test "she lands on a cupboard, and not on the floor under it" {
+  expect after_cartwheel(".... @... c#.. c...", :right) == ".... .@.. c#.. c..."
+  expect after_cartwheel("@... c... c#.. c...", :right) == ".... c@.. c#.. c..."
+  expect after_cartwheel(".... .... @#.. c...", :right) == ".... .@.. .#.. c..."
+}
+
+test "she can go under a cupboard, but can't climb through the ceiling" {
+  expect after_cartwheel("... .#. @..", :right) == "... .#. .@."
+  expect after_cartwheel("@#. c.. c..", :right) is none
+}
+
 test "a wall, a double step or a low cupboard stops a cartwheel" {
   expect after_cartwheel(each("... ... ..@", "... .c. @c.", "... #.. @c."), :right) is none
 }
