@@ -56,6 +56,10 @@ pub fn plan(start: Scene, move: Move) -> Run {
     result.quarters.size <= move.count and not result.end().is_safe_to_turn(spin)
   }
 
+  claim if result.refusal is some(:hit(hit)) {
+    result.steps.size == move.count + 1 and result.end().is_first_hit_by(hit, spin)
+  }
+
   claim if result.refusal is some(:blocked) {
     result.steps.size <= move.count and result.landing().cartwheel(move.way) is none
   }

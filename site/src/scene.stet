@@ -91,6 +91,15 @@ pub spec fn passes_through(start: Piece, end: Piece, square: Cell) -> Bool {
   }
 }
 
+// Some part of the piece is in the square once it has done `drop` squares of its fall.
+pub spec fn is_in_after(start: Piece, end: Piece, square: Cell, drop: Int) -> Bool {
+  any k in 0..start.cells.size {
+    start.cells[k].x == square.x
+      and start.cells[k].y - drop == square.y
+      and 0 <= drop <= start.cells[k].y - end.cells[k].y
+  }
+}
+
 // Nothing touches her, if the room turns a quarter from here and its furniture falls.
 pub spec fn Scene.is_safe_to_turn(self, spin: Spin) -> Bool {
   turned = @room.turned(spin)
@@ -110,6 +119,21 @@ pub spec fn Scene.is_quarter_after(self, before: Scene, spin: Spin) -> Bool {
 // would put the piece on her.
 pub data Hit { index: Int, drop: Int }
 
+// That piece does reach her after that drop, and nothing reaches her sooner.
+pub spec fn Hit.is_first(self, turned: Room, settled: Room, child: Cell) -> Bool {
+  0 <= @index < turned.pieces.size
+    and is_in_after(turned.pieces[@index], settled.pieces[@index], child, @drop)
+    and every i in 0..turned.pieces.size {
+      every drop in 0..@drop {
+        not is_in_after(turned.pieces[i], settled.pieces[i], child, drop)
+      }
+    }
+}
+
+pub spec fn Scene.is_first_hit_by(self, hit: Hit, spin: Spin) -> Bool {
+  hit.is_first(@room.turned(spin), @room.turned(spin).settled(), @child)
+}
+
 pub type Tumble = safe(Scene) | hit(Hit)
 
 // She stays where she is while the room turns a quarter behind her and its furniture falls. Then
@@ -117,6 +141,7 @@ pub type Tumble = safe(Scene) | hit(Hit)
 pub fn Scene.tumble(self, spin: Spin) -> Tumble {
   claim (result is :safe(_)) == @is_safe_to_turn(spin)
   claim if result is :safe(next) { next.is_quarter_after(self, spin) }
+  claim if result is :hit(hit) { @is_first_hit_by(hit, spin) }
 
   turned = @room.turned(spin)
   settled = turned.settled()
@@ -135,6 +160,8 @@ fn first_hit(turned: Room, settled: Room, child: Cell) -> Hit? {
       and passes_through(turned.pieces[hit.index], settled.pieces[hit.index], child)
   }
 
+  claim if result is some(hit) { hit.is_first(turned, settled, child) }
+
   var first: Hit? = none
   for index, piece in turned.pieces {
     drop = drop_onto(piece, settled.pieces[index], child) else continue
@@ -149,6 +176,10 @@ fn first_hit(turned: Room, settled: Room, child: Cell) -> Hit? {
 fn drop_onto(start: Piece, end: Piece, square: Cell) -> Int? {
   proved require start.cells.size == end.cells.size
   claim (result is not none) == passes_through(start, end, square)
+  claim if result is some(drop) {
+    is_in_after(start, end, square, drop)
+      and every less in 0..drop { not is_in_after(start, end, square, less) }
+  }
 
   var least: Int? = none
   for k, cell in start.cells {
