@@ -4,7 +4,11 @@ import ./scene { Scene }
 
 pub type Game { pub readonly scene: Scene, pub readonly runs: Int, pub readonly has_toy: Bool }
 
-pub fn Game.new(scene: Scene) -> Game { Game { scene, runs: 0, has_toy: false } }
+pub fn Game.new(scene: Scene) -> Game {
+  claim result.scene == scene and result.runs == 0 and not result.has_toy
+
+  Game { scene, runs: 0, has_toy: false }
+}
 
 // Returns what happened, or what would have, for the page to show.
 pub fn Game.play(edit self, move: Move) -> Run {
@@ -16,6 +20,8 @@ pub fn Game.play(edit self, move: Move) -> Run {
   } else {
     identical(self, old self)
   }
+
+  claim @has_toy == (old @has_toy or result.gets_toy())
 
   // Whatever the move, nothing ends up in her square, and no furniture is lost.
   claim every piece in @scene.room.pieces { not piece.cells.has(@scene.child) }

@@ -20,10 +20,15 @@ pub fn Run.landing(self) -> read Scene { @steps[@steps.size - 1] }
 
 pub fn Run.end(self) -> read Scene { @quarters[@quarters.size - 1] }
 
-pub fn Run.passes_toy(self) -> Bool { @steps.any(step => step.can_reach_toy()) }
+pub fn Run.passes_toy(self) -> Bool { @steps[1..].any(step => step.can_reach_toy()) }
 
-// She takes the toy as she passes, or when the room has stopped, but not while it's spinning.
+// She takes the toy as a cartwheel lands, or when the room has stopped, but not while it's
+// spinning.
 pub fn Run.gets_toy(self) -> Bool {
+  spec lands_by_it = any i in 1..@steps.size { @steps[i].can_reach_toy() }
+  spec stops_by_it = @quarters[@quarters.size - 1].can_reach_toy()
+  claim if @refusal is none { result == (lands_by_it or stops_by_it) } else { not result }
+
   @refusal is none and (@passes_toy() or @end().can_reach_toy())
 }
 

@@ -50,3 +50,14 @@ test "a sofa with books inside it doesn't hang from the ceiling" {
   run = going_right("...... ...... ..*... ...... ...SbS @..SSS", 1)
   expect picture_of(run.end()) == "...... ...... ...... ..*.SS ....bS .@..SS"
 }
+
+test "starting beside the toy doesn't get it for a run that only leaves it behind" {
+  run = going_right("..... ..... ..... ..... *@...", 1)
+  expect run.refusal is none and not run.gets_toy()
+}
+
+test "she doesn't take the toy as the room spins it past her" {
+  run = going_right("..... ..... ..... *.... @....", 2)
+  expect picture_of(run.quarters[1]) == "..... ..... ..... ..... ..@*."
+  expect run.refusal is none and not run.gets_toy()
+}

@@ -76,6 +76,12 @@ pub fn Scene.cartwheel(self, way: Way) -> Scene? {
 
 // She has to be beside the toy's shelf or on top of it. From below, the shelf is in her way.
 pub fn Scene.can_reach_toy(self) -> Bool {
+  claim result == any piece in @room.pieces {
+    piece.kind == :toy_shelf and any cell in piece.cells {
+      (cell.x - @child.x).abs() + (cell.y - @child.y).abs() == 1 and cell.y <= @child.y
+    }
+  }
+
   reach = [
     Cell { x: @child.x - 1, y: @child.y },
     Cell { x: @child.x + 1, y: @child.y },

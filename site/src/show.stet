@@ -44,7 +44,7 @@ pub fn frame_at(run: Run, beat: Beat, progress: F64) -> Frame {
   }
 
   stood_on = if beat is :cartwheel(number) { number } else { run.steps.size }
-  frame.has_toy = run.steps[..stood_on].any(step => step.can_reach_toy())
+  frame.has_toy = run.steps[1..stood_on].any(step => step.can_reach_toy())
   frame
 }
 
