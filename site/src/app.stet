@@ -1,12 +1,22 @@
 // A puzzle in which each cartwheel stores a quarter turn of dizziness, and the room then spins.
 import widgets/tooltips
 import ./controls { Tools, press_key }
+import ./game { Game }
 import ./levels { levels }
 import ./panel { Panel }
 import ./picker { Picker }
 import ./play
+import ./saved
 import ./sound
 import ./stage { Stage }
+
+// No handler takes a run without first seeing that the last one has played out.
+claim before Game.play(_, _) { play.is_playing_out returned false }
+
+// A score is only saved for a run that has just won, with the runs that the game counted.
+claim before saved.record_win(_, runs) {
+  any Game.play(game, _) returned some(_) { game.has_toy and game.runs == runs }
+}
 
 view Page() {
   <main class="dark" on.keydown={press_key(event)}>

@@ -5,7 +5,8 @@ import ./play
 
 type Action = aim_left | aim_right | undo | start_over | hint
 
-const commands: List<Command<Action>> = [
+// As a const, this keeps the prover from proving app.stet's claims about every handler.
+live commands: List<Command<Action>> = [
   Command { id: :aim_left, label: "Aim left", keys: "left" },
   Command { id: :aim_right, label: "Aim right", keys: "right" },
   Command { id: :undo, label: "Undo", keys: "z" },
@@ -17,7 +18,7 @@ const commands: List<Command<Action>> = [
 var listener = shortcuts.Listener()
 
 pub fn press_key(event: KeyEvent) {
-  chosen = @listener.press(event, commands) else return
+  chosen = @listener.press(event, @commands) else return
   match chosen {
     :aim_left => play.nudge_aim(:left)
     :aim_right => play.nudge_aim(:right)

@@ -78,3 +78,25 @@ test "sound stays off once it's turned off" {
   tab.reload()
   expect tab.attribute("Sound", "aria-pressed") == "false"
 }
+
+test "no key takes a run while one plays out, or after the win" {
+  tab = open_game(has_motion: true)
+  for button in each<List<Text>>(["1 cartwheel right"], ["3 cartwheels right", "Skip"]) {
+    tab.click(button)
+  }
+
+  before = tab.name_of(css("#room"))
+  tab.focus(css("#column-2"))
+  for key in ["enter", "right", "enter", "h", "space"] { tab.press(key) }
+  expect tab.name_of(css("#room")) == before and score(tab)[0] == "1"
+}
+
+test "undoing a win lets her go on, and keeps its stars" {
+  tab = open_game()
+  tab.click("3 cartwheels right")
+  tab.click("Undo")
+  tab.click("1 cartwheel right")
+  expect her_square(tab) == "B1" and score(tab)[0] == "1"
+  tab.click("Rooms")
+  expect tab.is_visible("3 of 54 stars")
+}

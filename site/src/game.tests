@@ -109,7 +109,19 @@ test "every run ends as it does in the model" (seed: u32, moves: List<(Way, Shor
       runs += 1
     }
 
-    expect (game.play(Move { way, count }).refusal is none) == is_allowed
+    run = game.play(Move { way, count }) else panic("the game isn't won")
+    expect (run.refusal is none) == is_allowed
     expect picture_of(game.scene) == model.picture() and game.runs == runs
+
+    // A new try from here lets the rest of the moves be compared too.
+    if game.has_toy { (game, runs) = (Game(game.scene), 0) }
   }
+}
+
+test "there are no more runs once she has the toy" {
+  var game = Game(scene_of(".... .... *... @..."))
+  _ = game.play(Move { way: :right, count: 1 })
+  won = copy game
+  expect won.has_toy and won.runs == 1
+  expect game.play(Move { way: each(Way.left, Way.right), count: 1 }) is none and game == won
 }

@@ -15,7 +15,7 @@ test "par is the fewest runs that solve a room, and the last of them climbs furn
   var game = Game(level.start())
   for move in moves[..level.par - 1] { _ = game.play(move) }
   expect not game.has_toy
-  last = game.play(moves[level.par - 1])
+  last = game.play(moves[level.par - 1]) else panic("the game isn't won yet")
   expect game.has_toy and game.runs == level.par
   expect last.steps.count(stands_on_furniture) >= 2
 }

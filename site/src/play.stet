@@ -36,11 +36,14 @@ pub live runs = List.filled_by(@game.scene.room.size, column => {
 })
 
 pub live aimed_run = if @aim is some(column) { @runs[column] } else { none }
-pub live can_move = @replay is none and not @game.has_toy
-pub live is_won = @replay is none and @game.has_toy
+pub live can_move = not is_playing_out() and not @game.has_toy
+pub live is_won = not is_playing_out() and @game.has_toy
 pub live can_undo = @history.can_undo()
 pub live solution = shortest_solution(@game.scene)
 pub live is_stuck = @can_move and @solution is none
+
+tested claim if @aim is some(column) { @can_move and 0 <= column < @game.scene.room.size }
+tested claim if @replay is some(playing) { playing.run.end() == @game.scene }
 
 pub fn frame() -> Frame {
   if @replay is some(playing) {
@@ -77,10 +80,14 @@ fn aim_and_focus(column: Int) {
   Window.focus("column-{column}")
 }
 
+// This is a function, and not a live value, so that app.stet's claim can ask about its calls.
+fn is_playing_out() -> Bool { @replay is not none }
+
 pub fn go() {
+  if is_playing_out() { return }
   move = @aimed_run?.move else return
   before = copy @game
-  run = @game.play(move)
+  run = @game.play(move) else return
   if run.refusal is not none {
     @remark = :refused
     sound.play(tunes.refusal)
