@@ -1,121 +1,87 @@
-// Plays generated rooms beside a plain model. The model keeps rows of letters, turns them like a
-// sheet of paper, and drops everything that isn't held up by one row at a time.
-import random
+// Plays generated rooms beside the plain model.
 import ./helpers { picture_of, scene_of }
+import ./model { Model, Outcome, Side, scattered }
 import ./scene { Way }
+import ./wording
 
-const side = 6
-
-const shapes: List<(u8, List<(Int, Int)>)> = [
-  ('#', [(0, 0)]),
-  ('*', [(0, 0)]),
-  ('S', [(0, 0), (1, 0), (1, 1), (1, 2)]),
-  ('A', [(0, 1), (1, 0), (1, 1)]),
-  ('B', [(0, 0), (0, 1)]),
-  ('b', [(0, 0)]),
-  ('c', [(0, 0)]),
-]
-
-// Row 0 is the top one.
-data Model { rows: List<List<u8>>, row: Int, column: Int }
-
-fn Model.at(self, row: Int, column: Int) -> u8 {
-  if 0 <= row < side and 0 <= column < side { @rows[row][column] } else { '#' }
+table name_of(letter: u8) -> Str {
+  '#'  => "A cupboard"
+  '*'  => "The toy's shelf"
+  'S'  => "The sofa"
+  'A'  => "The armchair"
+  'D'  => "The dresser"
+  'M'  => "The mattress"
+  'K'  => "The bookcase"
+  'B'  => "The big atlas"
+  'b'  => "A pile of books"
+  'c'  => "A cushion"
+  'd'  => "The drum"
+  else => "Nothing"
 }
 
-fn Model.picture(self) -> Text {
-  var rows = copy @rows
-  rows[@row][@column] = '@'
-  rows.map(row => row.utf8_lossy()).join(" ")
+// What the player should be told.
+fn words_for(outcome: Outcome, move: Move) -> Text {
+  match outcome {
+    :goes_on | :gets_toy => {
+      spin = if move.way == :right { "anticlockwise" } else { "clockwise" }
+      "The room turns {move.count.with_noun("quarter", "quarters")} {spin}."
+    }
+    :no_room(cartwheel) =>
+      "There's no room for cartwheel {cartwheel}. She can climb one step, if nothing's over her."
+    :swing(letter, quarter) => "{name_of(letter)} would swing into her in quarter {quarter}."
+    :fall(letter, quarter) => "{name_of(letter)} would fall on her in quarter {quarter}."
+  }
 }
 
-fn Model.fall_one_row(edit self) {
-  var held = Set.of("#*".bytes)
-  for _ in shapes {
-    for row in 0..side {
-      for column, letter in @rows[row] {
-        if letter != '.' and held.has(@at(row + 1, column)) { held.add(letter) }
+fn play_both(edit game: Game, edit model: Model, move: Move) -> Outcome {
+  runs_before = game.runs
+  var tried = copy model
+  outcome = tried.play(move.way == :right, move.count)
+  if outcome.is_accepted() { model = tried }
+
+  run = game.play(move) else panic("the game isn't won")
+  expect (run.refusal is none) == outcome.is_accepted()
+  expect wording.describe(run) == words_for(outcome, move)
+  expect picture_of(game.scene) == model.picture()
+  expect game.runs == runs_before + Int(outcome.is_accepted())
+  expect game.has_toy == (outcome == :gets_toy)
+  outcome
+}
+
+type ShortCount = Int where 1 <= it <= 9
+
+test "every run ends as it does in the model" (
+  side: Side,
+  seed: u32,
+  moves: List<(Way, ShortCount)>,
+) {
+  var model = scattered(side, seed)
+  var game = Game(scene_of(model.picture()))
+  for (way, count) in moves {
+    // A new try from here lets the rest of the moves be compared too.
+    if play_both(edit game, edit model, Move { way, count }) == :gets_toy {
+      game = Game(game.scene)
+    }
+  }
+}
+
+test "in rooms of each size, every move is as in the model, and every outcome is met" {
+  side = Side(each(4..=9))
+  var outcomes = List<Outcome>()
+  for seed in 0..150 {
+    start = scattered(side, u32(seed))
+    scene = scene_of(start.picture())
+    for way in Way.all {
+      for count in 1..=side {
+        var game = Game(scene), model = copy start
+        outcomes.push(play_both(edit game, edit model, Move { way, count }))
       }
     }
   }
 
-  for row in reverse 0..side {
-    for column in 0..side {
-      letter = @at(row, column)
-      if letter == '.' or held.has(letter) { continue }
-      @rows[row + 1][column] = letter
-      @rows[row][column] = '.'
-    }
-  }
-}
-
-fn Model.drop_her(edit self) {
-  while @at(@row + 1, @column) == '.' { @row += 1 }
-}
-
-// Returns false if the run is refused.
-fn Model.play(edit self, is_right: Bool, count: Int) -> Bool {
-  for _ in 0..count {
-    next = @column + (if is_right { 1 } else { -1 })
-    if @at(@row, next) != '.' { @row -= 1 }
-    if @at(@row, @column) != '.' or @at(@row, next) != '.' { return false }
-    @column = next
-    @drop_her()
-  }
-
-  for _ in 0..count {
-    transposed = List.filled_by(side, column => @rows.map(row => row[column]))
-    @rows = if is_right { transposed.reversed() } else { transposed.map(row => row.reversed()) }
-    for _ in 0..side {
-      if @at(@row, @column) != '.' { return false }
-      @fall_one_row()
-    }
-
-    @drop_her()
-  }
-
-  true
-}
-
-fn scattered(seed: u32) -> Model {
-  var rng = random.new(seed)
-  var model = Model { rows: List.filled(side, List.filled(side, u8('.'))), row: -1, column: 0 }
-  for (letter, squares) in shapes {
-    (top, left) = (rng.below(side), rng.below(side))
-    if squares.any(((row, column)) => model.at(top + row, left + column) != '.') { continue }
-    for (row, column) in squares { model.rows[top + row][left + column] = letter }
-  }
-
-  for _ in 0..side { model.fall_one_row() }
-  while model.at(model.row, model.column) != '.' {
-    model.row = rng.below(side)
-    model.column = rng.below(side)
-  }
-
-  model.drop_her()
-  model
-}
-
-type ShortCount = Int where 1 <= it <= 5
-
-test "every run ends as it does in the model" (seed: u32, moves: List<(Way, ShortCount)>) {
-  var model = scattered(seed), runs = 0
-  var game = Game(scene_of(model.picture()))
-  for (way, count) in moves {
-    var tried = copy model
-    is_allowed = tried.play(way == :right, count)
-    if is_allowed {
-      model = tried
-      runs += 1
-    }
-
-    run = game.play(Move { way, count }) else panic("the game isn't won")
-    expect (run.refusal is none) == is_allowed
-    expect picture_of(game.scene) == model.picture() and game.runs == runs
-
-    // A new try from here lets the rest of the moves be compared too.
-    if game.has_toy { (game, runs) = (Game(game.scene), 0) }
-  }
+  expect outcomes.has(:goes_on) and outcomes.has(:gets_toy) and outcomes.has(:no_room(2))
+  expect outcomes.any(outcome => outcome is :swing(_, 2))
+  expect outcomes.any(outcome => outcome is :fall(_, 2))
 }
 
 test "there are no more runs once she has the toy" {

@@ -1,0 +1,144 @@
+// A plain model of the rules, which shares no code with the game. It keeps rows of letters, turns
+// them like a sheet of paper, and drops everything that isn't held up by one row at a time.
+import random
+
+// Row 0 is the top one.
+pub data Model { rows: List<List<u8>>, row: Int, column: Int }
+
+pub type Outcome =
+  | goes_on
+  | gets_toy
+  | no_room(cartwheel: Int)
+  | swing(letter: u8, quarter: Int)
+  | fall(letter: u8, quarter: Int)
+
+pub fn Outcome.is_accepted(self) -> Bool { self is :goes_on | :gets_toy }
+
+pub fn Model.side(self) -> Int { @rows.size }
+
+fn Model.at(self, row: Int, column: Int) -> u8 {
+  if 0 <= row < @side() and 0 <= column < @side() { @rows[row][column] } else { '#' }
+}
+
+pub fn Model.picture(self) -> Text {
+  var rows = copy @rows
+  rows[@row][@column] = '@'
+  rows.map(row => row.utf8_lossy()).join(" ")
+}
+
+// Returns false if nothing fell. The squares with one capital letter are held up together.
+fn Model.fall_one_row(edit self) -> Bool {
+  side = @side()
+  var held_letters: List<u8> = ['#', '*'], known = 0
+  var is_held = List.filled(side + 1, List.filled(side, true))
+  while known < held_letters.size {
+    known = held_letters.size
+    for row in reverse 0..side {
+      for column, letter in @rows[row] {
+        is_held[row][column] =
+          letter != '.' and (is_held[row + 1][column] or held_letters.has(letter))
+        if is_held[row][column] and letter is 'A'..='Z' and not held_letters.has(letter) {
+          held_letters.push(letter)
+        }
+      }
+    }
+  }
+
+  var has_fallen = false
+  for row in reverse 0..side {
+    for column in 0..side {
+      letter = @at(row, column)
+      if letter == '.' or is_held[row][column] { continue }
+      @rows[row + 1][column] = letter
+      @rows[row][column] = '.'
+      has_fallen = true
+    }
+  }
+
+  has_fallen
+}
+
+fn Model.drop_her(edit self) {
+  while @at(@row + 1, @column) == '.' { @row += 1 }
+}
+
+// A run that's refused stops halfway, so try it on a copy.
+pub fn Model.play(edit self, is_right: Bool, count: Int) -> Outcome {
+  var has_toy = false
+  for cartwheel in 1..=count {
+    next = @column + (if is_right { 1 } else { -1 })
+    if @at(@row, next) != '.' { @row -= 1 }
+    if @at(@row, @column) != '.' or @at(@row, next) != '.' { return :no_room(cartwheel) }
+    @column = next
+    @drop_her()
+    has_toy = has_toy or @is_by_toy()
+  }
+
+  for quarter in 1..=count {
+    transposed = List.filled_by(@side(), column => @rows.map(row => row[column]))
+    @rows = if is_right { transposed.reversed() } else { transposed.map(row => row.reversed()) }
+    if @at(@row, @column) != '.' { return :swing(@at(@row, @column), quarter) }
+    while @fall_one_row() {
+      if @at(@row, @column) != '.' { return :fall(@at(@row, @column), quarter) }
+    }
+
+    @drop_her()
+  }
+
+  if has_toy or @is_by_toy() { :gets_toy } else { :goes_on }
+}
+
+fn Model.is_by_toy(self) -> Bool {
+  [@at(@row, @column - 1), @at(@row, @column + 1), @at(@row + 1, @column)].has('*')
+}
+
+// No playroom has these first two, which each have something inside them.
+const shapes: List<Text> = [
+  "DDD DbD DDD",
+  "MdM MMM",
+  "*",
+  "#",
+  "#",
+  "S.. SSS",
+  ".A AA",
+  "K K",
+  "BB",
+  "b",
+  "b",
+  "c",
+  "c",
+]
+
+pub type Side = Int where 4 <= it <= 9
+
+// A room at rest, with some of those shapes.
+pub fn scattered(side: Side, seed: u32) -> Model {
+  var rng = random.new(seed)
+  var model = Model { rows: List.filled(side, List.filled(side, u8('.'))), row: -1, column: 0 }
+  for shape in shapes {
+    if shape == "*" or rng.below(4) > 0 { model.place(shape, rng.below(side), rng.below(side)) }
+  }
+
+  while model.fall_one_row() {}
+  while model.at(model.row, model.column) != '.' {
+    model.row = rng.below(side)
+    model.column = rng.below(side)
+  }
+
+  model.drop_her()
+  model
+}
+
+// Does nothing if the shape doesn't fit there, or would leave no square for her.
+fn Model.place(edit self, shape: Str, top: Int, left: Int) {
+  var rows = copy @rows
+  for row, line in shape.split(' ').list() {
+    for column, letter in line.bytes {
+      if letter == '.' { continue }
+      if @at(top + row, left + column) != '.' { return }
+      rows[top + row][left + column] = letter
+    }
+  }
+
+  if rows.any(row => row.has('.')) { @rows = rows }
+}
