@@ -14,6 +14,12 @@ pub type Outcome =
 
 pub fn Outcome.is_accepted(self) -> Bool { self is :goes_on | :gets_toy }
 
+pub fn Model.read(picture: Str) -> Model {
+  rows = picture.replace("@", ".").words().list().map(row => concat([row]))
+  her_square = picture.find('@') else panic("she isn't in the picture")
+  Model { row: her_square / (rows.size + 1), column: her_square % (rows.size + 1), rows }
+}
+
 pub fn Model.side(self) -> Int { @rows.size }
 
 fn Model.at(self, row: Int, column: Int) -> u8 {

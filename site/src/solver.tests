@@ -1,4 +1,6 @@
 import ./helpers { scene_of }
+import ./levels { levels }
+import ./model { Model, Side, scattered }
 
 test "it climbs stairs that are already there" {
   scene = scene_of("....... ....... ....... ....*.. ...b... ..Sc... @cSSS..")
@@ -12,4 +14,76 @@ test "it goes the wrong way first, if that builds the stairs" {
 
 test "it says when there's nothing to climb" {
   expect shortest_solution(scene_of("..... ..... ..*.. ..... @....")) is none
+}
+
+data Exits { can_win: Bool = false, pictures: List<Text> = [] }
+
+// Every picture that the model can get to without winning, and where one run leads from each.
+fn explore(start: Model) -> Map<Text, Exits> {
+  var found = Map<Text, Exits>(), waiting: List<Model> = [start]
+  while waiting.pop() is some(model) {
+    if found.has(model.picture()) { continue }
+    var exits = Exits {}
+    for is_right in [false, true] {
+      for count in 1..=model.side() {
+        var next = copy model
+        outcome = next.play(is_right, count)
+        if outcome == :gets_toy { exits.can_win = true }
+        if outcome != :goes_on { continue }
+        exits.pictures.push(next.picture())
+        waiting.push(next)
+      }
+    }
+
+    found[model.picture()] = exits
+  }
+
+  found
+}
+
+// Unlike the solver, this works backward from the toy. It leaves out the dead ends.
+fn runs_to_toy(found: Map<Text, Exits>) -> Map<Text, Int> {
+  var runs = Map<Text, Int>()
+  for away in 1..=found.size {
+    nearer = copy runs
+    for picture, exits in found {
+      is_in_reach = exits.can_win or exits.pictures.any(next => nearer.has(next))
+      if is_in_reach and not nearer.has(picture) { runs[picture] = away }
+    }
+
+    if runs.size == nearer.size { break }
+  }
+
+  runs
+}
+
+// Asks the solver in every scene that a player could be in. Returns the model's par.
+fn check_every_scene(start: Model) -> Int? {
+  found = explore(start)
+  runs = runs_to_toy(found)
+  for picture, _ in found {
+    solution = shortest_solution(scene_of(picture))
+    expect solution?.size == runs.get(picture)
+
+    moves = solution else continue
+    var model = Model.read(picture)
+    for i, move in moves {
+      outcome = model.play(move.way == :right, move.count)
+      expect outcome == if i == moves.size - 1 { :gets_toy } else { :goes_on }
+    }
+  }
+
+  runs.get(start.picture())
+}
+
+test "the model agrees with each par, and with every hint and dead end that a player can meet" {
+  set_time_limit(120s)
+  level = levels[each(0..levels.size)]
+  expect check_every_scene(Model.read(level.picture)) == level.par
+}
+
+test "the model agrees in generated rooms too" {
+  set_time_limit(120s)
+  pars = List.filled_by(300, seed => check_every_scene(scattered(5 + seed % 5, u32(seed))))
+  expect pars.has(none) and pars.any(par => par is some(2..=99))
 }
