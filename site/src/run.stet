@@ -1,5 +1,8 @@
 // A run: some cartwheels in a row, and then a quarter turn of the room for each of them.
-import ./scene { Hit, Scene, Way }
+import ./grid { Spin }
+import ./scene { Hit, Scene, Way, cartwheels_alike, quarters_alike, reaches_alike, safe_alike }
+
+part proofs/run
 
 pub type Count = Int where it >= 1
 pub data Move { way: Way, count: Count }
@@ -51,6 +54,7 @@ pub fn plan(start: Scene, move: Move) -> Run {
   // Each quarter begins where the last one settled, and in none of them does anything touch her.
   claim every i in 1..result.quarters.size {
     result.quarters[i].is_quarter_after(result.quarters[i - 1], spin)
+      and result.quarters[i - 1].can_work_out(spin)
       and result.quarters[i - 1].is_safe_to_turn(spin)
   }
 
@@ -62,7 +66,9 @@ pub fn plan(start: Scene, move: Move) -> Run {
   }
 
   claim if result.refusal is some(:hit(hit)) {
-    result.steps.size == move.count + 1 and result.end().is_first_hit_by(hit, spin)
+    result.steps.size == move.count + 1
+      and result.end().can_work_out(spin)
+      and result.end().is_first_hit_by(hit, spin)
   }
 
   claim if result.refusal is some(:blocked) {
@@ -81,6 +87,17 @@ pub fn plan(start: Scene, move: Move) -> Run {
   }
 
   Run { move, steps, quarters, refusal: none }
+}
+
+// The run that the game makes of a move, or none if it's refused.
+pub spec fn accepted_run(scene: Scene, move: Move) -> Run? {
+  opaque
+
+  if plan(scene, move) returns _ and plan(scene, move).refusal is none {
+    plan(scene, move)
+  } else {
+    none
+  }
 }
 
 // The start, and then the scene after each of the move's cartwheels that she has room for.

@@ -2,7 +2,9 @@
 // next: she does a cartwheel, or the room does a quarter turn.
 import ./furniture { Piece }
 import ./grid { Cell, Spin }
-import ./room { Room }
+import ./room { Room, a_fall_has_one_ending }
+
+part proofs/scene
 
 // Like a wheel, she spins clockwise to go right. The room then spins the other way.
 pub table Way | step: Int | her_spin: Spin | room_spin: Spin {
@@ -21,6 +23,10 @@ pub type Scene { pub readonly room: Room, pub readonly child: Cell }
   claim @room.is_settled()
   // She has a square to herself, and something to stand on.
   claim @room.is_free(@child) and not @room.is_free(@child.below())
+
+pub spec fn Scene.is_like(self, other: Scene) -> Bool {
+  @child == other.child and @room.is_like(other.room)
+}
 
 // Lets the furniture settle, and drops her in. Returns none if something is in her square.
 pub fn Scene.arranged(room: Room, child: Cell) -> Scene? {
@@ -106,6 +112,11 @@ pub spec fn is_in_after(start: Piece, end: Piece, square: Cell, drop: Int) -> Bo
   }
 }
 
+// A proof that compares two scenes has to be told that working out a quarter doesn't overflow.
+pub spec fn Scene.can_work_out(self, spin: Spin) -> Bool {
+  @room.turned(spin) returns _ and @room.turned(spin).settled() returns _
+}
+
 // Nothing touches her, if the room turns a quarter from here and its furniture falls.
 pub spec fn Scene.is_safe_to_turn(self, spin: Spin) -> Bool {
   turned = @room.turned(spin)
@@ -145,6 +156,7 @@ pub type Tumble = safe(Scene) | hit(Hit)
 // She stays where she is while the room turns a quarter behind her and its furniture falls. Then
 // she comes down on whatever is under her.
 pub fn Scene.tumble(self, spin: Spin) -> Tumble {
+  claim @can_work_out(spin)
   claim (result is :safe(_)) == @is_safe_to_turn(spin)
   claim if result is :safe(next) { next.is_quarter_after(self, spin) }
   claim if result is :hit(hit) { @is_first_hit_by(hit, spin) }

@@ -14,6 +14,11 @@ pub proof fn a_fall_has_one_ending(a: Room, b: Room, a_end: Room, b_end: Room) {
   require a.is_like(b)
   require a_end.fell_from(a) and a_end.is_settled() and b_end.fell_from(b) and b_end.is_settled()
   claim a_end.is_like(b_end)
+  claim every i in 0..a.pieces.size {
+    every j in 0..b.pieces.size {
+      if a.pieces[i] == b.pieces[j] { a_end.pieces[i] == b_end.pieces[j] }
+    }
+  }
 
   settled_is_lowest(a, b, a_end, b_end)
   settled_is_lowest(b, a, b_end, a_end)
