@@ -145,17 +145,16 @@ spec fn Room.has_all_that_can_fall(self, marked: [Bool]) -> Bool {
 // Whether some part of the piece is on the floor, or on a piece that's outside the group.
 fn Room.is_caught(self, piece: Piece, group: [Bool]) -> Bool {
   proved require group.size == @pieces.size
+  claim result == any cell in piece.cells {
+    cell.y <= 0 or any j in 0..@pieces.size { not group[j] and @pieces[j].cells.has(cell.below()) }
+  }
 
-  piece.cells.any(cell => cell.y <= 0 or @holds_up(group, cell.below()))
-}
-
-// Whether a piece that's outside the group is in this square.
-fn Room.holds_up(self, group: [Bool], cell: Cell) -> Bool {
-  proved require group.size == @pieces.size
-  claim result == any j in 0..@pieces.size { not group[j] and @pieces[j].cells.has(cell) }
-
-  for j, piece in @pieces {
-    if not group[j] and piece.cells.has(cell) { return true }
+  for cell in piece.cells {
+    if cell.y <= 0 { return true }
+    under = cell.below()
+    for j, other in @pieces {
+      if not group[j] and other.cells.has(under) { return true }
+    }
   }
 
   false

@@ -87,3 +87,19 @@ test "the model agrees in generated rooms too" {
   pars = List.filled_by(300, seed => check_every_scene(scattered(5 + seed % 5, u32(seed))))
   expect pars.has(none) and pars.any(par => par is some(2..=99))
 }
+
+// levels.tests limits each room's pictures, and this ties the search's work to that.
+test "the search tells no more scenes apart than there are pictures" {
+  level = levels[each(0..levels.size)]
+  var waiting: List<Scene> = [level.start()], seen = Set<Position>()
+  while waiting.pop() is some(scene) {
+    if seen.has(position_of(scene)) { continue }
+    seen.add(position_of(scene))
+    for column in 0..scene.room.size {
+      tried = plan(scene, move_to(scene, column) else continue)
+      if tried.refusal is none and not tried.gets_toy() { waiting.push(tried.end()) }
+    }
+  }
+
+  expect seen.size == explore(Model.read(level.picture)).size
+}

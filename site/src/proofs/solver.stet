@@ -1,0 +1,218 @@
+// Why the search misses no way to the toy.
+part of solver
+
+spec fn Position.shows(self, scene: Scene) -> Bool {
+  opaque
+
+  @size == scene.room.size
+    and @child == scene.child
+    and (every piece in @pieces { scene.room.pieces.has(piece) })
+    and every piece in scene.room.pieces { @pieces.has(piece) }
+}
+
+spec fn has_seen(seen: Set<Position>, scene: Scene) -> Bool {
+  any position: Position { seen.has(position) and position.shows(scene) }
+}
+
+spec fn is_waiting(routes: [Route], scene: Scene) -> Bool {
+  any route in routes { scene.is_like(route.scene) }
+}
+
+spec fn all_lead_from(start: Scene, routes: [Route], depth: Int) -> Bool {
+  every route in routes {
+    route.moves.size == depth and scene_after(start, route.moves) == route.scene
+  }
+}
+
+// The move is refused, or else leads without the toy to a scene that has been seen.
+spec fn is_no_news(seen: Set<Position>, scene: Scene, move: Move) -> Bool {
+  if accepted_run(scene, move) is some(taken) {
+    not taken.gets_toy() and has_seen(seen, taken.end())
+  } else {
+    true
+  }
+}
+
+// That's true of every move, in each scene that's like this one.
+spec fn are_explored(seen: Set<Position>, sample: Scene) -> Bool {
+  every scene: Scene {
+    every move: Move {
+      if scene.is_like(sample) { is_no_news(seen, scene, move) }
+    }
+  }
+}
+
+spec fn are_explored_up_to(seen: Set<Position>, sample: Scene, column: Int) -> Bool {
+  every scene: Scene {
+    every move: Move {
+      if scene.is_like(sample) and 0 <= sample.child.x + move.count * move.way.step < column {
+        is_no_news(seen, scene, move)
+      }
+    }
+  }
+}
+
+// It has forgotten nothing, and all that it has seen since is waiting.
+spec fn Search.grew_from(self, before: Search) -> Bool {
+  (every position: Position {
+    if before.seen.has(position) { @seen.has(position) }
+  })
+    and (every route in before.waiting { @waiting.has(route) })
+    and every scene: Scene {
+      if has_seen(@seen, scene) { has_seen(before.seen, scene) or is_waiting(@waiting, scene) }
+    }
+}
+
+// Each scene that has been seen is waiting, or has had all of its moves tried.
+spec fn Search.has_lost_nothing(self) -> Bool {
+  every scene: Scene {
+    every move: Move {
+      if has_seen(@seen, scene) {
+        is_waiting(@waiting, scene) or is_no_news(@seen, scene, move)
+      }
+    }
+  }
+}
+
+// No list of up to `depth` moves wins, or leads to a scene that hasn't been seen.
+spec fn has_searched(seen: Set<Position>, start: Scene, depth: Int) -> Bool {
+  has_seen(seen, start) and every moves: List<Move> {
+    if moves.size <= depth { is_covered(seen, start, moves) }
+  }
+}
+
+spec fn is_covered(seen: Set<Position>, start: Scene, moves: [Move]) -> Bool {
+  not wins(start, moves)
+    and if scene_after(start, moves) is some(scene) { has_seen(seen, scene) } else { true }
+}
+
+proof fn stands_for_all_alike(sample: Scene, move: Move, tried: Run) {
+  require plan(sample, move) returns _ and plan(sample, move) == tried
+  claim if tried.refusal is none { accepted_run(sample, move) == tried }
+  claim every scene: Scene {
+    if scene.is_like(sample) and accepted_run(scene, move) is some(taken) {
+      tried.refusal is none
+        and taken.end().is_like(tried.end())
+        and taken.gets_toy() == tried.gets_toy()
+    }
+  } by {
+    if accepted_run(scene, move) is some(other) { runs_alike(scene, sample, move, other, tried) }
+  }
+}
+
+proof fn seen_alike(seen: Set<Position>, sample: Scene) {
+  require has_seen(seen, sample)
+  claim every scene: Scene {
+    if scene.is_like(sample) { has_seen(seen, scene) }
+  }
+
+  prove every scene: Scene {
+    every position: Position {
+      if scene.is_like(sample) and position.shows(sample) { position.shows(scene) }
+    }
+  }
+}
+
+proof fn one_more_column(
+  before: Set<Position>,
+  after: Set<Position>,
+  sample: Scene,
+  move: Move,
+  tried: Run,
+  column: Int,
+) {
+  require plan(sample, move) returns _ and plan(sample, move) == tried and not tried.gets_toy()
+  require column == sample.child.x + move.count * move.way.step
+  require are_explored_up_to(before, sample, column) and has_seen(after, tried.end())
+  require every position: Position {
+    if before.has(position) { after.has(position) }
+  }
+
+  claim are_explored_up_to(after, sample, column + 1)
+
+  stands_for_all_alike(sample, move, tried)
+  seen_alike(after, tried.end())
+  prove every scene: Scene {
+    if has_seen(before, scene) { has_seen(after, scene) }
+  }
+
+  prove every scene: Scene {
+    if scene.is_like(sample) { is_no_news(after, scene, move) }
+  }
+
+  prove every other: Move {
+    if sample.child.x + other.count * other.way.step == column { other == move }
+  }
+}
+
+proof fn lands_inside(scene: Scene, move: Move) {
+  claim if accepted_run(scene, move) is not none {
+    0 <= scene.child.x + move.count * move.way.step < scene.room.size
+  }
+}
+
+proof fn every_move_has_a_column(seen: Set<Position>, sample: Scene) {
+  require are_explored_up_to(seen, sample, sample.room.size)
+  claim are_explored(seen, sample)
+
+  prove every scene: Scene {
+    every move: Move {
+      if scene.is_like(sample) { is_no_news(seen, scene, move) }
+    }
+  } by {
+    lands_inside(scene, move)
+  }
+}
+
+proof fn one_run_deeper(before: Search, after: Search, start: Scene, depth: Int) {
+  require has_searched(before.seen, start, depth) and before.has_lost_nothing()
+  require after.grew_from(Search { seen: before.seen })
+  require every route in before.waiting { are_explored(after.seen, route.scene) }
+  claim has_searched(after.seen, start, depth + 1) and after.has_lost_nothing()
+
+  prove every scene: Scene {
+    every move: Move {
+      if has_seen(before.seen, scene) { is_no_news(after.seen, scene, move) }
+    }
+  }
+
+  prove every moves: List<Move> {
+    if moves.size <= depth + 1 { is_covered(after.seen, start, moves) }
+  } by {
+    if moves.size > 0 {
+      prove is_covered(before.seen, start, moves[..moves.size - 1])
+      one_more_move(before.seen, after.seen, start, moves)
+    }
+  }
+}
+
+proof fn one_more_move(before: Set<Position>, after: Set<Position>, start: Scene, moves: [Move]) {
+  require moves.size > 0 and is_covered(before, start, moves[..moves.size - 1])
+  require every scene: Scene {
+    every move: Move {
+      if has_seen(before, scene) { is_no_news(after, scene, move) }
+    }
+  }
+
+  claim is_covered(after, start, moves)
+
+  if scene_after(start, moves[..moves.size - 1]) is some(scene) {
+    prove is_no_news(after, scene, moves[moves.size - 1])
+  }
+}
+
+// Once nothing is waiting, no number of moves can leave the scenes that have been seen.
+proof fn no_way_out(search: Search, start: Scene, moves: [Move]) {
+  require has_seen(search.seen, start) and search.waiting.is_empty() and search.has_lost_nothing()
+  claim is_covered(search.seen, start, moves)
+
+  if moves.size > 0 {
+    no_way_out(search, start, moves[..moves.size - 1])
+    one_more_move(search.seen, search.seen, start, moves)
+  }
+}
+
+proof fn nothing_wins(search: Search, start: Scene) {
+  require has_seen(search.seen, start) and search.waiting.is_empty() and search.has_lost_nothing()
+  claim every moves: List<Move> { not wins(start, moves) } by { no_way_out(search, start, moves) }
+}
