@@ -16,15 +16,25 @@ pub fn Scores.record(edit self, name: Str, runs: Int) {
     @fewest_runs.get(room) is some(now) and now <= before
   }
 
+  // Nor does it give them one in a room that they didn't play.
+  claim every room: Text {
+    room == name or @fewest_runs.get(room) == (old @fewest_runs).get(room)
+  }
+
   @fewest_runs[name] = min(runs, @fewest_runs.get(name) else runs)
 }
 
 pub fn Scores.stars(self, level: Level) -> Int {
+  claim (result > 0) == @fewest_runs.has(level.name)
+
   runs = @fewest_runs.get(level.name) else return 0
   stars_for(runs, level.par)
 }
 
 pub fn stars_for(runs: Int, par: Int) -> Int {
+  // One star is for winning, one for being within two of par, and one for par.
+  claim result == 1 + Int(runs - par <= 2) + Int(runs - par <= 0)
+
   if runs <= par { most_stars } else if runs <= par + 2 { 2 } else { 1 }
 }
 
