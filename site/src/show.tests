@@ -1,5 +1,7 @@
+import ./helpers { scene_of }
 import ./levels { levels }
-import ./run { plan }
+import ./model { scattered }
+import ./run { move_to, plan }
 import ./solver { shortest_solution }
 
 fn winning_runs(level_index: Int) -> List<Run> {
@@ -8,6 +10,21 @@ fn winning_runs(level_index: Int) -> List<Run> {
     run = plan(scene, move)
     scene = run.end()
     runs.push(run)
+  }
+
+  runs
+}
+
+// Each room's best solution, and every first run that's accepted in some generated rooms.
+fn sample_runs() -> List<Run> {
+  var runs = List<Run>()
+  for index in 0..levels.size { runs.append(winning_runs(index)) }
+  for seed in 0..300 {
+    scene = scene_of(scattered(4 + seed % 6, u32(seed)).picture())
+    for column in 0..scene.room.size {
+      run = plan(scene, move_to(scene, column) else continue)
+      if run.refusal is none { runs.push(run) }
+    }
   }
 
   runs
@@ -37,7 +54,7 @@ fn expect_alike(before: Frame, after: Frame) {
 }
 
 test "nothing jumps between beats, from where a run starts to where it ends" {
-  for run in winning_runs(each(0..levels.size)) {
+  for run in sample_runs() {
     var last = Frame.still(run.steps[0])
     for beat in beats(run) {
       expect_alike(last, frame_at(run, beat, 0.0))
@@ -49,7 +66,7 @@ test "nothing jumps between beats, from where a run starts to where it ends" {
 }
 
 test "in mid-fall, furniture overlaps neither other furniture nor her" {
-  for run in winning_runs(each(0..levels.size)) {
+  for run in sample_runs() {
     for number in 1..=run.move.count {
       for moment in 0..=20 {
         squares = drawn_squares(frame_at(run, :fall(number), F64(moment) / 20.0))
@@ -69,4 +86,17 @@ test "she has the toy, and three quarters stored, once the third cartwheel has l
   run = winning_runs(0)[0]
   expect not frame_at(run, :cartwheel(3), 0.9).has_toy
   expect frame_at(run, :wobble, 0.0).has_toy and frame_at(run, :wobble, 0.0).dizziness == 3.0
+}
+
+test "she's seen with the toy from the cartwheel that gets it, or else not until the spin is over" {
+  for run in sample_runs() {
+    var has_toy = false
+    for beat in beats(run) {
+      expect frame_at(run, beat, 0.5).has_toy == has_toy
+      if beat is :cartwheel(number) and run.steps[number].can_reach_toy() { has_toy = true }
+    }
+
+    expect stills(run).map(still => still.has_toy)
+      == List.filled(run.move.count - 1, has_toy) + [run.gets_toy()]
+  }
 }
