@@ -114,13 +114,13 @@ fn Room.unsupported(self) -> List<Bool> {
 
   var group = @pieces.map(piece => piece.kind.is_loose)
   loop {
+    // Nothing that's struck out is in any group that can fall.
     invariant @has_all_that_can_fall(group)
     decreases group.count(is_marked => is_marked)
 
     spec before = group.count(is_marked => is_marked)
     var has_changed = false
     for i, piece in @pieces {
-      invariant @has_all_that_can_fall(group)
       invariant group.count(is_marked => is_marked) <= before - Int(has_changed)
       invariant has_changed or every k in 0..i { not (group[k] and @is_caught(@pieces[k], group)) }
 

@@ -36,13 +36,13 @@ pub fn shortest_solution(start: Scene) -> List<Move>? {
   spec var depth = 0
   while not search.waiting.is_empty() {
     invariant all_lead_from(start, search.waiting, depth)
+
+    // Nothing wins in `depth` runs, and each scene that they reach is explored or waiting.
     invariant has_searched(search.seen, start, depth) and search.has_lost_nothing()
 
     spec before = search
     routes = replace(edit search.waiting, [])
     for done, route in routes {
-      invariant all_lead_from(start, search.waiting, depth + 1)
-      invariant search.grew_from(Search { seen: before.seen })
       invariant every i in 0..done { are_explored(search.seen, routes[i].scene) }
 
       if search.explore(start, route) is some(moves) { return moves }
@@ -63,7 +63,6 @@ fn position_of(scene: Scene) -> Position {
   claim every other: Scene { result.shows(other) == other.is_like(scene) }
 
   pieces = scene.room.pieces.sorted_by(piece => (piece.cells[0].x, piece.cells[0].y))
-  proof permutation_has_same_items(pieces, scene.room.pieces)
   Position { size: scene.room.size, child: scene.child, pieces }
 }
 
@@ -93,16 +92,12 @@ fn Search.explore(edit self, start: Scene, route: Route) -> List<Move>? {
   }
 
   for column in 0..route.scene.room.size {
-    invariant @grew_from(old self) and all_lead_from(start, @waiting, route.moves.size + 1)
-    invariant are_explored_up_to(@seen, route.scene, column)
-
     move = move_to(route.scene, column) else continue
     tried = plan(route.scene, move)
     proof stands_for_all_alike(route.scene, move, tried)
     if tried.refusal is not none { continue }
 
     moves = route.moves + [move]
-    prove moves[..moves.size - 1] == route.moves
     if tried.gets_toy() { return moves }
     spec seen_before = @seen
     @add(Route { scene: tried.end(), moves })

@@ -26,17 +26,7 @@ pub proof fn a_fall_has_one_ending(a: Room, b: Room, a_end: Room, b_end: Room) {
     every j in 0..b.pieces.size {
       if a.pieces[i] == b.pieces[j] { a_end.pieces[i] == b_end.pieces[j] }
     }
-  } by {
-    equal_falls_end_alike(a.pieces[i], a_end.pieces[i], b_end.pieces[j])
   }
-}
-
-proof fn equal_falls_end_alike(start: Piece, a: Piece, b: Piece) {
-  require fell_straight(start, a) and fell_straight(start, b)
-  require start.cells.size > 0 and a.cells[0].y == b.cells[0].y
-  claim a == b
-
-  prove every k in 0..start.cells.size { a.cells[k] == b.cells[k] }
 }
 
 // If some pieces had stopped higher than they do in another fall, those could still fall together.
@@ -71,6 +61,7 @@ proof fn settled_is_lowest(a: Room, b: Room, a_end: Room, b_end: Room) {
     }
   }
 
+  // The room is settled, so this group has to be empty.
   prove can_fall_together(a_end.pieces, higher)
   prove every i in 0..a.pieces.size { not higher[i] }
 }

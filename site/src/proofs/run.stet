@@ -9,6 +9,8 @@ pub proof fn runs_alike(a: Scene, b: Scene, move: Move, a_run: Run, b_run: Run) 
 
   way = move.way
   prove plan(a, move) == a_run and a_run.refusal is none
+
+  // She isn't blocked, since her next cartwheel would have been like the other run's.
   all_steps_alike(a_run.steps, b_run.steps, way)
   if b_run.steps.size < a_run.steps.size {
     last = b_run.steps.size - 1
@@ -17,6 +19,7 @@ pub proof fn runs_alike(a: Scene, b: Scene, move: Move, a_run: Run, b_run: Run) 
 
   prove b_run.steps.size == a_run.steps.size
 
+  // Nor is she hit, since the next quarter would have been as safe as the other run's.
   all_quarters_alike(a_run.quarters, b_run.quarters, way.room_spin)
   if b_run.quarters.size < a_run.quarters.size {
     safe_alike(a_run.quarters[b_run.quarters.size - 1], b_run.end(), way.room_spin)
@@ -27,8 +30,6 @@ pub proof fn runs_alike(a: Scene, b: Scene, move: Move, a_run: Run, b_run: Run) 
   reaches_alike(a_run.end(), b_run.end())
   prove every i in 0..a_run.steps.size {
     a_run.steps[i].can_reach_toy() == b_run.steps[i].can_reach_toy()
-  } by {
-    reaches_alike(a_run.steps[i], b_run.steps[i])
   }
 }
 

@@ -41,7 +41,6 @@ pub proof fn quarters_alike(a: Scene, b: Scene, a_next: Scene, b_next: Scene, sp
   require a.is_like(b) and a_next.is_quarter_after(a, spin) and b_next.is_quarter_after(b, spin)
   claim a_next.is_like(b_next)
 
-  turns_alike(a.room, b.room, spin)
   a_fall_has_one_ending(a.room.turned(spin), b.room.turned(spin), a_next.room, b_next.room)
   free_alike(a_next.room, b_next.room)
 }

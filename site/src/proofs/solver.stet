@@ -105,12 +105,6 @@ proof fn seen_alike(seen: Set<Position>, sample: Scene) {
   claim every scene: Scene {
     if scene.is_like(sample) { has_seen(seen, scene) }
   }
-
-  prove every scene: Scene {
-    every position: Position {
-      if scene.is_like(sample) and position.shows(sample) { position.shows(scene) }
-    }
-  }
 }
 
 proof fn one_more_column(
@@ -132,17 +126,6 @@ proof fn one_more_column(
 
   stands_for_all_alike(sample, move, tried)
   seen_alike(after, tried.end())
-  prove every scene: Scene {
-    if has_seen(before, scene) { has_seen(after, scene) }
-  }
-
-  prove every scene: Scene {
-    if scene.is_like(sample) { is_no_news(after, scene, move) }
-  }
-
-  prove every other: Move {
-    if sample.child.x + other.count * other.way.step == column { other == move }
-  }
 }
 
 proof fn lands_inside(scene: Scene, move: Move) {
@@ -175,30 +158,6 @@ proof fn one_run_deeper(before: Search, after: Search, start: Scene, depth: Int)
       if has_seen(before.seen, scene) { is_no_news(after.seen, scene, move) }
     }
   }
-
-  prove every moves: List<Move> {
-    if moves.size <= depth + 1 { is_covered(after.seen, start, moves) }
-  } by {
-    if moves.size > 0 {
-      prove is_covered(before.seen, start, moves[..moves.size - 1])
-      one_more_move(before.seen, after.seen, start, moves)
-    }
-  }
-}
-
-proof fn one_more_move(before: Set<Position>, after: Set<Position>, start: Scene, moves: [Move]) {
-  require moves.size > 0 and is_covered(before, start, moves[..moves.size - 1])
-  require every scene: Scene {
-    every move: Move {
-      if has_seen(before, scene) { is_no_news(after, scene, move) }
-    }
-  }
-
-  claim is_covered(after, start, moves)
-
-  if scene_after(start, moves[..moves.size - 1]) is some(scene) {
-    prove is_no_news(after, scene, moves[moves.size - 1])
-  }
 }
 
 // Once nothing is waiting, no number of moves can leave the scenes that have been seen.
@@ -206,10 +165,7 @@ proof fn no_way_out(search: Search, start: Scene, moves: [Move]) {
   require has_seen(search.seen, start) and search.waiting.is_empty() and search.has_lost_nothing()
   claim is_covered(search.seen, start, moves)
 
-  if moves.size > 0 {
-    no_way_out(search, start, moves[..moves.size - 1])
-    one_more_move(search.seen, search.seen, start, moves)
-  }
+  if moves.size > 0 { no_way_out(search, start, moves[..moves.size - 1]) }
 }
 
 proof fn nothing_wins(search: Search, start: Scene) {
