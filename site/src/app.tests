@@ -13,6 +13,14 @@ test "the first room is solved by cartwheeling up its steps" {
   expect score(tab) == ["1", "1"]
 }
 
+test "each column has its count from where she stands, and is marked if it would be refused" {
+  tab = open_game()
+  choose_room(tab, 2)
+  expect tab.texts(css(".count")) == ["2", "1", "1", "2", "3"]
+  expect tab.count(css("#column-0.refused")) == 1 and tab.count(css("#column-5.refused")) == 1
+  expect tab.count(css("#column-1.refused")) == 0 and tab.count(css("#column-2.refused")) == 0
+}
+
 test "pointing at a column says how the room would turn, and moves nothing" {
   tab = open_game()
   tab.hover("1 cartwheel right")

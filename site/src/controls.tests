@@ -1,5 +1,5 @@
 import test_tabs { css, wait }
-import ./page_helpers { her_square, message, open_game, score }
+import ./page_helpers { choose_room, her_square, message, open_game, score }
 
 with test_tabs
 
@@ -69,6 +69,26 @@ test "the page says so when the toy is out of reach for good" {
   expect tab.is_visible(warning) and tab.is_disabled("Hint")
   tab.click("Undo")
   expect not tab.is_visible(warning) and tab.is_enabled("Hint")
+}
+
+test "a hint counts the runs from where she is now" {
+  tab = open_game()
+  choose_room(tab, 3)
+  for away in ["3 runs", "2 runs", "1 run"] {
+    tab.press("h")
+    expect message(tab)[2] == "Hint: this way, the toy is {away} away."
+    tab.press("enter")
+  }
+
+  expect message(tab)[0] == "She got the rocket!" and tab.count(css(".banner")) == 0
+}
+
+test "she isn't said to be stuck until the run has played out" {
+  tab = open_game(has_motion: true)
+  tab.click("2 cartwheels right")
+  expect tab.count(css(".banner")) == 0
+  tab.click("Skip")
+  expect tab.texts(css(".banner")) == ["She can't reach the teddy from here. Undo, or start over."]
 }
 
 test "sound stays off once it's turned off" {

@@ -43,7 +43,7 @@ pub live solution = shortest_solution(@game.scene)
 pub live is_stuck = @can_move and @solution is none
 
 tested claim if @aim is some(column) { @can_move and 0 <= column < @game.scene.room.size }
-tested claim if @replay is some(playing) { playing.run.end() == @game.scene }
+tested claim if @replay is some(playing) { playing.run.end() == @game.scene and not @is_won }
 
 pub fn frame() -> Frame {
   if @replay is some(playing) {

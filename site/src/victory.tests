@@ -1,5 +1,8 @@
+import json
 import test_tabs { BrowserTab, css, wait }
+import ./levels { levels }
 import ./page_helpers { choose_room, her_square, message, open_game, score }
+import ./scores { Scores }
 
 with test_tabs
 
@@ -64,6 +67,29 @@ test "choosing the room that's open keeps the runs so far" {
   tab.click("1 cartwheel right")
   choose_room(tab, 1)
   expect score(tab) == ["1", "1"]
+}
+
+test "choosing the room that's just been won, or reloading in mid-try, starts it afresh" {
+  tab = open_game()
+  tab.click("3 cartwheels right")
+  choose_room(tab, 1)
+  expect her_square(tab) == "A1" and score(tab) == ["0", "1"]
+  tab.click("1 cartwheel right")
+  expect score(tab) == ["1", "1"]
+  tab.reload()
+  expect her_square(tab) == "A1" and score(tab) == ["0", "1"]
+}
+
+test "with every room solved, the next one offered is one that has stars to win" {
+  var scores = Scores {}
+  for index, level in levels { scores.record(level.name, level.par + Int(index == 4)) }
+  tab = open_game()
+  tab.store(:local, "scores", json.encode(scores))
+  tab.reload()
+  tab.click("3 cartwheels right")
+  expect tab.is_visible("You have 53 of 54 stars.")
+  tab.click("Try for more stars")
+  expect tab.is_visible("Room 5 of 18")
 }
 
 test "a smaller room can be chosen in mid-spin, or while aiming beyond its walls" {
