@@ -27,27 +27,41 @@ Where the brief is silent, this page has decided:
 
 - A cartwheel takes her one square along. She can go up one step if there's headroom, or down any drop. A run that she has no room to finish is refused.
 - She stays where she is while the room turns behind her, and after each quarter comes down on whatever is under her. A quarter that would end with something in her square is refused, like a fall.
-- Furniture falls straight down, and doesn't tip. Cupboards and the toy's shelf are screwed to the wall, so they turn with the room. The toy stays in its shelf.
+- Furniture falls straight down, and doesn't tip. Pieces that only rest on each other fall together. Cupboards and the toy's shelf are screwed to the wall, so they turn with the room. The toy stays in its shelf.
 - She takes the toy from beside its shelf or on top of it, as a cartwheel lands or once the room has stopped. The winning run spins the room too, so it can be refused like any other.
+- There's no run while another is playing out, or once she has the toy. Undo can take back a win.
 
 ## What's proved
 
-For every room and every move:
+For every room, with pieces of any shape, and every move:
 
-- No two pieces ever share a square or leave the room, and none is lost. A piece only moves by turning with the room or, if it's loose, by falling straight down. The falling always ends.
-- A run that's accepted moves her one column for each cartwheel, and turns the room one right angle for each, against her spin.
-- Before each quarter, and after the last, every loose piece is on the floor or on another piece.
-- In a run that's accepted, no piece is in her square at the end of a turn, or at any point in its fall.
-- A run is only refused if a piece would reach her, or a wall or a piece is straight in front of her. A refused run changes nothing, and isn't counted.
-- Recording a win never makes a best score worse.
+- **Furniture.** No two pieces ever share a square or leave the room, and none is lost. A piece only moves by turning with the room or, if it's loose, by falling straight down. It never falls through anything, and the falling always ends.
+- **Settling.** Before each quarter, and after the last, nothing can fall any further, alone or together with other pieces. That leaves each piece just one place to end up.
+- **Turning.** A run that's accepted moves her one column for each cartwheel, and turns the room one right angle for each, against her spin. Going right is a clockwise spin.
+- **Landing.** A cartwheel takes her up one step if there's headroom, or else across and down to the first thing under her. After a quarter, too, she comes down on the first thing under her.
+- **Safety.** In a run that's accepted, no piece is in her square at the end of a turn, or at any point in its fall.
+- **Refusals.** A run is only refused if one of its cartwheels has nowhere to land, or a piece would reach her. The refusal has the first such cartwheel, or else the first such quarter, the first piece to reach her, and how far it would have fallen. A refused run changes nothing, and isn't counted.
+- **The toy.** She gets it exactly when an accepted run has her beside its shelf or on top of it, as a cartwheel lands or once the room has stopped. A game that's won takes no more runs.
+- **The solver.** The runs that it gives do get the toy, and no fewer would. It only gives up if no runs at all would get it.
+- **Scores.** Recording a win keeps the better score, and changes no other room's. A score earns the stars that are given above.
+
+For every handler on the page:
+
+- A run is only taken after asking whether one is playing out, and being told no. That the answer is right is only tested.
+- A win is only recorded after a run that got the toy, and with the number of runs that the game counted. That it's filed under the right room is only tested.
+
+The proofs say nothing about a call that panics or never ends, and the solver isn't proved to end. The two about handlers also assume Stet's experimental model of a page. No proof covers what's drawn or said.
 
 ## What's only tested
 
-- That going right is a clockwise spin, which steps she can climb, and when she gets the toy. Runs are also compared with a separate, plain model in generated rooms.
-- That a refusal names the first piece to reach her, and the right quarter.
-- That each room can be solved, its par, the hints and the warning that she's stuck. These all rest on one solver.
-- The animation: nothing jumps, and nothing overlaps in mid-fall, along the best solution of each room.
-- The page: its controls, words and saved stars, and some of its pictures, which are read back from the canvas.
+Several tests use a plain model of the rules, in model.tests, which shares no code with the game.
+
+- Which kinds of furniture are loose, and the words of a refusal: its piece, its quarter, and whether it's a fall or a swing. These are compared with the model, along with the whole scene and the toy, in generated rooms from 4 to 9 squares wide.
+- That each room is read from its picture, can be solved, and has the par that's written for it. The solver and the model's own search both find that par. They also agree on how far off the toy is in every scene that a player can reach in the 18 rooms.
+- That the solver is quick. No room has more than 300 scenes for it to search.
+- The animation: nothing jumps, nothing overlaps in mid-fall, and she's seen with the toy at the right moment. That's along the best solution of each room, and in generated rooms.
+- That no column is aimed at while she can't move, and that a run which is playing out ends in the game's scene. These are checked after each event of every page test.
+- The page: its controls, words and saved stars, how it shows the solver's answer as a hint or as the warning that she's stuck, and some of its pictures, which are read back from the canvas.
 
 Nobody has listened to the sound. Tests only run its code, and check that the switch is remembered.
 
@@ -63,6 +77,7 @@ It's all in site/src.
 | The state | play, saved |
 | The views | app, stage, panel, forecast, snapshot, victory, picker, controls, sound |
 | The drawing | art/ |
+| The lemmas that the claims rest on | proofs/ |
 
 To add a room, draw it in letters in levels.stet. The tests then check its par.
 
