@@ -1,5 +1,5 @@
 import test_tabs { css, wait }
-import ./page_helpers { choose_room, her_square, message, open_game, score }
+import ./page_helpers { choose_room, her_square, hold, message, open_game, score }
 
 with test_tabs
 
@@ -49,6 +49,21 @@ test "Enter takes the run that's shown, when the pointer has moved on from the f
   tab.hover("2 cartwheels right")
   tab.press("enter")
   expect her_square(tab) == "C1"
+}
+
+test "after an Undo, Enter or Space takes the run that still has the focus" {
+  tab = open_game()
+  for key in ["right", "enter", "z"] { tab.press(key) }
+  expect tab.is_focused("1 cartwheel right")
+  tab.press(each("enter", "space"))
+  expect her_square(tab) == "B1"
+}
+
+test "a key that's held down for the winning run doesn't press Next room too" {
+  tab = open_game()
+  tab.press("h")
+  hold(tab, each("enter", "space"))
+  expect message(tab)[0] == "She got the teddy!" and tab.is_focused("Next room")
 }
 
 test "a hint aims at the best run, and leaves the player to take it" {

@@ -25,3 +25,10 @@ pub fn choose_room(tab: BrowserTab, number: Int) {
   tab.click("Rooms")
   tab.click(css(".rooms button:nth-child({number})"))
 }
+
+// Presses a key for long enough that it repeats.
+pub fn hold(tab: BrowserTab, key: Str) {
+  tab.key_down(key)
+  for _ in 0..2 { tab.key_repeat(key) }
+  tab.key_up(key)
+}
