@@ -51,6 +51,13 @@ test "Enter takes the run that's shown, when the pointer has moved on from the f
   expect her_square(tab) == "C1"
 }
 
+test "a click that comes from neither a pointer nor a key takes the run that it names" {
+  tab = open_game()
+  tab.press("right")
+  tab.fire_event("2 cartwheels right", "click")
+  expect her_square(tab) == "C1"
+}
+
 test "after an Undo, Enter or Space takes the run that still has the focus" {
   tab = open_game()
   for key in ["right", "enter", "z"] { tab.press(key) }

@@ -20,7 +20,6 @@ pub view Stage() {
       class="landings"
       role="group"
       aria-label="Where she lands"
-      on.keydown={go_by_key(event)}
       class.resting={not play.can_move}
     >
       for column, run in play.runs key column { <Landing column={column} run={run}/> }
@@ -40,20 +39,16 @@ view Warning() {
   }
 }
 
-// A key takes the run that's being shown, even if the pointer has aimed away from the focus.
-fn go_by_key(event: KeyEvent) {
-  if event.key is not "Enter" | " " { return }
-  event.prevent_default()
-  play.go()
-}
-
 view Landing(column: Int, run: Run?) {
   // A finger can't hover, so its first tap on a column only aims.
   var is_first_tap = false
 
-  fn press() {
-    play.aim_at(column)
-    if not @is_first_tap { play.go() }
+  // A key takes the run that's being shown, even if the pointer has aimed away from the focus.
+  fn press(event: PointerEvent) {
+    has_focus = not Window.find("#column-{column}:focus", "id").is_empty()
+    is_key = has_focus and event.click_count == 0
+    if not is_key or play.aimed_run is none { play.aim_at(column) }
+    if is_key or not @is_first_tap { play.go() }
     @is_first_tap = false
   }
 
@@ -67,7 +62,7 @@ view Landing(column: Int, run: Run?) {
     on.pointercancel={@is_first_tap = false}
     on.mousemove={play.aim_at(column)}
     on.focus={play.aim_at(column)}
-    on.click={press()}
+    on.click={press(event)}
   >
     if run is some(planned) {
       if play.aim == column and planned.refusal is none {
