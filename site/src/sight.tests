@@ -4,6 +4,11 @@ import ./page_helpers { open_game }
 
 with test_tabs
 
+// Phones both ways up, a zoomed laptop, each side of the layout's break, a tablet and a desktop.
+const windows: List<(Int, Int)> = [
+  (300, 480), (375, 600), (568, 320), (683, 340), (736, 500), (740, 340), (768, 900), (1280, 800),
+]
+
 // A scroll is by whole pixels, so an edge may be part of one out.
 fn is_in_sight(tab: BrowserTab, selector: Str, window_height: Int) -> Bool {
   box = tab.bounding_box(css(selector))
@@ -15,4 +20,48 @@ test "on a phone that's on its side, the reason for a refusal is in sight" {
   tab.resize(667, 340)
   for _ in 0..2 { tab.tap(css("#column-6 .count")) }
   expect is_in_sight(tab, ".banner", 340)
+}
+
+test "in any window, and however it was scrolled, a run brings the room and its warning in sight" {
+  set_time_limit(120s)
+  tab = open_game()
+  for (width, height) in windows {
+    tab.resize(width, height)
+    for scroll in [-2000.0, 2000.0] {
+      // The first of these is refused, and the second leaves her stuck.
+      for run in ["6 cartwheels right", "2 cartwheels right"] {
+        tab.focus(run)
+        tab.scroll_by(css(".tip"), 0.0, scroll)
+        tab.press("enter")
+        expect is_in_sight(tab, ".banner", height) and is_in_sight(tab, ".stage", height)
+      }
+
+      tab.press("z")
+    }
+  }
+}
+
+test "in any window, skipping to the end of a run leaves its warning in sight" {
+  set_time_limit(120s)
+  tab = open_game(has_motion: true)
+  for (width, height) in windows {
+    tab.resize(width, height)
+    tab.click("2 cartwheels right")
+    tab.click("Skip")
+    expect is_in_sight(tab, ".banner", height)
+    tab.press("z")
+  }
+}
+
+test "in any window, a win ends with the way on in sight" {
+  set_time_limit(120s)
+  has_motion = each(false, true)
+  tab = open_game(has_motion: has_motion)
+  for (width, height) in windows {
+    tab.resize(width, height)
+    tab.click("3 cartwheels right")
+    if has_motion { tab.click("Skip") }
+    expect is_in_sight(tab, ".victory button", height)
+    tab.press("z")
+  }
 }
