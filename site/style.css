@@ -280,7 +280,7 @@ dialog.picker {
 .rooms button:is(:hover, .current) { background: var(--night) }
 .rooms .name { font-size: 0.8rem; white-space: normal }
 
-/* On a phone, everything is in one column. */
+/* On a phone, everything is in one column, and the room still fits in the window. */
 @media (max-width: 46rem), (orientation: portrait) and (max-width: 64rem) {
   main {
     grid-template: "title" "brief" "stage" "tools" "panel" / minmax(0, 38rem);
@@ -291,6 +291,7 @@ dialog.picker {
 
   h1 { font-size: 0.95rem }
   h1 em { font-size: 1.7rem }
+  .stage { justify-self: center; width: min(100%, max(16rem, 100dvh - 3.5rem)) }
   .panel { padding: 0.75rem }
   .panel .forecast { --across: 3; width: 100% }
 }

@@ -91,6 +91,7 @@ pub fn go() {
   if run.refusal is not none {
     @remark = :refused
     sound.play(tunes.refusal)
+    show_room()
     return
   }
 
@@ -98,6 +99,7 @@ pub fn go() {
   if @game.has_toy { saved.record_win(@level, @game.runs) }
   clear_stage()
   if wants_motion() { play_out(run) }
+  show_room()
 }
 
 // A spinning room can make the player dizzy too.
@@ -128,6 +130,11 @@ fn advance_beat(seconds: F64) {
 }
 
 pub fn skip_replay() {
+  stop_replay()
+  show_room()
+}
+
+fn stop_replay() {
   play_out.stop()
   @replay = none
 }
@@ -152,8 +159,14 @@ pub fn open_level(index: Int) {
   saved.remember_level(@level)
 }
 
+// A small window may have been scrolled away from the room, and from the warnings that go over it.
+// After a win, it's the panel that has to be seen.
+fn show_room() {
+  if not @is_won { Window.scroll_into_view("stage") }
+}
+
 fn clear_stage() {
-  skip_replay()
+  stop_replay()
   @aim = none
   @remark = none
 }

@@ -9,7 +9,7 @@ import ./run { Run }
 import ./wording
 
 pub view Stage() {
-  <div class="stage" class.refusing={play.remark == :refused}>
+  <div id="stage" class="stage" class.refusing={play.remark == :refused}>
     <canvas
       id="room"
       role="img"
