@@ -65,3 +65,10 @@ test "in any window, a win ends with the way on in sight" {
     tab.press("z")
   }
 }
+
+test "on a phone, the next room opens with its tip and all of its picture in sight" {
+  tab = open_game(has_touch: true)
+  tab.resize(375, 600)
+  for button in ["3 cartwheels right", "3 cartwheels right", "Next room"] { tab.tap(button) }
+  expect is_in_sight(tab, ".stage", 600) and is_in_sight(tab, ".brief", 600)
+}
