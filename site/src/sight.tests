@@ -1,6 +1,6 @@
 // What the player is told has to be in the window, and not just somewhere on the page.
 import test_tabs { BrowserTab, css }
-import ./page_helpers { open_game }
+import ./page_helpers { choose_room, open_game }
 
 with test_tabs
 
@@ -71,4 +71,24 @@ test "on a phone, the next room opens with its tip and all of its picture in sig
   tab.resize(375, 600)
   for button in ["3 cartwheels right", "3 cartwheels right", "Next room"] { tab.tap(button) }
   expect is_in_sight(tab, ".stage", 600) and is_in_sight(tab, ".brief", 600)
+}
+
+test "in any window, and however a room is opened, it's seen from the top" {
+  set_time_limit(120s)
+  tab = open_game()
+  for (width, height) in windows {
+    tab.resize(width, height)
+    tab.click("3 cartwheels right")
+    tab.click("Next room")
+    expect is_in_sight(tab, "h1", height) and is_in_sight(tab, ".brief", height)
+
+    // The second time, this starts the same room afresh.
+    for _ in 0..2 {
+      choose_room(tab, 1)
+      expect is_in_sight(tab, "h1", height) and is_in_sight(tab, ".brief", height)
+      tab.click("3 cartwheels right")
+    }
+
+    tab.press("z")
+  }
 }
