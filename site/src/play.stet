@@ -157,6 +157,7 @@ pub fn open_level(index: Int) {
   @level_index = index
   @game = Game(@level.start())
   saved.remember_level(@level)
+  Window.scroll("html", 0, 0)
 }
 
 // A small window may have been scrolled away from the room, and from the warnings that go over it.
