@@ -1,7 +1,7 @@
 import ./helpers { scene_of }
 import ./levels { levels }
 import ./model { scattered }
-import ./run { move_to, plan }
+import ./run { Move, move_to, plan }
 import ./solver { shortest_solution }
 
 fn winning_runs(level_index: Int) -> List<Run> {
@@ -99,4 +99,11 @@ test "she's seen with the toy from the cartwheel that gets it, or else not until
     expect stills(run).map(still => still.has_toy)
       == List.filled(run.move.count - 1, has_toy) + [run.gets_toy()]
   }
+}
+
+test "she's seen to wait for the furniture before she comes down" {
+  // The turn takes the cushion from under her, and it then falls one square.
+  run = plan(scene_of(".... .... .... @c.."), Move { way: :right, count: 1 })
+  frame = frame_at(run, :fall(1), 0.2)
+  expect frame.lift(0) > 0.0 and frame.child.y == 1.0
 }
