@@ -107,3 +107,19 @@ test "she's seen to wait for the furniture before she comes down" {
   frame = frame_at(run, :fall(1), 0.2)
   expect frame.lift(0) > 0.0 and frame.child.y == 1.0
 }
+
+test "while the room or any furniture is moving, she's seen in the square that the rules keep safe" {
+  for run in sample_runs() {
+    for number in 1..=run.move.count {
+      for moment in 0..=20 {
+        for beat in [Beat.turn(number), Beat.fall(number)] {
+          frame = frame_at(run, beat, F64(moment) / 20.0)
+          lifts = List.filled_by(frame.room.pieces.size, index => frame.lift(index))
+          if beat is :turn(_) or lifts.any(lift => lift > 0.001) {
+            expect frame.child == Figure.at(run.quarters[number - 1].child, :dizzy)
+          }
+        }
+      }
+    }
+  }
+}
