@@ -52,6 +52,8 @@ pub fn Frame.lift(self, index: Int) -> F64 {
   max(F64(fall) - fallen_in(@seconds_falling), 0.0)
 }
 
+pub fn Frame.time_to_settle(self) -> F64 { time_to_fall(@falls.max() else 0) }
+
 pub fn fallen_in(seconds: F64) -> F64 { gravity * seconds * seconds / 2.0 }
 
 pub fn time_to_fall(squares: Int) -> F64 { (2.0 * F64(squares) / gravity).sqrt() }

@@ -28,8 +28,8 @@ pub fn seconds_for(run: Run, beat: Beat) -> F64 {
     :wobble => 0.45
     :turn(_) => 0.65
     :fall(number) => {
-      furthest = falling(run, number, 0.0).falls.max() else 0
-      time_to_fall(max(furthest, her_fall(run, number))) + rest_seconds
+      settling = falling(run, number, 0.0).time_to_settle()
+      settling + time_to_fall(her_fall(run, number)) + rest_seconds
     }
   }
 }
@@ -96,9 +96,11 @@ fn turning(run: Run, number: Int, amount: F64) -> Frame {
   }
 }
 
+// As in the rules, she keeps her square until all the furniture has landed.
 fn falling(run: Run, number: Int, seconds: F64) -> Frame {
   var frame = Frame.falling(run.quarters[number - 1], run.move.way.room_spin, seconds)
-  frame.child.y -= min(fallen_in(seconds), F64(her_fall(run, number)))
+  since_settling = max(seconds - frame.time_to_settle(), 0.0)
+  frame.child.y -= min(fallen_in(since_settling), F64(her_fall(run, number)))
   frame.dizziness = F64(run.move.count - number)
   frame
 }
