@@ -7,6 +7,7 @@ import ./panel { Panel }
 import ./picker { Picker }
 import ./play
 import ./saved
+import ./scores { Scores }
 import ./sound
 import ./stage { Stage }
 
@@ -15,6 +16,11 @@ claim before Game.play(_, _) { play.is_playing_out returned false }
 
 // A score is only saved for a run that has just won, with the runs that the game counted.
 claim before saved.record_win(_, runs) {
+  any Game.play(game, _) returned some(_) { game.has_toy and game.runs == runs }
+}
+
+// Nor is that number changed on its way to the scores, or recorded by any other route.
+claim before Scores.record(_, _, runs) {
   any Game.play(game, _) returned some(_) { game.has_toy and game.runs == runs }
 }
 

@@ -26,6 +26,8 @@ pub fn Scores.record(edit self, name: Str, runs: Int) {
 
 pub fn Scores.stars(self, level: Level) -> Int {
   claim (result > 0) == @fewest_runs.has(level.name)
+  claim result
+    == if @fewest_runs.get(level.name) is some(best) { stars_for(best, level.par) } else { 0 }
 
   runs = @fewest_runs.get(level.name) else return 0
   stars_for(runs, level.par)
