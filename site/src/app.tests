@@ -79,6 +79,20 @@ test "clicks are ignored while a run plays out, and Skip goes to its end" {
   expect tab.name_of(css("#room")).starts_with("A playroom. She's at B1.")
 }
 
+test "no click takes a run at any moment of the last one" {
+  set_time_limit(120s)
+  tab = open_game(has_motion: true)
+  tab.click("1 cartwheel right")
+  while tab.is_visible("Skip") {
+    tab.click(css("#column-2"))
+    expect score(tab)[0] == "1"
+    wait(200ms)
+  }
+
+  tab.click(css("#column-2"))
+  expect score(tab)[0] == "2"
+}
+
 test "a run is refused if something is in her way, or would be turned onto her" {
   tab = open_game()
   choose_room(tab, 2)
