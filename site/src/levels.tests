@@ -26,24 +26,24 @@ test "each room starts with her on the floor, and one toy at least three squares
   expect scene.child.y == 0 and shelf.cells[0].y >= 3
 }
 
-// The shapes that the art is drawn for, as the number of squares in each row from the bottom up.
-fn drawn_rows(kind: Kind) -> List<Int> {
+// The shapes that the art is drawn for, as squares from the floor up and from left to right.
+fn drawn_shapes(kind: Kind) -> List<List<(Int, Int)>> {
   match kind {
-    :sofa => [3, 1]
-    :armchair => [2, 1]
-    :dresser => [2, 2]
-    :mattress => [3]
-    :bookcase => [1, 1]
-    :atlas => [2]
-    else => [1]
+    :sofa => [[(0, 0), (1, 0), (2, 0), (0, 1)], [(0, 0), (1, 0), (2, 0), (2, 1)]]
+    :armchair => [[(0, 0), (1, 0), (0, 1)], [(0, 0), (1, 0), (1, 1)]]
+    :dresser => [[(0, 0), (1, 0), (0, 1), (1, 1)]]
+    :mattress => [[(0, 0), (1, 0), (2, 0)]]
+    :bookcase => [[(0, 0), (0, 1)]]
+    :atlas => [[(0, 0), (1, 0)]]
+    else => [[(0, 0)]]
   }
 }
 
-test "each piece is the size that it's drawn" {
+test "each piece is the shape that it's drawn" {
   for piece in levels[each(0..levels.size)].start().room.pieces {
-    rows = List.filled_by(9, up => piece.cells.count(cell => cell.y == piece.cells[0].y + up))
-    drawn = drawn_rows(piece.kind)
-    expect rows[..drawn.size] == drawn and piece.cells.size == drawn.sum()
+    corner = piece.cells[0]
+    shape = piece.cells.map(cell => (cell.x - corner.x, cell.y - corner.y))
+    expect drawn_shapes(piece.kind).has(shape)
   }
 }
 
