@@ -8,9 +8,19 @@ It's written in Stet, whose pages are experimental, and has only been tried in C
     stet test           # the page tests need Chromium
     stet prove
 
+## Questions for the owner
+
+The brief doesn't settle these. A different answer to any of the last three could change a room's par.
+
+- **Should a try that's half done be kept?** Today a reload, or choosing another room, loses it with no warning and no Undo. The page could save each room's moves instead.
+- **Should stars outlast a crash?** They're saved as soon as the winning run is taken, but in storage where a killed browser can lose the last minute. Stet has a safer area, to which saved stars would have to be moved.
+- **May furniture sweep past her while the room turns?** Today it passes behind her, and the run is only refused if the turn ends with a piece in her square. The alternative is to refuse any piece that crosses her on the way.
+- **Should she fall along with the furniture?** Today she waits in the air until it has landed. If she fell with it, some pieces would stop over her head, as the sofa would in room 10 after 1 left, 1 right and 3 right, which is now refused.
+- **Should taking the toy end the run?** Today the room still spins, so a run that reaches the toy can be refused, as 4, 5 and 6 right are in the first room.
+
 ## How to play
 
-Point at a column to see her trail, and a picture of each quarter that would follow. Click to go. With a finger, tap once to look and again to go. With keys, ← and → aim, Enter goes, Z undoes, R starts over and H gives a hint.
+Point at a column to see her trail, and a picture of each quarter that would follow. Click to go. With a finger, tap once to look and again to go. With keys, ← and → aim, Enter or Space goes, Z undoes, R starts over and H gives a hint. In a small window, the page scrolls to the room for each run, and to the top when a room opens.
 
 Par is the fewest runs that solve a room. It earns three stars, up to two runs more earn two, and any win earns one. Undo and hints cost nothing, and the page says so when the toy can no longer be reached. The browser remembers your stars and your room, but not a try that's half done. If your device asks for reduced motion, the room isn't seen to spin.
 
@@ -26,7 +36,7 @@ From the brief:
 Where the brief is silent, this page has decided:
 
 - A cartwheel takes her one square along. She can go up one step if there's headroom, or down any drop. A run that she has no room to finish is refused.
-- She stays where she is while the room turns behind her, and after each quarter comes down on whatever is under her. A quarter that would end with something in her square is refused, like a fall.
+- She stays where she is while the room turns behind her, and once each quarter's furniture has landed, comes down on whatever is under her. A quarter that would end with something in her square is refused, like a fall.
 - Furniture falls straight down, and doesn't tip. Pieces that only rest on each other fall together. Cupboards and the toy's shelf are screwed to the wall, so they turn with the room. The toy stays in its shelf.
 - She takes the toy from beside its shelf or on top of it, as a cartwheel lands or once the room has stopped. The winning run spins the room too, so it can be refused like any other.
 - There's no run while another is playing out, or once she has the toy. Undo can take back a win.
@@ -48,7 +58,7 @@ For every room, with pieces of any shape, and every move:
 For every handler on the page:
 
 - A run is only taken after asking whether one is playing out, and being told no. That the answer is right is only tested.
-- A win is only recorded after a run that got the toy, and with the number of runs that the game counted. That it's filed under the right room is only tested.
+- A win is only recorded after a run that got the toy, and with the number of runs that the game counted. That every win is recorded, under the right room, and that nothing else overwrites the saved scores, is only tested.
 
 The proofs say nothing about a call that panics or never ends, and the solver isn't proved to end. The two about handlers also assume Stet's experimental model of a page. No proof covers what's drawn or said.
 
@@ -57,10 +67,12 @@ The proofs say nothing about a call that panics or never ends, and the solver is
 Several tests use a plain model of the rules, in model.tests, which shares no code with the game.
 
 - Which kinds of furniture are loose, and the words of a refusal: its piece, its quarter, and whether it's a fall or a swing. These are compared with the model, along with the whole scene and the toy, in generated rooms from 4 to 9 squares wide.
-- That each room is read from its picture, can be solved, and has the par that's written for it. The solver and the model's own search both find that par. They also agree on how far off the toy is in every scene that a player can reach in the 18 rooms.
+- That each room is read from its picture, has pieces of the shapes that are drawn, can be solved, and has the par that's written for it. The solver and the model's own search both find that par. They also agree on how far off the toy is in every scene that a player can reach in the 18 rooms.
 - That the solver is quick. No room has more than 300 scenes for it to search.
-- The animation: nothing jumps, nothing overlaps in mid-fall, and she's seen with the toy at the right moment. That's along the best solution of each room, and in generated rooms.
+- The animation: nothing jumps, nothing overlaps in mid-fall, she keeps her square while anything else moves, and she's seen with the toy at the right moment. That's along the best solution of each room, and in generated rooms.
 - That no column is aimed at while she can't move, and that a run which is playing out ends in the game's scene. These are checked after each event of every page test.
+- That each key and click does what it says, and that the saved scores are right. These are compared with the model after each step of two random sessions, in the first three rooms.
+- That a refusal's reason, a dead end, a win and a new room's tip are in sight, in eight windows from 300 pixels wide and 320 high.
 - The page: its controls, words and saved stars, how it shows the solver's answer as a hint or as the warning that she's stuck, and some of its pictures, which are read back from the canvas.
 
 Nobody has listened to the sound. Tests only run its code, and check that the switch is remembered.
