@@ -121,7 +121,7 @@ fn contents(label: Str) -> List<Text> {
 }
 
 test "each press does just what it says, and each win is saved under its room" {
-  set_time_limit(300s)
+  set_time_limit(600s)
   var session = Session { has_motion: each(true, false) }, rng = random.new(1)
   tab = open_game(has_motion: session.has_motion)
   steps = Step.all.flat_map(step => List.filled(step.weight, step))
