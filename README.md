@@ -8,21 +8,11 @@ It's written in Stet, whose pages are experimental, and has only been tried in C
     stet test           # the page tests need Chromium
     stet prove
 
-## Questions for the owner
-
-The brief doesn't settle these. A different answer to any of the last three could change a room's par.
-
-- **Should a try that's half done be kept?** Today a reload, or choosing another room, loses it with no warning and no Undo. The page could save each room's moves instead.
-- **Should stars outlast a crash?** They're saved as soon as the winning run is taken, but in storage where a killed browser can lose the last minute. Stet has a safer area, to which saved stars would have to be moved.
-- **May furniture sweep past her while the room turns?** Today it passes behind her, and the run is only refused if the turn ends with a piece in her square. The alternative is to refuse any piece that crosses her on the way.
-- **Should she fall along with the furniture?** Today she waits in the air until it has landed. If she fell with it, some pieces would stop over her head, as the sofa would in room 10 after 1 left, 1 right and 3 right, which is now refused.
-- **Should taking the toy end the run?** Today the room still spins, so a run that reaches the toy can be refused, as 4, 5 and 6 right are in the first room.
-
 ## How to play
 
-Point at a column to see her trail, and a picture of each quarter that would follow. Click to go. With a finger, tap once to look and again to go. With keys, ← and → aim, Enter or Space goes, Z undoes, R starts over and H gives a hint. In a small window, the page scrolls to the room for each run, and to the top when a room opens.
+Point at a column to see her trail, and a picture of each quarter that would follow. Click to go. With a finger, tap once to look and again to go. On an upright phone, the run's last picture comes first, so that it's in sight with the room and its numbers. With keys, ← and → aim, Enter or Space goes, Z undoes, R starts over and H gives a hint. In a small window, the page scrolls to the room for each run, and to the top when a room opens.
 
-Par is the fewest runs that solve a room. It earns three stars, up to two runs more earn two, and any win earns one. Undo and hints cost nothing, and the page says so when the toy can no longer be reached. The browser remembers your stars and your room, but not a try that's half done. If your device asks for reduced motion, the room isn't seen to spin.
+Par is the fewest runs that solve a room. It earns three stars, up to two runs more earn two, and any win earns one. Undo and hints cost nothing. When the toy can no longer be reached, the page says that she's stuck, and the fewest runs that must be undone, though runs can still be taken. If your device asks for reduced motion, the room isn't seen to spin.
 
 ## The rules
 
@@ -33,13 +23,31 @@ From the brief:
 - Furniture never overlaps.
 - A run that would drop something on her is refused, with the reason shown.
 
-Where the brief is silent, this page has decided:
+From the owner:
+
+- Furniture may pass behind her during a turn.
+- She comes down after it has landed.
+- A run that reaches the toy still spins the room, and can be refused.
+
+Where those are silent, this page has decided:
 
 - A cartwheel takes her one square along. She can go up one step if there's headroom, or down any drop. A run that she has no room to finish is refused.
-- She stays where she is while the room turns behind her, and once each quarter's furniture has landed, comes down on whatever is under her. A quarter that would end with something in her square is refused, like a fall.
+- She stays where she is while the room turns behind her, and once each quarter's furniture has landed, comes down on whatever is under her. A quarter that would end with something in her square is refused, like a fall. A wall that swings by is drawn nudging her aside, but she's back in her square before anything falls.
 - Furniture falls straight down, and doesn't tip. Pieces that only rest on each other fall together. Cupboards and the toy's shelf are screwed to the wall, so they turn with the room. The toy stays in its shelf.
-- She takes the toy from beside its shelf or on top of it, as a cartwheel lands or once the room has stopped. The winning run spins the room too, so it can be refused like any other.
+- She takes the toy from beside its shelf or on top of it, as a cartwheel lands or once the room has stopped.
 - There's no run while another is playing out, or once she has the toy. Undo can take back a win.
+
+## What's kept
+
+- Each room keeps its own try. A try that you come back to is exactly what your runs make of the room's start, with every run counted. Nothing plays out again, and Undo goes back through those runs.
+- A run is kept as soon as it's taken, and so is what Undo or Start over leaves. A Start over can be undone until the room is left or reloaded.
+- A room that was left won opens afresh, with its stars.
+- The list of rooms marks each room that has a try, with its number of runs.
+- A kept try that can't be read, can't be played from the room's start, or gets the toy is dropped whole. It earns nothing, and other rooms' tries stay.
+- Two tabs in different rooms keep both tries. In the same room, each tab goes on with its own, and the later change is the one kept. Choosing that room from the list opens the kept one.
+- Stars are never lowered, and only a win gives any.
+- Stars and tries outlast a browser that's killed. Which room was open may not, if it was opened in the last minute.
+- The stars and the room that earlier versions of the page saved carry over.
 
 ## What's proved
 
