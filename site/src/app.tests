@@ -7,9 +7,9 @@ test "the first room is solved by cartwheeling up its steps" {
   tab = open_game()
   expect tab.texts(css(".count")) == ["1", "2", "3", "4", "5", "6"]
   expect score(tab) == ["0", "1"]
-  tab.click("3 cartwheels right")
+  tab.click("3 cartwheels to the right")
   expect message(tab)[0] == "She got the teddy!" and score(tab) == ["1", "1"]
-  tab.click("1 cartwheel left")
+  tab.click("1 cartwheel to the left")
   expect score(tab) == ["1", "1"]
 }
 
@@ -23,8 +23,8 @@ test "each column has its count from where she stands, and is marked if it would
 
 test "pointing at a column says how the room would turn, and moves nothing" {
   tab = open_game()
-  tab.hover("1 cartwheel right")
-  expect message(tab) == ["1 cartwheel right", "The room turns 1 quarter anticlockwise."]
+  tab.hover("1 cartwheel to the right")
+  expect message(tab) == ["1 cartwheel to the right", "The room turns 1 quarter anticlockwise."]
   expect score(tab) == ["0", "1"]
 }
 
@@ -32,27 +32,27 @@ test "a run that would drop something on her is refused, with the reason" {
   tab = open_game()
   before = tab.name_of(css("#room"))
   expect before.starts_with("A playroom. She's at A1. The toy's shelf: E4. The sofa: C1 D1 E1 C2.")
-  tab.click("6 cartwheels right")
+  tab.click("6 cartwheels to the right")
   expect message(tab)
-    == ["6 cartwheels right: refused!", "A cushion would fall on her in quarter 1."]
+    == ["6 cartwheels to the right: refused!", "A cushion would fall on her in quarter 1."]
   expect tab.name_of(css("#room")) == before and score(tab) == ["0", "1"]
   expect tab.texts(css(".banner")) == ["A cushion would fall on her in quarter 1."]
-  tab.hover("1 cartwheel right")
-  expect message(tab)[0] == "1 cartwheel right" and tab.count(css(".banner")) == 0
+  tab.hover("1 cartwheel to the right")
+  expect message(tab)[0] == "1 cartwheel to the right" and tab.count(css(".banner")) == 0
 }
 
 test "a finger's first tap on a column aims, and its second goes" {
   tab = open_game(has_touch: true)
-  tab.tap("1 cartwheel right")
-  tab.tap("3 cartwheels right")
-  expect message(tab)[0] == "3 cartwheels right" and score(tab) == ["0", "1"]
-  tab.tap("3 cartwheels right")
+  tab.tap("1 cartwheel to the right")
+  tab.tap("3 cartwheels to the right")
+  expect message(tab)[0] == "3 cartwheels to the right" and score(tab) == ["0", "1"]
+  tab.tap("3 cartwheels to the right")
   expect score(tab) == ["1", "1"]
 }
 
 test "a run plays out a cartwheel at a time, and then a quarter at a time" {
   tab = open_game(has_motion: true)
-  tab.click("2 cartwheels right")
+  tab.click("2 cartwheels to the right")
   var told = List<Text>()
   while tab.is_visible("Skip") {
     line = message(tab)[1]
@@ -71,7 +71,7 @@ test "a run plays out a cartwheel at a time, and then a quarter at a time" {
 
 test "clicks are ignored while a run plays out, and Skip goes to its end" {
   tab = open_game(has_motion: true)
-  tab.double_click("1 cartwheel right")
+  tab.double_click("1 cartwheel to the right")
   tab.click(css("#column-2"))
   tab.click("Skip")
   wait(1s)
@@ -82,7 +82,7 @@ test "clicks are ignored while a run plays out, and Skip goes to its end" {
 test "no click takes a run at any moment of the last one" {
   set_time_limit(120s)
   tab = open_game(has_motion: true)
-  tab.click("1 cartwheel right")
+  tab.click("1 cartwheel to the right")
   while tab.is_visible("Skip") {
     tab.click(css("#column-2"))
     expect score(tab)[0] == "1"
@@ -96,9 +96,9 @@ test "no click takes a run at any moment of the last one" {
 test "a run is refused if something is in her way, or would be turned onto her" {
   tab = open_game()
   choose_room(tab, 2)
-  tab.click("2 cartwheels left")
+  tab.click("2 cartwheels to the left")
   expect message(tab)[1].starts_with("There's no room for cartwheel 2.")
-  tab.click("3 cartwheels right")
+  tab.click("3 cartwheels to the right")
   expect message(tab)[1] == "The armchair would swing into her in quarter 1."
   expect score(tab) == ["0", "2"]
 }

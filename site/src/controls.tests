@@ -7,9 +7,9 @@ test "Undo takes back a run, and Start over takes back all of them until it's un
   tab = open_game()
   tidy = tab.name_of(css("#room"))
   expect tab.is_disabled("Undo") and tab.is_disabled("Start over")
-  tab.click("1 cartwheel right")
+  tab.click("1 cartwheel to the right")
   after_one = tab.name_of(css("#room"))
-  tab.click("1 cartwheel right")
+  tab.click("1 cartwheel to the right")
   tab.click("Start over")
   expect tab.name_of(css("#room")) == tidy and score(tab)[0] == "0"
   tab.click("Undo")
@@ -20,13 +20,13 @@ test "Undo takes back a run, and Start over takes back all of them until it's un
 
 test "a refused run leaves nothing to undo" {
   tab = open_game()
-  tab.click("6 cartwheels right")
+  tab.click("6 cartwheels to the right")
   expect tab.is_disabled("Undo")
 }
 
 test "undoing or starting over in mid-spin ends the spin for good" {
   tab = open_game(has_motion: true)
-  tab.click("3 cartwheels right")
+  tab.click("3 cartwheels to the right")
   wait(2500ms)
   tab.press(each("z", "r"))
   wait(1s)
@@ -37,7 +37,7 @@ test "the arrow keys aim, stopping at the walls, and Enter or Space goes" {
   tab = open_game()
   tab.press("left")
   for _ in 0..9 { tab.press("right") }
-  expect message(tab)[0] == "6 cartwheels right"
+  expect message(tab)[0] == "6 cartwheels to the right"
   for _ in 0..4 { tab.press("left") }
   tab.press(each("enter", "space"))
   expect her_square(tab) == "C1" and score(tab)[0] == "1"
@@ -46,7 +46,7 @@ test "the arrow keys aim, stopping at the walls, and Enter or Space goes" {
 test "Enter takes the run that's shown, when the pointer has moved on from the focus" {
   tab = open_game()
   tab.press("right")
-  tab.hover("2 cartwheels right")
+  tab.hover("2 cartwheels to the right")
   tab.press("enter")
   expect her_square(tab) == "C1"
 }
@@ -54,14 +54,14 @@ test "Enter takes the run that's shown, when the pointer has moved on from the f
 test "a click that comes from neither a pointer nor a key takes the run that it names" {
   tab = open_game()
   tab.press("right")
-  tab.fire_event("2 cartwheels right", "click")
+  tab.fire_event("2 cartwheels to the right", "click")
   expect her_square(tab) == "C1"
 }
 
 test "after an Undo, Enter or Space takes the run that still has the focus" {
   tab = open_game()
   for key in ["right", "enter", "z"] { tab.press(key) }
-  expect tab.is_focused("1 cartwheel right")
+  expect tab.is_focused("1 cartwheel to the right")
   tab.press(each("enter", "space"))
   expect her_square(tab) == "B1"
 }
@@ -77,7 +77,7 @@ test "a hint aims at the best run, and leaves the player to take it" {
   tab = open_game()
   tab.click("Hint")
   expect message(tab) == [
-    "3 cartwheels right",
+    "3 cartwheels to the right",
     "The room turns 3 quarters anticlockwise.",
     "Hint: this way, the toy is 1 run away.",
   ]
@@ -87,7 +87,7 @@ test "a hint aims at the best run, and leaves the player to take it" {
 test "the page says so when the toy is out of reach for good" {
   tab = open_game()
   warning = "She can't reach the teddy from here. Undo, or start over."
-  tab.click("2 cartwheels right")
+  tab.click("2 cartwheels to the right")
   expect tab.is_visible(warning) and tab.is_disabled("Hint")
   tab.click("Undo")
   expect not tab.is_visible(warning) and tab.is_enabled("Hint")
@@ -107,7 +107,7 @@ test "a hint counts the runs from where she is now" {
 
 test "she isn't said to be stuck until the run has played out" {
   tab = open_game(has_motion: true)
-  tab.click("2 cartwheels right")
+  tab.click("2 cartwheels to the right")
   expect tab.count(css(".banner")) == 0
   tab.click("Skip")
   expect tab.texts(css(".banner")) == ["She can't reach the teddy from here. Undo, or start over."]
@@ -123,7 +123,10 @@ test "sound stays off once it's turned off" {
 
 test "no key takes a run while one plays out, or after the win" {
   tab = open_game(has_motion: true)
-  for button in each<List<Text>>(["1 cartwheel right"], ["3 cartwheels right", "Skip"]) {
+  for button in each<List<Text>>(
+    ["1 cartwheel to the right"],
+    ["3 cartwheels to the right", "Skip"],
+  ) {
     tab.click(button)
   }
 
@@ -135,9 +138,9 @@ test "no key takes a run while one plays out, or after the win" {
 
 test "undoing a win lets her go on, and keeps its stars" {
   tab = open_game()
-  tab.click("3 cartwheels right")
+  tab.click("3 cartwheels to the right")
   tab.click("Undo")
-  tab.click("1 cartwheel right")
+  tab.click("1 cartwheel to the right")
   expect her_square(tab) == "B1" and score(tab)[0] == "1"
   tab.click("Rooms")
   expect tab.is_visible("3 of 54 stars")

@@ -41,17 +41,17 @@ test "the room is drawn as it starts, and then as the forecast promised" {
   set_time_limit(120s)
   tab = open_game()
   expect read_back(tab, css("#room")) == at_the_start
-  tab.hover("1 cartwheel right")
+  tab.hover("1 cartwheel to the right")
   expect read_back(tab, quarter(1)) == after_one_right
-  tab.click("1 cartwheel right")
+  tab.click("1 cartwheel to the right")
   expect read_back(tab, css("#room")) == after_one_right
 }
 
 test "the forecast has a picture of each quarter, and follows the pointer" {
   set_time_limit(120s)
   tab = open_game()
-  tab.hover("3 cartwheels right")
-  tab.hover("2 cartwheels right")
+  tab.hover("3 cartwheels to the right")
+  tab.hover("2 cartwheels to the right")
   expect tab.texts(css(".forecast li")) == ["Quarter 1", "Quarter 2"]
   expect read_back(tab, quarter(1)) == "....... ....... ...#... ......# .....## .....## ..@.#.#"
   expect read_back(tab, quarter(2)) == "....... ....... ....... ..#.... ....... ...#### ..@.###"
@@ -59,21 +59,21 @@ test "the forecast has a picture of each quarter, and follows the pointer" {
 
 test "the piece that would hit her is outlined, in the room and as it falls" {
   tab = open_game()
-  tab.hover("5 cartwheels right")
+  tab.hover("5 cartwheels to the right")
   wait(200ms)
   expect tab.is_visible("The sofa would fall on her in quarter 2.")
   expect is_alarm(color_in(tab, css("#room"), 4.0, 0.5))
   expect is_alarm(color_in(tab, quarter(2), 5.0, 0.5))
-  tab.hover("1 cartwheel right")
+  tab.hover("1 cartwheel to the right")
   wait(200ms)
   expect not is_alarm(color_in(tab, css("#room"), 4.0, 0.5))
 }
 
 test "each button is under the column that she'd land in" {
   tab = open_game()
-  (room, button) = (tab.bounding_box(css("#room")), tab.bounding_box("6 cartwheels right"))
+  (room, button) = (tab.bounding_box(css("#room")), tab.bounding_box("6 cartwheels to the right"))
   expect (button.x + button.width).is_near(room.x + room.width * 0.94, 1.0)
-  tab.hover("2 cartwheels right")
+  tab.hover("2 cartwheels to the right")
   wait(200ms)
   expect color_in(tab, css("#room"), 2.38, 2.0) == TestColor { r: 255, g: 255, b: 255, a: 255 }
 }
@@ -88,7 +88,7 @@ const floorboards = TestColor { r: 185, g: 116, b: 63, a: 255 }
 
 test "going right swings the floor up through the bottom right, to be the right wall" {
   tab = open_game(has_motion: true)
-  tab.click("1 cartwheel right")
+  tab.click("1 cartwheel to the right")
   wait(200ms)
   expect color_in(tab, css("#room"), 3.3, -0.62) == floorboards
 
@@ -109,6 +109,6 @@ test "going right swings the floor up through the bottom right, to be the right 
 
 test "a refused run's last picture has the furniture in the air, just over her head" {
   tab = open_game()
-  tab.hover("5 cartwheels right")
+  tab.hover("5 cartwheels to the right")
   expect read_back(tab, quarter(2)) == "....... ....... ....... ..#.... ...#### ....##. .....@#"
 }

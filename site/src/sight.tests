@@ -29,7 +29,7 @@ test "in any window, and however it was scrolled, a run brings the room and its 
     tab.resize(width, height)
     for scroll in [-2000.0, 2000.0] {
       // The first of these is refused, and the second leaves her stuck.
-      for run in ["6 cartwheels right", "2 cartwheels right"] {
+      for run in ["6 cartwheels to the right", "2 cartwheels to the right"] {
         tab.focus(run)
         tab.scroll_by(css(".tip"), 0.0, scroll)
         tab.press("enter")
@@ -46,7 +46,7 @@ test "in any window, skipping to the end of a run leaves its warning in sight" {
   tab = open_game(has_motion: true)
   for (width, height) in windows {
     tab.resize(width, height)
-    tab.click("2 cartwheels right")
+    tab.click("2 cartwheels to the right")
     tab.click("Skip")
     expect is_in_sight(tab, ".banner", height)
     tab.press("z")
@@ -59,7 +59,7 @@ test "in any window, a win ends with the way on in sight" {
   tab = open_game(has_motion: has_motion)
   for (width, height) in windows {
     tab.resize(width, height)
-    tab.click("3 cartwheels right")
+    tab.click("3 cartwheels to the right")
     if has_motion { tab.click("Skip") }
     expect is_in_sight(tab, ".victory button", height)
     tab.press("z")
@@ -69,7 +69,10 @@ test "in any window, a win ends with the way on in sight" {
 test "on a phone, the next room opens with its tip and all of its picture in sight" {
   tab = open_game(has_touch: true)
   tab.resize(375, 600)
-  for button in ["3 cartwheels right", "3 cartwheels right", "Next room"] { tab.tap(button) }
+  for button in ["3 cartwheels to the right", "3 cartwheels to the right", "Next room"] {
+    tab.tap(button)
+  }
+
   expect is_in_sight(tab, ".stage", 600) and is_in_sight(tab, ".brief", 600)
 }
 
@@ -78,7 +81,7 @@ test "in any window, and however a room is opened, it's seen from the top" {
   tab = open_game()
   for (width, height) in windows {
     tab.resize(width, height)
-    tab.click("3 cartwheels right")
+    tab.click("3 cartwheels to the right")
     tab.click("Next room")
     expect is_in_sight(tab, "h1", height) and is_in_sight(tab, ".brief", height)
 
@@ -86,7 +89,7 @@ test "in any window, and however a room is opened, it's seen from the top" {
     for _ in 0..2 {
       choose_room(tab, 1)
       expect is_in_sight(tab, "h1", height) and is_in_sight(tab, ".brief", height)
-      tab.click("3 cartwheels right")
+      tab.click("3 cartwheels to the right")
     }
 
     tab.press("z")

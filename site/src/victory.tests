@@ -15,7 +15,7 @@ fn follow_hints(tab: BrowserTab) {
 
 test "a win at par earns three stars, which outlast a reload, as does the room" {
   tab = open_game()
-  tab.click("3 cartwheels right")
+  tab.click("3 cartwheels to the right")
   expect message(tab)[1] == "That took 1 run, and it can't be done in fewer."
   expect tab.name_of(css(".stars")) == "3 stars"
   tab.click("Next room")
@@ -33,7 +33,7 @@ test "a slower win earns fewer stars, and doesn't spoil a better score" {
   choose_room(tab, 3)
   follow_hints(tab)
   tab.click("Start over")
-  tab.click("1 cartwheel right")
+  tab.click("1 cartwheel to the right")
   follow_hints(tab)
   expect message(tab) == ["She got the rocket!", "That took 4 runs, but it can be done in 3."]
   expect tab.name_of(css(".stars")) == "2 stars" and tab.count(css(".earned")) == 2
@@ -64,17 +64,17 @@ test "solving the last room first isn't the ending" {
 
 test "choosing the room that's open keeps the runs so far" {
   tab = open_game()
-  tab.click("1 cartwheel right")
+  tab.click("1 cartwheel to the right")
   choose_room(tab, 1)
   expect score(tab) == ["1", "1"]
 }
 
 test "choosing the room that's just been won, or reloading in mid-try, starts it afresh" {
   tab = open_game()
-  tab.click("3 cartwheels right")
+  tab.click("3 cartwheels to the right")
   choose_room(tab, 1)
   expect her_square(tab) == "A1" and score(tab) == ["0", "1"]
-  tab.click("1 cartwheel right")
+  tab.click("1 cartwheel to the right")
   expect score(tab) == ["1", "1"]
   tab.reload()
   expect her_square(tab) == "A1" and score(tab) == ["0", "1"]
@@ -86,7 +86,7 @@ test "with every room solved, the next one offered is one that has stars to win"
   tab = open_game()
   tab.store(:local, "scores", json.encode(scores))
   tab.reload()
-  tab.click("3 cartwheels right")
+  tab.click("3 cartwheels to the right")
   expect tab.is_visible("You have 53 of 54 stars.")
   tab.click("Try for more stars")
   expect tab.is_visible("Room 5 of 18")
@@ -95,7 +95,7 @@ test "with every room solved, the next one offered is one that has stars to win"
 test "a smaller room can be chosen in mid-spin, or while aiming beyond its walls" {
   tab = open_game(has_motion: true)
   choose_room(tab, 17)
-  tab.click(each("3 cartwheels left", "3 cartwheels right"))
+  tab.click(each("3 cartwheels to the left", "3 cartwheels to the right"))
   choose_room(tab, 2)
   wait(1s)
   expect her_square(tab) == "C1" and message(tab)[0] == "How many cartwheels?"
@@ -113,6 +113,6 @@ test "nonsense in the browser's storage starts a new game" {
   tab = open_game()
   for key in ["scores", "room"] { tab.store(:local, key, "\"The Attic\"") }
   tab.reload()
-  tab.click("3 cartwheels right")
+  tab.click("3 cartwheels to the right")
   expect tab.is_visible("You have 3 of 54 stars.")
 }

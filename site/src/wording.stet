@@ -5,7 +5,7 @@ import ./scene { Scene }
 import ./show { Beat }
 
 pub fn name_move(move: Move) -> Text {
-  "{move.count.with_noun("cartwheel", "cartwheels")} {move.way.name}"
+  "{move.count.with_noun("cartwheel", "cartwheels")} to the {move.way.name}"
 }
 
 // What the run does to the room, or why it's refused.
