@@ -1,4 +1,5 @@
 // One instant of the game, as it should be drawn. Unlike a scene, it can be between squares.
+import math { pi }
 import ./grid { Cell, Spin }
 import ./room { Room }
 import ./scene { Scene }
@@ -34,6 +35,33 @@ pub data Frame {
 pub fn Frame.still(scene: Scene, has_toy: Bool = false) -> Frame {
   child = Figure.at(scene.child, if has_toy { :proud } else { :ready })
   Frame { room: scene.room, child, has_toy }
+}
+
+// The room is `tilt` into its next quarter. She keeps her square, unless a wall that's swinging by
+// would cross it, and then that wall pushes her just far enough.
+pub fn Frame.turning(before: Scene, tilt: F64) -> Frame {
+  (sine, cosine) = ((tilt * pi / 2.0).sin(), (tilt * pi / 2.0).cos())
+  middle = F64(before.room.size - 1) / 2.0
+  to_wall = F64(before.room.size) / 2.0 * room_scale(tilt)
+
+  // She stays upright and full size, so a corner of her square meets the wall first.
+  to_her_corner = (sine.abs() + cosine.abs()) / 2.0
+  var child = Figure.at(before.child, :dizzy)
+  for (out_x, out_y) in [(sine, cosine), (cosine, -sine), (-sine, -cosine), (-cosine, sine)] {
+    past_wall = (child.x - middle) * out_x + (child.y - middle) * out_y + to_her_corner - to_wall
+    if past_wall > 0.0 {
+      child.x -= past_wall * out_x
+      child.y -= past_wall * out_y
+    }
+  }
+
+  Frame { room: before.room, child, tilt }
+}
+
+// The room shrinks as it tilts, so that its corners stay on the canvas.
+pub fn room_scale(tilt: F64) -> F64 {
+  angle = tilt * pi / 2.0
+  1.0 / (angle.cos().abs() + angle.sin().abs())
 }
 
 // The room has turned a quarter since `before`, and its furniture has been falling for `seconds`.

@@ -11,6 +11,10 @@ fn color_in(tab: BrowserTab, canvas: Str, x: F64, y: F64) -> TestColor {
   tab.color_at(canvas, width / 2.0 + (x - 3.0) * square, width / 2.0 - (y - 3.0) * square)
 }
 
+fn is_leotard(color: TestColor) -> Bool {
+  (color.r - 232).abs() < 12 and color.g < 80 and (color.b - 109).abs() < 15
+}
+
 // Wallpaper is pale, and shows as a dot. Her leotard shows as `@`, and anything else as `#`.
 // Each square is read off its middle, to miss pale details such as the pages of a book.
 fn read_back(tab: BrowserTab, canvas: Str) -> Text {
@@ -19,9 +23,8 @@ fn read_back(tab: BrowserTab, canvas: Str) -> Text {
   for y in reverse 0..7 {
     for x in 0..7 {
       color = color_in(tab, canvas, F64(x) + 0.13, F64(y) - 0.25)
-      is_leotard = (color.r - 232).abs() < 12 and color.g < 80 and (color.b - 109).abs() < 15
       is_pale = [color.r, color.g, color.b].all(part => part > 160)
-      picture.add(if is_leotard { "@" } else if is_pale { "." } else { "#" })
+      picture.add(if is_leotard(color) { "@" } else if is_pale { "." } else { "#" })
     }
 
     if y > 0 { picture.add(" ") }
@@ -111,4 +114,17 @@ test "a refused run's last picture has the furniture in the air, just over her h
   tab = open_game()
   tab.hover("5 cartwheels to the right")
   expect read_back(tab, quarter(2)) == "....... ....... ....... ..#.... ...#### ....##. .....@#"
+}
+
+test "she isn't left on the dark page when the room swings away from her square" {
+  tab = open_game(has_motion: true)
+  tab.click("1 cartwheel to the right")
+  wait(600ms)
+  var at_b1 = List<TestColor>()
+  while tab.is_visible("Skip") {
+    at_b1.push(color_in(tab, css("#room"), 1.13, -0.25))
+    wait(100ms)
+  }
+
+  expect at_b1.any(color => color.a == 0) and is_leotard(at_b1[at_b1.size - 1])
 }

@@ -87,13 +87,9 @@ pub fn mid_cartwheel(run: Run, number: Int, progress: F64) -> Figure {
 }
 
 fn turning(run: Run, number: Int, amount: F64) -> Frame {
-  before = run.quarters[number - 1]
-  Frame {
-    room: before.room,
-    tilt: F64(run.move.way.room_spin.sign) * amount,
-    child: Figure.at(before.child, :dizzy),
-    dizziness: F64(run.move.count - number + 1) - amount,
-  }
+  var frame = Frame.turning(run.quarters[number - 1], F64(run.move.way.room_spin.sign) * amount)
+  frame.dizziness = F64(run.move.count - number + 1) - amount
+  frame
 }
 
 // As in the rules, she keeps her square until all the furniture has landed.

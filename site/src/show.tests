@@ -108,17 +108,61 @@ test "she's seen to wait for the furniture before she comes down" {
   expect frame.lift(0) > 0.0 and frame.child.y == 1.0
 }
 
-test "while the room or any furniture is moving, she's seen in the square that the rules keep safe" {
+test "while any furniture is falling, she's seen in the square that the rules keep safe" {
   for run in sample_runs() {
     for number in 1..=run.move.count {
       for moment in 0..=20 {
-        for beat in [Beat.turn(number), Beat.fall(number)] {
-          frame = frame_at(run, beat, F64(moment) / 20.0)
-          lifts = List.filled_by(frame.room.pieces.size, index => frame.lift(index))
-          if beat is :turn(_) or lifts.any(lift => lift > 0.001) {
-            expect frame.child == Figure.at(run.quarters[number - 1].child, :dizzy)
-          }
+        frame = frame_at(run, :fall(number), F64(moment) / 20.0)
+        lifts = List.filled_by(frame.room.pieces.size, index => frame.lift(index))
+        if lifts.any(lift => lift > 0.001) {
+          expect frame.child == Figure.at(run.quarters[number - 1].child, :dizzy)
         }
+      }
+    }
+  }
+}
+
+// From the corners of her square to the nearest wall, in the squares of the room as it's drawn.
+// It's negative if one of them is outside.
+fn clearance(frame: Frame, child: Figure) -> F64 {
+  middle = F64(frame.room.size - 1) / 2.0
+  (sine, cosine) = ((frame.tilt * pi / 2.0).sin(), (frame.tilt * pi / 2.0).cos())
+  var farthest = 0.0
+  for (right, up) in [(-0.5, -0.5), (-0.5, 0.5), (0.5, -0.5), (0.5, 0.5)] {
+    (x, y) = (child.x + right - middle, child.y + up - middle)
+    farthest = max(farthest, gap((x * cosine - y * sine, x * sine + y * cosine), (0.0, 0.0)))
+  }
+
+  F64(frame.room.size) / 2.0 - farthest * (sine.abs() + cosine.abs())
+}
+
+test "in room 9's first run she's always within the walls, and at B1 when things start to fall" {
+  run = plan(levels[8].start(), Move { way: :right, count: 1 })
+  for beat in beats(run) {
+    for moment in 0..=100 {
+      frame = frame_at(run, beat, F64(moment) / 100.0)
+      expect clearance(frame, frame.child) > -0.001
+    }
+  }
+
+  expect frame_at(run, :fall(1), 0.0).child == Figure { x: 1.0, y: 0.0, mood: :dizzy }
+}
+
+test "in a turn she keeps her square, unless a wall crosses it, which pushes her along smoothly" {
+  for run in sample_runs() {
+    for number in 1..=run.move.count {
+      at_home = Figure.at(run.quarters[number - 1].child, :dizzy)
+      var last = at_home
+      for moment in 0..=200 {
+        frame = frame_at(run, :turn(number), F64(moment) / 200.0)
+        if clearance(frame, at_home) > 0.0001 {
+          expect frame.child == at_home
+        } else {
+          expect clearance(frame, frame.child).abs() < 0.001
+        }
+
+        expect gap((last.x, last.y), (frame.child.x, frame.child.y)) < 0.06
+        last = frame.child
       }
     }
   }

@@ -1,7 +1,7 @@
 // Puts the room and all that's in it together, on a square canvas of any size.
 import browser
 import math { tau }
-import ../frame { Frame, time_to_fall }
+import ../frame { Frame, room_scale, time_to_fall }
 import ../furniture { Piece }
 import ../levels { Level }
 import ./child { draw_child }
@@ -30,7 +30,7 @@ pub fn draw_picture(pen: Pen, level: Level, frame: Frame, clock: F64 = 0.0) {
   pen.translate(-middle, middle)
 
   pen.save()
-  tilt_room(pen, middle, frame.tilt * quarter_turn)
+  tilt_room(pen, middle, frame.tilt)
   draw_room(pen, level, frame)
   draw_landings(pen, frame)
   mark_culprit(pen, frame)
@@ -42,11 +42,10 @@ pub fn draw_picture(pen: Pen, level: Level, frame: Frame, clock: F64 = 0.0) {
   placed(pen, child.x, -child.y, child.spin * tau, () => draw_child(pen, child.mood, toy, clock))
 }
 
-// The room shrinks as it tilts, so that its corners stay on the canvas.
-fn tilt_room(pen: Pen, middle: F64, angle: F64) {
-  shrink = 1.0 / (angle.cos().abs() + angle.sin().abs())
+fn tilt_room(pen: Pen, middle: F64, tilt: F64) {
+  shrink = room_scale(tilt)
   pen.translate(middle, -middle)
-  pen.rotate(angle)
+  pen.rotate(tilt * quarter_turn)
   pen.scale(shrink, shrink)
   pen.translate(-middle, middle)
 }
