@@ -1,8 +1,18 @@
 // One try at one room.
 import ./run { Move, Run, plan }
 import ./scene { Scene }
+import ./solver { scene_after, wins }
 
-pub type Game { pub readonly scene: Scene, pub readonly runs: Int, pub readonly has_toy: Bool }
+pub type Game {
+  pub readonly start: Scene,
+  pub readonly moves: List<Move>,
+  pub readonly scene: Scene,
+  pub readonly runs: Int,
+  pub readonly has_toy: Bool,
+}
+  // A try is exactly what its moves make of the room's start, and each of them is counted.
+  claim if @has_toy { wins(@start, @moves) } else { scene_after(@start, @moves) == @scene }
+  claim @runs == @moves.size
   // A win is final, so nothing can add to its runs or take the toy back.
   claim every method {
     if old @has_toy { identical(self, old self) }
@@ -10,8 +20,34 @@ pub type Game { pub readonly scene: Scene, pub readonly runs: Int, pub readonly 
 
 pub fn Game.new(scene: Scene) -> Game {
   claim result.scene == scene and result.runs == 0 and not result.has_toy
+  claim result.start == scene
 
-  Game { scene, runs: 0, has_toy: false }
+  Game { start: scene, moves: [], scene, runs: 0, has_toy: false }
+}
+
+// Picks up a try that's half done. Returns none if one of its moves is refused, or gets the toy.
+pub fn Game.resume(start: Scene, moves: [Move]) -> Game? {
+  claim (result is none) == (scene_after(start, moves) is none)
+  claim if result is some(game) {
+    game.start == start and game.moves == moves and not game.has_toy
+  }
+
+  var scene = copy start
+  for move in moves {
+    planned = plan(scene, move)
+    if planned.refusal is not none or planned.gets_toy() { return none }
+    scene = planned.end()
+  }
+
+  Game { start, moves, scene, runs: moves.size, has_toy: false }
+}
+
+// The try as it was before its last `count` runs.
+pub fn Game.undone(self, count: Int) -> Game {
+  require 1 <= count <= @runs
+  claim result.start == @start and result.moves == @moves[..@runs - count] and not result.has_toy
+
+  Game.resume(@start, @moves[..@runs - count]) else panic("these runs were taken before")
 }
 
 // Returns what happened, or what would have, for the page to show. Once she has the toy, the try is
@@ -19,6 +55,9 @@ pub fn Game.new(scene: Scene) -> Game {
 pub fn Game.play(edit self, move: Move) -> Run? {
   claim (result is none) == old @has_toy
   claim if result is some(run) { run == plan(old @scene, move) }
+
+  claim @start == old @start
+  claim if result is some(run) and run.refusal is none { @moves == old @moves + [move] }
 
   // A run that's refused moves nothing, and isn't counted.
   claim if result is some(run) and run.refusal is none {
@@ -35,6 +74,7 @@ pub fn Game.play(edit self, move: Move) -> Run? {
   planned = plan(@scene, move)
   if planned.refusal is none {
     @scene = planned.end()
+    @moves.push(move)
     @runs += 1
     @has_toy = planned.gets_toy()
   }

@@ -1,5 +1,6 @@
 // Plays generated rooms beside the plain model.
-import ./helpers { picture_of, scene_of }
+import ./helpers { moves_of, picture_of, scene_of }
+import ./levels { levels }
 import ./model { Model, Outcome, Side, scattered }
 import ./scene { Way }
 import ./wording
@@ -34,7 +35,7 @@ fn words_for(outcome: Outcome, move: Move) -> Text {
 }
 
 fn play_both(edit game: Game, edit model: Model, move: Move) -> Outcome {
-  runs_before = game.runs
+  before = copy game
   var tried = copy model
   outcome = tried.play(move.way == :right, move.count)
   if outcome.is_accepted() { model = tried }
@@ -43,8 +44,12 @@ fn play_both(edit game: Game, edit model: Model, move: Move) -> Outcome {
   expect (run.refusal is none) == outcome.is_accepted()
   expect wording.describe(run) == words_for(outcome, move)
   expect picture_of(game.scene) == model.picture()
-  expect game.runs == runs_before + Int(outcome.is_accepted())
+  expect game.runs == before.runs + Int(outcome.is_accepted())
   expect game.has_toy == (outcome == :gets_toy)
+
+  resumed = Game.resume(game.start, before.moves + [move])
+  expect if outcome == :goes_on { resumed == game } else { resumed is none }
+  if outcome.is_accepted() { expect game.undone(1) == before }
   outcome
 }
 
@@ -90,4 +95,10 @@ test "there are no more runs once she has the toy" {
   won = copy game
   expect won.has_toy and won.runs == 1
   expect game.play(Move { way: each(Way.left, Way.right), count: 1 }) is none and game == won
+}
+
+test "a try isn't resumed if any of its runs is refused or gets the toy, whatever follows" {
+  bad = each("6 right", "3 right", "{Int.max_value()} right", "{Int.max_value()} left")
+  expect Game.resume(levels[0].start(), moves_of("{bad}, 1 right")) is none
+  expect Game.resume(levels[0].start(), moves_of("1 right, 1 right"))?.runs == 2
 }

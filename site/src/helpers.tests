@@ -1,5 +1,6 @@
 import ./layout
-import ./scene { Scene }
+import ./run { Move }
+import ./scene { Scene, Way }
 
 // Tests write a picture on one line, with a space after each row.
 pub fn scene_of(picture: Str) -> Scene {
@@ -7,3 +8,14 @@ pub fn scene_of(picture: Str) -> Scene {
 }
 
 pub fn picture_of(scene: Scene) -> Text { layout.print(scene).replace("\n", " ") }
+
+// Reads moves such as "3 left, 2 right".
+pub fn moves_of(text: Str) -> List<Move> {
+  text.split_text(", ").list().map(move => {
+    [count, way] = move.words().list() else panic("a move has a count and a way")
+    Move {
+      way: Way.from_name(way) else panic("that isn't a way"),
+      count: count.to_int() else panic("that isn't a count"),
+    }
+  })
+}

@@ -16,7 +16,9 @@ pub data Replay { run: Run, beat: Beat }
 
 pub var level_index = saved.last_level_index()
 pub var game = Game(levels[@level_index].start())
-var history = undo.History<Game>.new()
+
+// The tries that Start over has put aside. A game takes back its own runs.
+var abandoned = undo.History<Game>.new()
 
 // The column that the player is thinking of landing her in.
 pub var aim: Int? = none
@@ -38,7 +40,7 @@ pub live runs = List.filled_by(@game.scene.room.size, column => {
 pub live aimed_run = if @aim is some(column) { @runs[column] } else { none }
 pub live can_move = not is_playing_out() and not @game.has_toy
 pub live is_won = not is_playing_out() and @game.has_toy
-pub live can_undo = @history.can_undo()
+pub live can_undo = @game.runs > 0 or @abandoned.can_undo()
 pub live solution = shortest_solution(@game.scene)
 pub live is_stuck = @can_move and @solution is none
 
@@ -86,7 +88,6 @@ fn is_playing_out() -> Bool { @replay is not none }
 pub fn go() {
   if is_playing_out() { return }
   move = @aimed_run?.move else return
-  before = copy @game
   run = @game.play(move) else return
   if run.refusal is not none {
     @remark = :refused
@@ -95,7 +96,6 @@ pub fn go() {
     return
   }
 
-  @history.record(before)
   if @game.has_toy { saved.record_win(@level, @game.runs) }
   clear_stage()
   if wants_motion() { play_out(run) }
@@ -140,20 +140,22 @@ fn stop_replay() {
 }
 
 pub fn undo_run() {
-  if @history.undo(edit @game) { clear_stage() }
+  if not @can_undo { return }
+  if @game.runs > 0 { @game = @game.undone(1) } else { @abandoned.undo(edit @game) }
+  clear_stage()
 }
 
 // This can be undone too, so a slip of the finger loses nothing.
 pub fn start_over() {
   if @game.runs == 0 { return }
-  @history.record(@game)
+  @abandoned.record(@game)
   @game = Game(@level.start())
   clear_stage()
 }
 
 pub fn open_level(index: Int) {
   clear_stage()
-  @history.clear()
+  @abandoned.clear()
   @level_index = index
   @game = Game(@level.start())
   saved.remember_level(@level)

@@ -7,7 +7,7 @@ import ./scene { Scene }
 part proofs/solver
 
 // Where these moves leave her, or none if one of them is refused or gets the toy.
-spec fn scene_after(start: Scene, moves: [Move]) -> Scene? {
+pub spec fn scene_after(start: Scene, moves: [Move]) -> Scene? {
   last = moves.last() else return start
   taken = try accepted_run(try scene_after(start, moves[..moves.size - 1]), last)
   if taken.gets_toy() { none } else { taken.end() }
