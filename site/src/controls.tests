@@ -145,3 +145,20 @@ test "undoing a win lets her go on, and keeps its stars" {
   tab.click("Rooms")
   expect tab.is_visible("3 of 54 stars")
 }
+
+test "at a dead end the panel says how many runs to undo, and runs can still be taken" {
+  tab = open_game()
+  one_run: List<Text> = ["She's stuck", "1 run must be undone to bring the teddy back in reach."]
+  tab.click("2 cartwheels to the right")
+  expect message(tab) == one_run
+  tab.hover("1 cartwheel to the right")
+  expect message(tab)[0] == "1 cartwheel to the right"
+  tab.hover("She's here")
+  expect message(tab) == one_run
+  tab.click("1 cartwheel to the right")
+  expect message(tab) == ["She's stuck", "2 runs must be undone to bring the teddy back in reach."]
+  tab.click("Undo")
+  expect message(tab) == one_run
+  tab.click("Undo")
+  expect message(tab)[0] == "How many cartwheels?"
+}

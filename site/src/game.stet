@@ -1,7 +1,7 @@
 // One try at one room.
 import ./run { Move, Run, plan }
 import ./scene { Scene }
-import ./solver { scene_after, wins }
+import ./solver { scene_after, shortest_solution, wins }
 
 pub type Game {
   pub readonly start: Scene,
@@ -80,4 +80,17 @@ pub fn Game.play(edit self, move: Move) -> Run? {
   }
 
   planned
+}
+
+// The fewest runs that must be undone to bring the toy back in reach, for a try that has lost it.
+// Returns none if it was never in reach.
+pub fn Game.runs_to_undo(self) -> Int? {
+  // No run leads out of a dead end, so this can halve the range each time.
+  var too_few = 0, enough = @runs + 1
+  while enough - too_few > 1 {
+    count = too_few + (enough - too_few) / 2
+    if shortest_solution(@undone(count).scene) is none { too_few = count } else { enough = count }
+  }
+
+  if enough <= @runs { enough } else { none }
 }

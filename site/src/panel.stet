@@ -41,6 +41,9 @@ view Message() {
     if play.remark == :hinted and play.solution is some(moves) {
       <p class="hint">"Hint: this way, the toy is {moves.size.with_noun("run", "runs")} away."</p>
     }
+  } else if play.runs_to_undo is some(count) {
+    <h3>"She's stuck"</h3>
+    <p>{wording.advise_undo(count, play.level.toy)}</p>
   } else {
     <h3>"How many cartwheels?"</h3>
     <p>"Pick a number under the room."</p>

@@ -43,6 +43,7 @@ pub live is_won = not is_playing_out() and @game.has_toy
 pub live can_undo = @game.runs > 0 or @abandoned.can_undo()
 pub live solution = shortest_solution(@game.scene)
 pub live is_stuck = @can_move and @solution is none
+pub live runs_to_undo = if @is_stuck { @game.runs_to_undo() } else { none }
 
 tested claim if @aim is some(column) { @can_move and 0 <= column < @game.scene.room.size }
 tested claim if @replay is some(playing) { playing.run.end() == @game.scene and not @is_won }

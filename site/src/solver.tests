@@ -1,4 +1,6 @@
-import ./helpers { scene_of }
+import random
+import ./game { Game }
+import ./helpers { moves_of, picture_of, scene_of }
 import ./levels { levels }
 import ./model { Model, Side, scattered }
 
@@ -102,4 +104,34 @@ test "the search tells no more scenes apart than there are pictures" {
   }
 
   expect seen.size == explore(Model.read(level.picture)).size
+}
+
+test "the model agrees with the runs to undo, along random tries in each room" {
+  set_time_limit(120s)
+  var rng = random.new(1), answers = Set<(Int, Int)>()
+  for level in levels {
+    in_reach = runs_to_toy(explore(Model.read(level.picture)))
+    for _ in 0..4 {
+      var game = Game(level.start()), runs_in_reach = 0
+      for _ in 0..40 {
+        _ = game.play(move_to(game.scene, rng.below(game.scene.room.size)) else continue)
+        if game.has_toy { break }
+        if in_reach.has(picture_of(game.scene)) {
+          runs_in_reach = game.runs
+        } else {
+          expect game.runs_to_undo() == game.runs - runs_in_reach
+          answers.add((game.runs - runs_in_reach, game.runs))
+        }
+      }
+    }
+  }
+
+  // Some tries went wrong at their last run, some in the middle, and some at their first.
+  expect answers.has((1, 4)) and answers.has((3, 7)) and answers.has((3, 3))
+}
+
+test "no number of Undos helps in a room that can't be solved" {
+  game = Game.resume(scene_of("..... ..... ..*.. ..... @...."), moves_of("1 right, 1 left"))
+    else panic("those runs are allowed")
+  expect game.runs_to_undo() is none
 }

@@ -1,5 +1,6 @@
 // How the page puts a run into words.
 import ./grid { Cell }
+import ./levels { Toy }
 import ./run { Move, Refusal, Run }
 import ./scene { Scene }
 import ./show { Beat }
@@ -31,6 +32,10 @@ pub fn narrate(run: Run, beat: Beat) -> Text {
     :wobble => "She's dizzy by {count.with_noun("quarter", "quarters")}…"
     :turn(number) | :fall(number) => "Quarter {number} of {count}…"
   }
+}
+
+pub fn advise_undo(runs: Int, toy: Toy) -> Text {
+  "{runs.with_noun("run", "runs")} must be undone to bring the {toy.name} back in reach."
 }
 
 pub fn judge(runs: Int, par: Int) -> Text {
