@@ -1,4 +1,6 @@
 import test_tabs { BrowserTab, css, open_blank_tab }
+import ./helpers { moves_of }
+import ./wording { name_move }
 
 // Without motion, a run is over as soon as it's made.
 pub fn open_game(has_touch: Bool = false, has_motion: Bool = false) -> BrowserTab {
@@ -24,6 +26,18 @@ pub fn message(tab: BrowserTab) -> List<Text> { tab.texts(css(".message > *")) }
 pub fn choose_room(tab: BrowserTab, number: Int) {
   tab.click("Rooms")
   tab.click(css(".rooms button:nth-child({number})"))
+}
+
+// Takes runs such as "3 left, 2 right".
+pub fn go(tab: BrowserTab, moves: Str) {
+  for move in moves_of(moves) { tab.click(name_move(move)) }
+}
+
+pub fn follow_hints(tab: BrowserTab) {
+  while tab.is_enabled("Hint") {
+    tab.press("h")
+    tab.press("enter")
+  }
 }
 
 // Presses a key for long enough that it repeats.

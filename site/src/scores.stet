@@ -24,6 +24,24 @@ pub fn Scores.record(edit self, name: Str, runs: Int) {
   @fewest_runs[name] = min(runs, @fewest_runs.get(name) else runs)
 }
 
+// Each room's better score, from these or the others.
+pub fn Scores.merged(self, others: Scores) -> Scores {
+  claim every room: Text {
+    result.fewest_runs.get(room) == match (@fewest_runs.get(room), others.fewest_runs.get(room)) {
+      (some(ours), some(theirs)) => some(min(ours, theirs))
+      (ours, none) => ours
+      (none, theirs) => theirs
+    }
+  }
+
+  var fewest_runs = copy @fewest_runs
+  for name, runs in others.fewest_runs {
+    fewest_runs[name] = min(runs, @fewest_runs.get(name) else runs)
+  }
+
+  Scores { fewest_runs }
+}
+
 pub fn Scores.stars(self, level: Level) -> Int {
   claim (result > 0) == @fewest_runs.has(level.name)
   claim result

@@ -112,7 +112,7 @@ fn Session.check(self, tab: BrowserTab) {
     == contents(describe_scene(scene_of(@now.model.picture())))
   expect tab.is_visible("Skip") == @is_playing_out
   expect tab.is_visible(css(".victory")) == (@now.has_toy and not @is_playing_out)
-  expect json.decode<Scores>(tab.stored(:local, "scores") else `{}`).fewest_runs == @best
+  expect json.decode<Scores>(tab.stored(:unsent, "wins") else `{}`).fewest_runs == @best
 }
 
 // What a picture's label says, whatever order it has its pieces and their squares in.

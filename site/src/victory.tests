@@ -1,17 +1,10 @@
 import json
-import test_tabs { BrowserTab, css, wait }
+import test_tabs { css, wait }
 import ./levels { levels }
-import ./page_helpers { choose_room, her_square, message, open_game, score }
+import ./page_helpers { choose_room, follow_hints, her_square, message, open_game, score }
 import ./scores { Scores }
 
 with test_tabs
-
-fn follow_hints(tab: BrowserTab) {
-  while tab.is_enabled("Hint") {
-    tab.press("h")
-    tab.press("enter")
-  }
-}
 
 test "a win at par earns three stars, which outlast a reload, as does the room" {
   tab = open_game()
@@ -112,6 +105,7 @@ test "wins in two tabs are both kept" {
 test "nonsense in the browser's storage starts a new game" {
   tab = open_game()
   for key in ["scores", "room"] { tab.store(:local, key, "\"The Attic\"") }
+  tab.store(:unsent, "wins", "\"The Attic\"")
   tab.reload()
   tab.click("3 cartwheels to the right")
   expect tab.is_visible("You have 3 of 54 stars.")
