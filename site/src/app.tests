@@ -75,7 +75,7 @@ test "clicks are ignored while a run plays out, and Skip goes to its end" {
   tab.click(css("#column-2"))
   tab.click("Skip")
   wait(1s)
-  expect message(tab)[0] == "How many cartwheels?" and score(tab) == ["1", "1"]
+  expect message(tab)[0] == "She's stuck" and score(tab) == ["1", "1"]
   expect tab.name_of(css("#room")).starts_with("A playroom. She's at B1.")
 }
 
