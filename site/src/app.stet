@@ -26,15 +26,17 @@ claim before Scores.record(_, _, runs) {
 
 view Page() {
   <main class="dark" on.keydown={press_key(event)}>
-    <header>
-      <h1><em>"Dizzy"</em> " After Cartwheels"</h1>
-      <sound.Switch/>
-      <Picker/>
-    </header>
-    <Brief/>
-    <Stage/>
-    <Panel/>
-    <Tools/>
+    if play.is_ready {
+      <header>
+        <h1><em>"Dizzy"</em> " After Cartwheels"</h1>
+        <sound.Switch/>
+        <Picker/>
+      </header>
+      <Brief/>
+      <Stage/>
+      <Panel/>
+      <Tools/>
+    }
     <tooltips.Tooltips/>
   </main>
 }

@@ -14,7 +14,11 @@ pub view Picker() {
 
   fn choose(index: Int) {
     @is_open = false
-    if index != play.level_index or play.game.has_toy { play.open_level(index) }
+
+    // The open room is left alone, unless it's won or another tab has changed its try.
+    if index != play.level_index or play.game != saved.game_in(play.level) {
+      play.open_level(index)
+    }
   }
 
   <button class="icon" aria-label="Rooms" data-tip="Choose a room" on.click={@is_open = true}>

@@ -17,6 +17,9 @@ pub data Replay { run: Run, beat: Beat }
 pub var level_index = saved.last_level_index()
 pub var game = Game(levels[@level_index].start())
 
+// The kept tries take a moment to read, and a run taken before then would replace this room's.
+pub var is_ready = false
+
 // The tries that Start over has put aside. A game takes back its own runs.
 var abandoned = undo.History<Game>.new()
 
@@ -38,7 +41,7 @@ pub live runs = List.filled_by(@game.scene.room.size, column => {
 })
 
 pub live aimed_run = if @aim is some(column) { @runs[column] } else { none }
-pub live can_move = not is_playing_out() and not @game.has_toy
+pub live can_move = @is_ready and not is_playing_out() and not @game.has_toy
 pub live is_won = not is_playing_out() and @game.has_toy
 pub live can_undo = @game.runs > 0 or @abandoned.can_undo()
 pub live solution = shortest_solution(@game.scene)
@@ -47,6 +50,13 @@ pub live runs_to_undo = if @is_stuck { @game.runs_to_undo() } else { none }
 
 tested claim if @aim is some(column) { @can_move and 0 <= column < @game.scene.room.size }
 tested claim if @replay is some(playing) { playing.run.end() == @game.scene and not @is_won }
+
+task resume_last_room {
+  run while not @is_ready and not saved.is_loading
+
+  @game = saved.game_in(@level)
+  @is_ready = true
+}
 
 pub fn frame() -> Frame {
   if @replay is some(playing) {
@@ -98,7 +108,7 @@ pub fn go() {
   }
 
   if @game.has_toy { saved.record_win(@level, @game.runs) }
-  clear_stage()
+  keep_change()
   if wants_motion() { play_out(run) }
   show_room()
 }
@@ -143,7 +153,7 @@ fn stop_replay() {
 pub fn undo_run() {
   if not @can_undo { return }
   if @game.runs > 0 { @game = @game.undone(1) } else { @abandoned.undo(edit @game) }
-  clear_stage()
+  keep_change()
 }
 
 // This can be undone too, so a slip of the finger loses nothing.
@@ -151,6 +161,11 @@ pub fn start_over() {
   if @game.runs == 0 { return }
   @abandoned.record(@game)
   @game = Game(@level.start())
+  keep_change()
+}
+
+fn keep_change() {
+  saved.keep_try(@level, @game)
   clear_stage()
 }
 
@@ -158,7 +173,7 @@ pub fn open_level(index: Int) {
   clear_stage()
   @abandoned.clear()
   @level_index = index
-  @game = Game(@level.start())
+  @game = saved.game_in(@level)
   saved.remember_level(@level)
   Window.scroll("html", 0, 0)
 }

@@ -1,4 +1,5 @@
 // A run: some cartwheels in a row, and then a quarter turn of the room for each of them.
+import json { Json }
 import ./grid { Spin }
 import ./scene { Hit, Scene, Way, cartwheels_alike, quarters_alike, reaches_alike, safe_alike }
 
@@ -6,6 +7,7 @@ part proofs/run
 
 pub type Count = Int where it >= 1
 pub data Move { way: Way, count: Count }
+Move is Json
 
 pub type Refusal = blocked | hit(Hit)
 

@@ -1,7 +1,14 @@
 // What the browser remembers between visits.
+import json { Json }
 import storage
+import ./game { Game }
 import ./levels { Level, levels }
+import ./run { Move }
 import ./scores { Scores }
+
+// Only the moves are kept, so the rules always have the last word on where they lead.
+data Try { moves: List<Move> }
+Try is Json
 
 // This area outlasts a browser that's killed.
 live scores_slot = storage.slot("wins", Scores {}, area: :unsent)
@@ -11,6 +18,11 @@ live scores_slot = storage.slot("wins", Scores {}, area: :unsent)
 live earlier_scores_slot = storage.slot("scores", Scores {})
 live room_slot = storage.slot("room", "")
 
+// These outlast it too. With a record for each room, neither damage nor another tab's save can
+// reach from one room's try to the next.
+live tries = storage.records<Try>("tries")
+
+pub live is_loading = @tries.is_loading
 pub live best = @scores_slot.value.merged(@earlier_scores_slot.value)
 pub live total_stars = levels.sum(level => @best.stars(level))
 
@@ -23,3 +35,19 @@ pub fn last_level_index() -> Int {
 }
 
 pub fn remember_level(level: Level) { @room_slot.set(level.name) }
+
+// A room that's won, or hasn't been started, has no try to keep.
+pub fn keep_try(level: Level, game: Game) {
+  if game.has_toy or game.runs == 0 {
+    @tries.remove(level.name)
+  } else {
+    @tries.set(level.name, Try { moves: game.moves })
+  }
+}
+
+// The room as it was left, or afresh if it has no try that can be resumed.
+pub fn game_in(level: Level) -> Game {
+  start = level.start()
+  kept = @tries.all.get(level.name) else return Game(start)
+  Game.resume(start, kept.moves) else Game(start)
+}

@@ -1,5 +1,6 @@
-import test_tabs { BrowserTab, css }
-import ./page_helpers { follow_hints, go, open_game }
+import test_tabs { BrowserTab, css, role, wait }
+import ./helpers { moves_of }
+import ./page_helpers { choose_room, follow_hints, go, her_square, message, open_game, score }
 
 with test_tabs
 
@@ -35,4 +36,144 @@ test "a slower win doesn't spoil a score that an earlier version saved" {
   expect tab.name_of(css(".stars")) == "2 stars"
   tab.reload()
   expect stars_in_all(tab) == "3 of 54 stars"
+}
+
+fn standing(tab: BrowserTab) -> Text { "{her_square(tab)} after {score(tab)[0]}" }
+
+test "a try outlasts a reload with every run counted, and a room that's won opens afresh" {
+  tab = open_game()
+  choose_room(tab, 18)
+  go(tab, "3 left, 2 right, 2 left, 1 left, 1 right, 2 left")
+  scene = tab.name_of(css("#room"))
+  tab.reload()
+  expect standing(tab) == "C1 after 6" and tab.name_of(css("#room")) == scene
+  go(tab, "2 right")
+  expect message(tab) == ["She got the robot!", "That took 7 runs, and it can't be done in fewer."]
+  expect tab.name_of(css(".stars")) == "3 stars"
+  tab.reload()
+  expect standing(tab) == "H1 after 0"
+  tab.click("Rooms")
+  expect tab.name_of(css(".rooms button:nth-child(18) .stars")) == "3 stars"
+}
+
+test "each room keeps its own try, and Undo goes back through it to the start" {
+  tab = open_game()
+  choose_room(tab, 9)
+  go(tab, "1 right, 2 right")
+  choose_room(tab, 2)
+  go(tab, "1 left")
+  choose_room(tab, 9)
+  expect standing(tab) == "D1 after 2"
+  tab.click("Undo")
+  expect standing(tab) == "B1 after 1"
+  tab.reload()
+  expect standing(tab) == "B1 after 1"
+  tab.click("Undo")
+  expect standing(tab) == "A1 after 0" and tab.is_disabled("Undo")
+}
+
+test "a run is kept while it plays out, and so is what Start over or its Undo leaves" {
+  tab = open_game(has_motion: true)
+  choose_room(tab, 2)
+  go(tab, "1 left")
+  wait(1600ms)
+  expect message(tab)[1] == "Quarter 1 of 1…"
+  tab.reload()
+  expect standing(tab) == "B1 after 1" and message(tab)[0] == "How many cartwheels?"
+  for button in ["Start over", "Undo"] { tab.click(button) }
+  tab.reload()
+  expect standing(tab) == "B1 after 1" and message(tab)[0] == "How many cartwheels?"
+  tab.click("Start over")
+  tab.reload()
+  expect standing(tab) == "C1 after 0" and tab.is_disabled("Undo")
+}
+
+test "Next room comes back to a try, and undoing a win keeps the runs before it" {
+  tab = open_game()
+  choose_room(tab, 2)
+  go(tab, "1 left")
+  choose_room(tab, 1)
+  go(tab, "3 right")
+  tab.click("Next room")
+  expect standing(tab) == "B1 after 1"
+  go(tab, "2 right")
+  tab.click("Undo")
+  tab.reload()
+  expect standing(tab) == "B1 after 1" and stars_in_all(tab) == "6 of 54 stars"
+}
+
+fn store_try(tab: BrowserTab, room: Int, text: Str) {
+  tab.store_file("tries/{levels[room - 1].name}", text.bytes)
+}
+
+fn try_of(moves: Str) -> Text { json.encode(Try { moves: moves_of(moves) }) }
+
+test "a kept try that's refused or gets the toy is dropped whole, and earns nothing" {
+  tab = open_game()
+  store_try(tab, 10, try_of("1 left, 1 right, 3 right"))
+  store_try(tab, 1, try_of("3 right"))
+  store_try(tab, 2, try_of("1 left"))
+  tab.reload()
+  for (room, expected) in [(1, "A1 after 0"), (10, "C1 after 0"), (2, "B1 after 1")] {
+    choose_room(tab, room)
+    expect standing(tab) == expected and tab.is_enabled("Undo") == (room == 2)
+  }
+
+  expect stars_in_all(tab) == "0 of 54 stars"
+}
+
+test "a kept try that can't be read is dropped whole, and the others stay" {
+  set_time_limit(120s)
+  tab = open_game()
+  store_try(tab, 2, `{"moves":[{"way":"left","count":1}]}`)
+  for damaged in [
+    `{"moves":[{"way":"right","count":1},{"way":"ri`,
+    `{"moves":[{"way":"right","count":1},{"way":"up","count":1}]}`,
+    `{"moves":[{"way":"right","count":1},{"way":"right","count":0}]}`,
+    `{"moves":[{"way":"right","count":1},{"way":"right","count":9223372036854775807}]}`,
+    "null",
+  ] {
+    store_try(tab, 1, damaged)
+    tab.reload()
+    expect standing(tab) == "A1 after 0"
+    go(tab, "2 right")
+    tab.reload()
+    expect standing(tab) == "C1 after 1"
+  }
+
+  choose_room(tab, 2)
+  expect standing(tab) == "B1 after 1"
+}
+
+test "two tabs in different rooms keep both tries" {
+  set_time_limit(120s)
+  (first, second) = (open_game(), open_game())
+  choose_room(first, 9)
+  choose_room(second, 2)
+  go(first, "1 right")
+  go(second, "1 left")
+  go(first, "2 right")
+  third = open_game()
+  expect standing(third) == "B1 after 1"
+  choose_room(third, 9)
+  expect standing(third) == "D1 after 2"
+}
+
+test "of two tabs in one room, the later change is kept, and the other tab can come back to it" {
+  set_time_limit(120s)
+  (first, second) = (open_game(), open_game())
+  go(first, "1 right, 1 right")
+  go(second, "1 right")
+  expect standing(first) == "C1 after 2"
+  if each(true, false) { first.reload() } else { choose_room(first, 1) }
+  expect standing(first) == "B1 after 1"
+}
+
+test "with storage full, the player is told, and a try lasts as long as the page" {
+  tab = open_game()
+  tab.set_storage_full(true)
+  go(tab, "1 right")
+  expect tab.has_text(role(:alert), "Your changes couldn't be saved on this device.")
+  for room in [1, 2, 1] { choose_room(tab, room) }
+  expect standing(tab) == "B1 after 1"
 }

@@ -1,5 +1,6 @@
 // The child in her room, at a moment when nothing is moving, and the two things that can happen
 // next: she does a cartwheel, or the room does a quarter turn.
+import json { Json }
 import ./furniture { Piece }
 import ./grid { Cell, Spin }
 import ./room { Room, a_fall_has_one_ending }
@@ -11,6 +12,8 @@ pub table Way | step: Int | her_spin: Spin | room_spin: Spin {
   left        | -1        | :anticlockwise | :clockwise
   right       | 1         | :clockwise     | :anticlockwise
 }
+
+Way is Json
 
 // x grows to the right, and a spin's sign is clockwise.
 claim Way.right.step == 1 and Way.left.step == -1 and Spin.clockwise.sign == 1

@@ -21,12 +21,21 @@ data Session {
   earlier: List<Try> = [],
   is_playing_out: Bool = false,
   best: Map<Text, Int> = Map(),
+  // For each room that was left unwon, how it stood at the start and after each run.
+  kept: Map<Int, List<Try>> = Map(),
 }
 
 fn fresh_try(room: Int) -> Try { Try { model: Model.read(levels[room].picture) } }
 
 fn Session.open(edit self, room: Int) {
-  self = Session { has_motion: @has_motion, room, now: fresh_try(room), best: @best }
+  if not @now.has_toy {
+    @kept[@room] = @earlier[@earlier.size - @now.runs..] + [@now]
+  }
+
+  @room = room
+  @earlier = @kept.swap_remove(room) else []
+  @now = @earlier.pop() else fresh_try(room)
+  @is_playing_out = false
 }
 
 fn Session.run_to(edit self, column: Int) {
@@ -59,8 +68,10 @@ table Step   | weight: Int {
   click      | 2
   skip       | 4
   undo       | 2
-  start_over | 1
-  choose     | 1
+  start_over | 2
+  choose     | 2
+  reload     | 1
+  take_hint  | 3
 }
 
 fn Session.do(edit self, tab: BrowserTab, step: Step, choice: Int) {
@@ -102,6 +113,13 @@ fn Session.do(edit self, tab: BrowserTab, step: Step, choice: Int) {
       room = choice % 3
       choose_room(tab, room + 1)
       if room != @room or @now.has_toy { @open(room) }
+    }
+    :reload => {
+      tab.reload()
+      @open(@room)
+    }
+    :take_hint => for small_step in [Step.skip, Step.hint, Step.press] {
+      @do(tab, small_step, choice)
     }
   }
 }

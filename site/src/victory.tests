@@ -62,7 +62,7 @@ test "choosing the room that's open keeps the runs so far" {
   expect score(tab) == ["1", "1"]
 }
 
-test "choosing the room that's just been won, or reloading in mid-try, starts it afresh" {
+test "choosing the room that's just been won starts it afresh, and that new try is kept" {
   tab = open_game()
   tab.click("3 cartwheels to the right")
   choose_room(tab, 1)
@@ -70,7 +70,7 @@ test "choosing the room that's just been won, or reloading in mid-try, starts it
   tab.click("1 cartwheel to the right")
   expect score(tab) == ["1", "1"]
   tab.reload()
-  expect her_square(tab) == "A1" and score(tab) == ["0", "1"]
+  expect her_square(tab) == "B1" and score(tab) == ["1", "1"]
 }
 
 test "with every room solved, the next one offered is one that has stars to win" {
