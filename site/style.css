@@ -268,6 +268,7 @@ dialog.picker {
 .rooms { display: grid; grid-template-columns: repeat(auto-fill, minmax(9rem, 1fr)); gap: 0.4rem }
 
 .rooms button {
+  position: relative;
   display: grid;
   grid-template-columns: 100%;
   gap: 0.2rem;
@@ -279,6 +280,18 @@ dialog.picker {
 
 .rooms button:is(:hover, .current) { background: var(--night) }
 .rooms .name { font-size: 0.8rem; white-space: normal }
+
+.rooms .try {
+  position: absolute;
+  top: 0.2rem;
+  right: 0.2rem;
+  padding: 0.15rem 0.6rem;
+  border-radius: 1rem;
+  background: var(--gold);
+  color: var(--night);
+  font-size: 0.8rem;
+  font-weight: 700;
+}
 
 /* On a phone, everything is in one column, and the room still fits in the window. */
 @media (max-width: 46rem), (orientation: portrait) and (max-width: 64rem) {

@@ -41,6 +41,7 @@ pub view Picker() {
 }
 
 view Tile(index: Int, on.choose) {
+  live runs = saved.game_in(levels[index]).runs
   level = levels[index]
 
   <button
@@ -52,5 +53,6 @@ view Tile(index: Int, on.choose) {
     <Snapshot level={level} frame={Frame.still(level.start())}/>
     <span class="name">"{index + 1}. {level.name}"</span>
     <Stars count={saved.best.stars(level)}/>
+    if @runs > 0 { <span class="try">"{@runs.with_noun("run", "runs")} so far"</span> }
   </button>
 }

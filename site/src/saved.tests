@@ -40,6 +40,14 @@ test "a slower win doesn't spoil a score that an earlier version saved" {
 
 fn standing(tab: BrowserTab) -> Text { "{her_square(tab)} after {score(tab)[0]}" }
 
+// Each room that the list marks as having a try, with what the mark says.
+fn marks(tab: BrowserTab) -> Text {
+  tab.click("Rooms")
+  texts = tab.texts(css(".rooms button:has(.try) :is(.name, .try)"))
+  tab.click("Close")
+  texts.join(", ")
+}
+
 test "a try outlasts a reload with every run counted, and a room that's won opens afresh" {
   tab = open_game()
   choose_room(tab, 18)
@@ -51,7 +59,7 @@ test "a try outlasts a reload with every run counted, and a room that's won open
   expect message(tab) == ["She got the robot!", "That took 7 runs, and it can't be done in fewer."]
   expect tab.name_of(css(".stars")) == "3 stars"
   tab.reload()
-  expect standing(tab) == "H1 after 0"
+  expect standing(tab) == "H1 after 0" and marks(tab) == ""
   tab.click("Rooms")
   expect tab.name_of(css(".rooms button:nth-child(18) .stars")) == "3 stars"
 }
@@ -62,6 +70,7 @@ test "each room keeps its own try, and Undo goes back through it to the start" {
   go(tab, "1 right, 2 right")
   choose_room(tab, 2)
   go(tab, "1 left")
+  expect marks(tab) == "2. Wrong Way First, 1 run so far, 9. Moving Day, 2 runs so far"
   choose_room(tab, 9)
   expect standing(tab) == "D1 after 2"
   tab.click("Undo")
@@ -70,6 +79,7 @@ test "each room keeps its own try, and Undo goes back through it to the start" {
   expect standing(tab) == "B1 after 1"
   tab.click("Undo")
   expect standing(tab) == "A1 after 0" and tab.is_disabled("Undo")
+  expect marks(tab) == "2. Wrong Way First, 1 run so far"
 }
 
 test "a run is kept while it plays out, and so is what Start over or its Undo leaves" {
@@ -120,6 +130,7 @@ test "a kept try that's refused or gets the toy is dropped whole, and earns noth
   }
 
   expect stars_in_all(tab) == "0 of 54 stars"
+  expect marks(tab) == "2. Wrong Way First, 1 run so far"
 }
 
 test "a kept try that can't be read is dropped whole, and the others stay" {
@@ -153,6 +164,7 @@ test "two tabs in different rooms keep both tries" {
   go(first, "1 right")
   go(second, "1 left")
   go(first, "2 right")
+  expect marks(second) == "2. Wrong Way First, 1 run so far, 9. Moving Day, 2 runs so far"
   third = open_game()
   expect standing(third) == "B1 after 1"
   choose_room(third, 9)
