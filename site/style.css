@@ -308,3 +308,46 @@ dialog.picker {
   .panel { padding: 0.75rem }
   .panel .forecast { --across: 3; width: 100% }
 }
+
+/* On an upright phone, a run's last picture goes beside its name, ahead of the other quarters. */
+@media (orientation: portrait) and (max-width: 46rem) {
+  /* The last row has room for any forecast. If the page got shorter at a tap, it could scroll, and
+     take the number from under the finger. */
+  main {
+    grid-template-rows: repeat(4, auto) minmax(32rem, auto);
+    gap: 0.25rem;
+    padding-top: 0.25rem;
+  }
+
+  .tip, .banner, .message p { font-size: 0.875rem }
+  .panel { align-self: start }
+
+  .panel:has(.forecast li) {
+    --last-picture: 9rem;
+    display: grid;
+    grid-template-columns: repeat(auto-fill, minmax(min(6rem, 30%), 1fr));
+    gap: 0.4rem;
+    padding: 0.4rem;
+  }
+
+  .panel > * { grid-column: 1 / -1 }
+  .panel .forecast { display: contents }
+
+  .panel:has(.forecast li) .message {
+    z-index: 1;
+    grid-row: 1;
+    margin: 0 0 1.3rem calc(var(--last-picture) + 0.5rem);
+  }
+
+  .panel:has(.forecast li) h3 { font-size: 0.95rem }
+
+  .forecast li:last-child { display: flex; grid-area: 1 / 1 / 2 / -1; gap: 0.5rem; align-items: end }
+  .forecast li:last-child canvas { align-self: start; width: var(--last-picture); border-radius: 8px }
+  .forecast .current:last-child { background: none; color: var(--gold) }
+  .forecast .current:last-child canvas { background: var(--gold) }
+}
+
+/* If the window is tall enough for both, the room leaves space for that picture. */
+@media (orientation: portrait) and (max-width: 46rem) and (min-height: 40rem) {
+  .stage { width: min(100%, 100svh - 25rem) }
+}

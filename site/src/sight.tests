@@ -1,6 +1,6 @@
 // What the player is told has to be in the window, and not just somewhere on the page.
 import test_tabs { BrowserTab, css }
-import ./page_helpers { choose_room, open_game }
+import ./page_helpers { choose_room, her_square, open_game, score }
 
 with test_tabs
 
@@ -93,5 +93,62 @@ test "in any window, and however a room is opened, it's seen from the top" {
     }
 
     tab.press("z")
+  }
+}
+
+fn open_phone() -> BrowserTab {
+  tab = open_game(has_touch: true)
+  tab.resize(390, 700)
+  tab
+}
+
+// Taps a number once, and expects it to stay where it is, with the run's last picture in sight.
+fn look_at(tab: BrowserTab, column: Int) {
+  number = css("#column-{column} span")
+  before = tab.bounding_box(css("#column-{column}"))
+  tab.tap(number)
+  expect tab.bounding_box(css("#column-{column}")) == before
+
+  // A run that she has no room for has no pictures.
+  if tab.count(css(".forecast li")) == 0 { return }
+  picture = tab.bounding_box(css(".forecast li:last-child canvas"))
+  expect is_in_sight(tab, ".forecast li:last-child", 700) and picture.width >= 140.0
+  for other in tab.bounding_boxes(css(".stage, .tools, .message")) {
+    expect not picture.overlaps(other)
+  }
+}
+
+test "on an upright phone, a tap shows the last quarter with the room, and a second tap goes" {
+  tab = open_phone()
+  choose_room(tab, 18)
+  expect tab.name_of(css("#column-2")) == "5 cartwheels to the left"
+  look_at(tab, 2)
+  expect tab.texts(css(".forecast li:last-child")) == ["Quarter 5"]
+  expect is_in_sight(tab, ".stage", 700) and score(tab)[0] == "0"
+  tab.tap(css("#column-2 span"))
+  expect her_square(tab) == "C1" and score(tab)[0] == "1"
+}
+
+test "on an upright phone, each first run of each room has its last picture and words in sight" {
+  set_time_limit(240s)
+  tab = open_phone()
+  for room in 1..=18 {
+    choose_room(tab, room)
+    for column in 0..tab.count(css(".landings button")) {
+      look_at(tab, column)
+      expect is_in_sight(tab, ".stage", 700) and is_in_sight(tab, ".message", 700)
+    }
+
+    tab.tap("Hint")
+    expect is_in_sight(tab, ".hint", 700) and is_in_sight(tab, ".forecast li:last-child", 700)
+  }
+}
+
+test "on an upright phone that's scrolled to its end, a tap doesn't move the numbers" {
+  tab = open_phone()
+  choose_room(tab, 18)
+  for column in [2, 6, 7, 0, 2, 0] {
+    look_at(tab, column)
+    tab.scroll_by(css(".tools"), 0.0, 2000.0)
   }
 }
