@@ -1,0 +1,117 @@
+#!/usr/bin/env python3
+"""Kills Chromium in mid-game, which a page test can't do, and expects the stars and tries back."""
+import contextlib
+import functools
+import http.server
+import json
+import os
+import shutil
+import signal
+import subprocess
+import sys
+import tempfile
+import threading
+import time
+
+CHROMIUM = os.environ.get("CHROME_PATH") or shutil.which("chromium")
+
+
+class QuietHandler(http.server.SimpleHTTPRequestHandler):
+    def log_message(self, *_):
+        pass
+
+
+class Tab:
+    def __init__(self, browser):
+        self.browser, self.calls, self.session = browser, 0, {}
+        target = self.call("Target.createTarget", url=os.environ["URL"])
+        self.session = self.call("Target.attachToTarget", flatten=True, **target)
+
+    def call(self, method, **params):
+        self.calls += 1
+        request = {"id": self.calls, "method": method, "params": params, **self.session}
+        self.browser.stdin.write(json.dumps(request).encode() + b"\0")
+        self.browser.stdin.flush()
+        while True:
+            text = b""
+            while (byte := self.browser.stdout.read(1)) != b"\0":
+                assert byte, "Chromium has gone"
+                text += byte
+            reply = json.loads(text)
+            if reply.get("id") == self.calls:
+                return reply.get("result", {})
+
+    def wait_for(self, expression):
+        deadline = time.monotonic() + 60
+        while not self.call("Runtime.evaluate", expression=expression).get("result", {}).get("value"):
+            assert time.monotonic() < deadline, f"this never came true: {expression}"
+            time.sleep(0.1)
+
+    def click(self, selector):
+        self.wait_for(f"document.querySelector({selector!r}).click(), true")
+
+    def press(self, label):
+        self.click(f'[aria-label="{label}"]')
+
+    def choose_room(self, number):
+        self.press("Rooms")
+        self.click(f".rooms button:nth-child({number})")
+        self.expect(".brief hgroup p", f"Room {number} of 18")
+
+    def expect(self, selector, text):
+        self.wait_for(f"document.querySelector({selector!r}).textContent == {text!r}")
+
+
+@contextlib.contextmanager
+def doomed_tab(profile):
+    flags = ["--headless", "--no-sandbox", "--remote-debugging-pipe",
+             "--force-prefers-reduced-motion", f"--user-data-dir={profile}"]
+
+    # Chromium takes its orders on descriptor 3, and answers on 4.
+    browser = subprocess.Popen(
+        ["sh", "-c", 'exec "$@" 3<&0 4>&1 >/dev/null 2>&1', "sh", CHROMIUM, *flags],
+        stdin=subprocess.PIPE, stdout=subprocess.PIPE, start_new_session=True)
+    try:
+        yield Tab(browser)
+
+        # A save is on disk a moment later. This is too soon for plain localStorage.
+        time.sleep(2)
+    finally:
+        os.killpg(browser.pid, signal.SIGKILL)
+        browser.wait()
+
+
+def play(profile):
+    with doomed_tab(profile) as tab:
+        tab.press("3 cartwheels to the right")
+        tab.choose_room(2)
+        tab.press("1 cartwheel to the left")
+        tab.expect(".score dd", "1")
+
+    with doomed_tab(profile) as tab:
+        tab.press("Rooms")
+        tab.expect(".picker header p", "3 of 54 stars")
+        tab.press("Close")
+        tab.choose_room(2)
+        tab.expect(".score dd", "1")
+        tab.press("2 cartwheels to the right")
+        tab.expect(".victory p", "You have 6 of 54 stars.")
+
+    with doomed_tab(profile) as tab:
+        tab.choose_room(2)
+        tab.expect(".score dd", "0")
+        tab.press("Rooms")
+        tab.expect(".picker header p", "6 of 54 stars")
+
+
+if __name__ == "__main__":
+    if not CHROMIUM:
+        with open(os.environ["SKIP_FILE"], "w") as skip:
+            skip.write("Chromium wasn't found")
+        sys.exit()
+
+    handler = functools.partial(QuietHandler, directory=os.environ["SITE"])
+    server = http.server.ThreadingHTTPServer(("127.0.0.1", int(os.environ["PORT"])), handler)
+    threading.Thread(target=server.serve_forever, daemon=True).start()
+    with tempfile.TemporaryDirectory(ignore_cleanup_errors=True) as profile:
+        play(profile)
