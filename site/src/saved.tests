@@ -156,6 +156,16 @@ test "a kept try that can't be read is dropped whole, and the others stay" {
   expect standing(tab) == "B1 after 1"
 }
 
+test "a very long try comes back with every run counted" {
+  tab = open_game()
+  store_try(tab, 13, try_of("3 left" + ", 1 right, 1 left".repeat(1000)))
+  tab.reload()
+  choose_room(tab, 13)
+  expect standing(tab) == "C1 after 2001"
+  tab.click("Undo")
+  expect standing(tab) == "D1 after 2000"
+}
+
 test "two tabs in different rooms keep both tries" {
   set_time_limit(120s)
   (first, second) = (open_game(), open_game())
