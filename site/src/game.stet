@@ -1,7 +1,9 @@
 // One try at one room.
-import ./run { Move, Run, plan }
+import ./run { Move, Run, accepted_run, plan }
 import ./scene { Scene }
-import ./solver { scene_after, shortest_solution, wins }
+import ./solver { Attempt, scene_after, shortest_solution, wins }
+
+part proofs/game
 
 pub type Game {
   pub readonly start: Scene,
@@ -33,7 +35,10 @@ pub fn Game.resume(start: Scene, moves: [Move]) -> Game? {
   }
 
   var scene = copy start
-  for move in moves {
+  for done, move in moves {
+    invariant scene_after(start, moves[..done]) == scene
+
+    proof every_start_of_a_try_is_one(start, moves, done + 1)
     planned = plan(scene, move)
     if planned.refusal is not none or planned.gets_toy() { return none }
     scene = planned.end()
@@ -82,14 +87,39 @@ pub fn Game.play(edit self, move: Move) -> Run? {
   planned
 }
 
+// Some runs would get the toy, once the last `count` have been undone.
+spec fn Game.can_win_without(self, count: Int) -> Bool {
+  scene_after(@start, @moves[..@runs - count]) is some(scene) and can_win_from(scene)
+}
+
+spec fn can_win_from(scene: Scene) -> Bool {
+  any attempt: Attempt { wins(scene, attempt.moves) }
+}
+
 // The fewest runs that must be undone to bring the toy back in reach, for a try that has lost it.
 // Returns none if it was never in reach.
 pub fn Game.runs_to_undo(self) -> Int? {
+  claim if result is some(count) { 1 <= count <= @runs and @can_win_without(count) }
+  claim every count in 1..=@runs {
+    if @can_win_without(count) { result is some(fewest) and fewest <= count }
+  }
+
   // No run leads out of a dead end, so this can halve the range each time.
   var too_few = 0, enough = @runs + 1
   while enough - too_few > 1 {
+    invariant 0 <= too_few < enough <= @runs + 1
+    invariant enough > @runs or @can_win_without(enough)
+    invariant every fewer in 1..=too_few { not @can_win_without(fewer) }
+
     count = too_few + (enough - too_few) / 2
-    if shortest_solution(@undone(count).scene) is none { too_few = count } else { enough = count }
+    proof more_undos_do_no_harm(self, count)
+    earlier = @undone(count)
+    if shortest_solution(earlier.scene) is some(moves) {
+      proof one_way_is_enough(earlier.scene, Attempt { moves })
+      enough = count
+    } else {
+      too_few = count
+    }
   }
 
   if enough <= @runs { enough } else { none }

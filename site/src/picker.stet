@@ -53,6 +53,8 @@ view Tile(index: Int, on.choose) {
     <Snapshot level={level} frame={Frame.still(level.start())}/>
     <span class="name">"{index + 1}. {level.name}"</span>
     <Stars count={saved.best.stars(level)}/>
-    if @runs > 0 { <span class="try">"{@runs.with_noun("run", "runs")} so far"</span> }
+    if @runs > 0 {
+      <span class="try">"{@runs.with_noun("run", "runs")} so far"</span>
+    }
   </button>
 }

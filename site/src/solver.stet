@@ -21,14 +21,17 @@ pub spec fn wins(start: Scene, moves: [Move]) -> Bool {
     and taken.gets_toy()
 }
 
+// Unlike a plain list, this has no greatest length, so a proof can always add a move to it.
+pub spec data Attempt { moves: List<Move> }
+
 // Searches breadth first. Returns none if the toy can't be reached from here at all.
 // The page waits for this, so levels.tests limits how many scenes a room may have.
 pub fn shortest_solution(start: Scene) -> List<Move>? {
   claim if result is some(moves) { wins(start, moves) }
 
   // If there's any way to win, she isn't said to be stuck, and the answer is no longer than it.
-  claim every moves: List<Move> {
-    if wins(start, moves) { result is some(best) and best.size <= moves.size }
+  claim every attempt: Attempt {
+    if wins(start, attempt.moves) { result is some(best) and best.size <= attempt.moves.size }
   }
 
   var search = Search {}

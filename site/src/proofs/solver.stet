@@ -76,8 +76,8 @@ spec fn Search.has_lost_nothing(self) -> Bool {
 
 // No list of up to `depth` moves wins, or leads to a scene that hasn't been seen.
 spec fn has_searched(seen: Set<Position>, start: Scene, depth: Int) -> Bool {
-  has_seen(seen, start) and every moves: List<Move> {
-    if moves.size <= depth { is_covered(seen, start, moves) }
+  has_seen(seen, start) and every attempt: Attempt {
+    if attempt.moves.size <= depth { is_covered(seen, start, attempt.moves) }
   }
 }
 
@@ -170,5 +170,7 @@ proof fn no_way_out(search: Search, start: Scene, moves: [Move]) {
 
 proof fn nothing_wins(search: Search, start: Scene) {
   require has_seen(search.seen, start) and search.waiting.is_empty() and search.has_lost_nothing()
-  claim every moves: List<Move> { not wins(start, moves) } by { no_way_out(search, start, moves) }
+  claim every attempt: Attempt { not wins(start, attempt.moves) } by {
+    no_way_out(search, start, attempt.moves)
+  }
 }
