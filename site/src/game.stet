@@ -107,6 +107,7 @@ pub fn Game.runs_to_undo(self) -> Int? {
   // No run leads out of a dead end, so this can halve the range each time.
   var too_few = 0, enough = @runs + 1
   while enough - too_few > 1 {
+    // The answer is over `too_few`, and at most `enough`.
     invariant 0 <= too_few < enough <= @runs + 1
     invariant enough > @runs or @can_win_without(enough)
     invariant every fewer in 1..=too_few { not @can_win_without(fewer) }

@@ -15,10 +15,7 @@ proof fn one_run_ahead(scene: Scene, move: Move, next: Scene, moves: [Move]) {
   claim scene_after(scene, [move] + moves) == scene_after(next, moves)
   claim if wins(next, moves) { wins(scene, [move] + moves) }
 
-  if moves.size > 0 {
-    one_run_ahead(scene, move, next, moves[..moves.size - 1])
-    prove ([move] + moves)[..moves.size] == [move] + moves[..moves.size - 1]
-  }
+  if moves.size > 0 { one_run_ahead(scene, move, next, moves[..moves.size - 1]) }
 }
 
 proof fn one_way_is_enough(scene: Scene, attempt: Attempt) {
@@ -32,7 +29,6 @@ proof fn one_more_undo(game: Game, count: Int) {
   claim game.can_win_without(count + 1)
 
   kept = game.runs - count
-  prove game.moves[..kept][..kept - 1] == game.moves[..kept - 1]
   if scene_after(game.start, game.moves[..kept - 1]) is some(scene)
       and scene_after(game.start, game.moves[..kept]) is some(next) {
     move = game.moves[kept - 1]
@@ -40,7 +36,6 @@ proof fn one_more_undo(game: Game, count: Int) {
       if wins(next, attempt.moves) { can_win_from(scene) }
     } by {
       one_run_ahead(scene, move, next, attempt.moves)
-      one_way_is_enough(scene, Attempt { moves: [move] + attempt.moves })
     }
   }
 }
