@@ -5,12 +5,12 @@ A puzzle on a 2D canvas. A child cartwheels across a playroom to reach a toy on 
 It's written in Stet, whose pages are experimental, and has only been tried in Chromium.
 
     stet run --watch    # serves it at http://127.0.0.1:8080, and needs Node 22.15 or later
-    stet test           # the page tests need Chromium
+    stet test --scripts # the page tests need Chromium, and the script Python too
     stet prove
 
 ## How to play
 
-Point at a column to see her trail, and a picture of each quarter that would follow. Click to go. With a finger, tap once to look and again to go. On an upright phone, the run's last picture comes first, so that it's in sight with the room and its numbers. With keys, ← and → aim, Enter or Space goes, Z undoes, R starts over and H gives a hint. In a small window, the page scrolls to the room for each run, and to the top when a room opens.
+Point at a column to see her trail, and a picture of each quarter that would follow. Click to go. With a finger, tap once to look and again to go. On an upright phone, the run's last picture comes first, and in a window that's at least 640 pixels high, the room is drawn small enough to leave space for it. With keys, ← and → aim, Enter or Space goes, Z undoes, R starts over and H gives a hint. In a small window, the page scrolls to the room for each run, and to the top when a room opens.
 
 Par is the fewest runs that solve a room. It earns three stars, up to two runs more earn two, and any win earns one. Undo and hints cost nothing. When the toy can no longer be reached, the page says that she's stuck, and the fewest runs that must be undone, though runs can still be taken. If your device asks for reduced motion, the room isn't seen to spin.
 
@@ -46,7 +46,7 @@ Where those are silent, this page has decided:
 - A kept try that can't be read, can't be played from the room's start, or gets the toy is dropped whole. It earns nothing, and other rooms' tries stay.
 - Two tabs in different rooms keep both tries. In the same room, each tab goes on with its own, and the later change is the one kept. Choosing that room from the list opens the kept one.
 - Stars are never lowered, and only a win gives any.
-- Stars and tries outlast a browser that's killed. Which room was open may not, if it was opened in the last minute.
+- Stars and tries are on disk a moment after they change, and then outlast a browser that's killed. Which room was open may not, if it was opened in the last minute.
 - The stars and the room that earlier versions of the page saved carry over.
 
 ## What's proved
@@ -61,7 +61,9 @@ For every room, with pieces of any shape, and every move:
 - **Refusals.** A run is only refused if one of its cartwheels has nowhere to land, or a piece would reach her. The refusal has the first such cartwheel, or else the first such quarter, the first piece to reach her, and how far it would have fallen. A refused run changes nothing, and isn't counted.
 - **The toy.** She gets it exactly when an accepted run has her beside its shelf or on top of it, as a cartwheel lands or once the room has stopped. A game that's won takes no more runs.
 - **The solver.** The runs that it gives do get the toy, and no fewer would. It only gives up if no runs at all would get it.
-- **Scores.** Recording a win keeps the better score, and changes no other room's. A score earns the stars that are given above.
+- **Tries.** A try's scene is exactly what its moves make of its start, and its count of runs is the number of those moves. A list of moves is resumed, whole and unwon, exactly when none is refused or gets the toy. Taking back a run leaves just the moves before it. Saving those moves, and reading back the right room's, is only tested.
+- **Dead ends.** When she's stuck, undoing the number of runs that's worked out does bring the toy back in reach, and no fewer would.
+- **Scores.** Recording a win keeps the better score, and changes no other room's. Merging in an earlier version's scores gives each room the better of the two, and none if it has neither. A score earns the stars that are given above.
 
 For every handler on the page:
 
@@ -77,9 +79,11 @@ Several tests use a plain model of the rules, in model.tests, which shares no co
 - Which kinds of furniture are loose, and the words of a refusal: its piece, its quarter, and whether it's a fall or a swing. These are compared with the model, along with the whole scene and the toy, in generated rooms from 4 to 9 squares wide.
 - That each room is read from its picture, has pieces of the shapes that are drawn, can be solved, and has the par that's written for it. The solver and the model's own search both find that par. They also agree on how far off the toy is in every scene that a player can reach in the 18 rooms.
 - That the solver is quick. No room has more than 300 scenes for it to search.
-- The animation: nothing jumps, nothing overlaps in mid-fall, she keeps her square while anything else moves, and she's seen with the toy at the right moment. That's along the best solution of each room, and in generated rooms.
+- The animation: nothing jumps, nothing overlaps in mid-fall, she stays within the walls in a turn, she keeps her square while anything else moves unless a wall pushes her, and she's seen with the toy at the right moment. That's along the best solution of each room, and in generated rooms.
 - That no column is aimed at while she can't move, and that a run which is playing out ends in the game's scene. These are checked after each event of every page test.
-- That each key and click does what it says, and that the saved scores are right. These are compared with the model after each step of two random sessions, in the first three rooms.
+- That each key and click does what it says, that each try comes back after a reload or another room, and that the saved scores are right. These are compared with the model after each step of two random sessions, in the first three rooms.
+- What's kept: damaged tries, two tabs, full storage, an earlier version's stars, a try of 2,001 runs, and the marks in the list of rooms. test/killed_browser.py kills Chromium two seconds after a run, and finds the stars and the try again.
+- That on a touch screen of 390 by 700, a first tap has the room, its numbers and the run's last picture in sight, and doesn't move the numbers. That's for each first run of each room.
 - That a refusal's reason, a dead end, a win and a new room's tip are in sight, in eight windows from 300 pixels wide and 320 high.
 - The page: its controls, words and saved stars, how it shows the solver's answer as a hint or as the warning that she's stuck, and some of its pictures, which are read back from the canvas.
 
@@ -87,7 +91,7 @@ Nobody has listened to the sound. Tests only run its code, and check that the sw
 
 ## The code
 
-It's all in site/src.
+It's all in site/src, apart from that script.
 
 | Part | Files |
 |-|-|
@@ -101,4 +105,4 @@ It's all in site/src.
 
 To add a room, draw it in letters in levels.stet. The tests then check its par.
 
-Of Stet's own parts, it uses the look, icons, dialog, tooltips, shortcuts and undo. It leaves out toasts, since a refusal has to stay over the room for as long as that run is aimed at, and a toast goes by the clock. It also leaves out the shortcuts' palette and help sheet, since its few keys are shown where they're used.
+Of Stet's own parts, it uses the look, icons, dialog, tooltips, shortcuts and undo. The last is only for Start over, since a kept try has to take back its own runs. It leaves out toasts, since a refusal has to stay over the room for as long as that run is aimed at, and a toast goes by the clock. It also leaves out the shortcuts' palette and help sheet, since its few keys are shown where they're used.
