@@ -22,9 +22,9 @@ class QuietHandler(http.server.SimpleHTTPRequestHandler):
 
 
 class Tab:
-    def __init__(self, browser):
+    def __init__(self, browser, url):
         self.browser, self.calls, self.session = browser, 0, {}
-        target = self.call("Target.createTarget", url=os.environ["URL"])
+        target = self.call("Target.createTarget", url=url)
         self.session = self.call("Target.attachToTarget", flatten=True, **target)
 
     def call(self, method, **params):
@@ -63,7 +63,7 @@ class Tab:
 
 
 @contextlib.contextmanager
-def doomed_tab(profile):
+def doomed_tab(profile, url):
     flags = ["--headless", "--no-sandbox", "--remote-debugging-pipe",
              "--force-prefers-reduced-motion", f"--user-data-dir={profile}"]
 
@@ -72,7 +72,7 @@ def doomed_tab(profile):
         ["sh", "-c", 'exec "$@" 3<&0 4>&1 >/dev/null 2>&1', "sh", CHROMIUM, *flags],
         stdin=subprocess.PIPE, stdout=subprocess.PIPE, start_new_session=True)
     try:
-        yield Tab(browser)
+        yield Tab(browser, url)
 
         # A save is on disk a moment later. This is too soon for plain localStorage.
         time.sleep(2)
@@ -81,14 +81,14 @@ def doomed_tab(profile):
         browser.wait()
 
 
-def play(profile):
-    with doomed_tab(profile) as tab:
+def play(profile, url):
+    with doomed_tab(profile, url) as tab:
         tab.press("3 cartwheels to the right")
         tab.choose_room(2)
         tab.press("1 cartwheel to the left")
         tab.expect(".score dd", "1")
 
-    with doomed_tab(profile) as tab:
+    with doomed_tab(profile, url) as tab:
         tab.press("Rooms")
         tab.expect(".picker header p", "3 of 54 stars")
         tab.press("Close")
@@ -97,7 +97,7 @@ def play(profile):
         tab.press("2 cartwheels to the right")
         tab.expect(".victory p", "You have 6 of 54 stars.")
 
-    with doomed_tab(profile) as tab:
+    with doomed_tab(profile, url) as tab:
         tab.choose_room(2)
         tab.expect(".score dd", "0")
         tab.press("Rooms")
@@ -111,7 +111,7 @@ if __name__ == "__main__":
         sys.exit()
 
     handler = functools.partial(QuietHandler, directory=os.environ["SITE"])
-    server = http.server.ThreadingHTTPServer(("127.0.0.1", int(os.environ["PORT"])), handler)
+    server = http.server.ThreadingHTTPServer(("127.0.0.1", 0), handler)
     threading.Thread(target=server.serve_forever, daemon=True).start()
     with tempfile.TemporaryDirectory(ignore_cleanup_errors=True) as profile:
-        play(profile)
+        play(profile, f"http://127.0.0.1:{server.server_port}")
