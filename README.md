@@ -37,6 +37,31 @@ Where those are silent, this page has decided:
 - She takes the toy from beside its shelf or on top of it, as a cartwheel lands or once the room has stopped.
 - There's no run while another is playing out, or once she has the toy. Undo can take back a win.
 
+## Making and sharing rooms
+
+"Make a room", in the list of rooms, starts from an empty room 6 to 9 squares wide, with her at A1, or from a copy of any room's start. Choose her, the toy's shelf, a piece or "Take out", and then a square. With keys, Tab goes between the pieces and the room, the arrows move within each, Enter or Space places, Delete takes out and Z undoes.
+
+From the owner:
+
+- Pieces go in upright, with their bottom left on the chosen square. Placing her or the shelf again moves it.
+- After each change, what's loose falls, and then she comes down. A change that would overlap her or a piece, stick out of the room, or drop something on her is refused with the reason, and changes nothing.
+- The maker shows the first of these that applies: "Add the toy's shelf", "She can already reach the toy", "Too tangled to check" if play could reach more than 2,000 scenes, "The toy can't be reached", or the par. Only a room with a par can be played or shared. The rest are drafts.
+- No check or hint holds the page up for a second.
+- Every room that can be played starts at rest with nothing overlapping, and its par is the fewest runs that win it.
+- Among made rooms, a try and stars belong to the layout, whatever the name, the toy or the order of placing. They don't count toward the 54, and nothing that's made, edited, deleted or opened changes the 18 rooms, or their stars and tries.
+- A link opens exactly the room that was shared, and adds it to My rooms unless one there has the same layout, name and toy. A link that's cut short, can't be read, or holds a room that the maker wouldn't share is refused with the reason, and adds nothing.
+
+Where those are silent, this page has decided:
+
+- The scenes that are counted are the start, and each that some runs lead to without getting the toy.
+- A copy has its original's toy, and is called "My room". A new room is kept as soon as it's begun.
+- Undo takes back a new toy or name too, and one spell of typing is one change. Playing the room leaves the maker, and so ends what can be undone.
+- A name is kept as it's typed, and its characters are Unicode code points. One that's too long or all spaces is refused, and the room keeps the name that it had before that typing.
+- Choosing a draft from the list opens it in the maker.
+- A reload leaves the maker, and opens the room last played. If that has been deleted or has become a draft, it opens the one of the 18 that was last played.
+- Deleting a room leaves its layout's try and stars, which come back with that layout.
+- Two tabs that have the same made room open each go on with their own, and the later change is the one kept, even if the room was deleted in between.
+
 ## What's kept
 
 - Each room keeps its own try. A try that you come back to is exactly what your runs make of the room's start, with every run counted. Nothing plays out again, and Undo goes back through those runs.
@@ -47,6 +72,7 @@ Where those are silent, this page has decided:
 - Two tabs in different rooms keep both tries. In the same room, each tab goes on with its own, and the later change is the one kept. Choosing that room from the list opens the kept one.
 - Stars are never lowered, and only a win gives any.
 - Stars and tries are on disk a moment after they change, and then outlast a browser that's killed. Which room was open may not, if it was opened in the last minute.
+- Each change to a made room is kept as a try is, and two tabs that make different rooms keep both. A saved room that can't be read is left out, and the others stay.
 - The stars and the room that earlier versions of the page saved carry over.
 
 ## What's proved
