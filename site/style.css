@@ -252,7 +252,7 @@ h1 em {
 }
 
 .tools { grid-area: tools; display: flex; gap: 0.5rem }
-.tools button { flex: auto; min-height: 2.75rem }
+.tools button { flex: auto; min-height: 2.75rem; padding-inline: 0.25rem }
 
 /* The list of rooms */
 

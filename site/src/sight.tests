@@ -152,3 +152,12 @@ test "on an upright phone that's scrolled to its end, a tap doesn't move the num
     tab.scroll_by(css(".tools"), 0.0, 2000.0)
   }
 }
+
+test "on a touch screen 320 wide, all three buttons are in sight" {
+  tab = open_game(has_touch: true)
+  tab.resize(320, 568)
+  buttons = tab.bounding_boxes(css(".tools button"))
+  expect buttons.size == 3 and buttons.all(box => box.x >= 0.0 and box.x + box.width <= 320.0)
+  expect not tab.overflows_horizontally(css("html"))
+  expect not tab.overflows_horizontally(css(".tools"))
+}
