@@ -25,8 +25,8 @@ pub fn Piece.turned(self, size: Int, spin: Spin) -> Piece {
   Piece { kind: @kind, cells: @cells.map(cell => cell.turned(size, spin)) }
 }
 
-pub fn Piece.lowered(self) -> Piece {
-  Piece { kind: @kind, cells: @cells.map(cell => cell.below()) }
+pub fn Piece.lowered(self, drop: Int) -> Piece {
+  Piece { kind: @kind, cells: @cells.map(cell => Cell { x: cell.x, y: cell.y - drop }) }
 }
 
 // Every piece is within the walls, and no square has two pieces in it.

@@ -87,84 +87,51 @@ pub spec fn Room.is_like(self, other: Room) -> Bool {
     and every piece in other.pieces { @pieces.has(piece) }
 }
 
-// Every fall makes this smaller, which is why the falling comes to an end.
-spec fn total_height(pieces: [Piece]) -> Int { pieces.sum(piece => piece.cells[0].y.abs()) }
-
 // The room once everything loose has fallen as far as it can.
 pub fn Room.settled(self) -> Room {
   claim result.is_settled() and result.fell_from(self)
   claim terminates
 
-  var room = self
-  loop {
-    // Many falls of one square add up to one straight fall for each piece.
-    invariant room.fell_from(self)
-    decreases total_height(room.pieces)
-
-    group = room.unsupported()
-    if not group.has(true) { return room }
-    room.lower(group)
+  drops = @drops()
+  Room {
+    size: @size,
+    pieces: List.filled_by(@pieces.size, i => @pieces[i].lowered(drops[i])),
+    turns: @turns,
   }
 }
 
-// Marks all that can fall. It starts with everything loose, and strikes out whatever is on the
-// floor or on an unmarked piece.
-fn Room.unsupported(self) -> List<Bool> {
-  claim can_fall_together(@pieces, result) and @has_all_that_can_fall(result)
-
-  var group = @pieces.map(piece => piece.kind.is_loose)
+// How far each piece falls. It starts with everything loose falling too far, and goes up the
+// columns, holding back whatever would sink into the floor or the piece under it.
+fn Room.drops(self) -> List<Int> {
+  columns = @columns()
+  var drops = @pieces.map(piece => if piece.kind.is_loose { @size } else { 0 })
   loop {
-    // Nothing that's struck out is in any group that can fall.
-    invariant @has_all_that_can_fall(group)
-    decreases group.count(is_marked => is_marked)
-
-    spec before = group.count(is_marked => is_marked)
     var has_changed = false
-    for i, piece in @pieces {
-      invariant group.count(is_marked => is_marked) <= before - Int(has_changed)
-      invariant has_changed or every k in 0..i { not (group[k] and @is_caught(@pieces[k], group)) }
+    for column in columns {
+      var top_of_pile = 0
+      for y, index in column {
+        if index == nothing { continue }
+        if y - drops[index] < top_of_pile {
+          drops[index] = y - top_of_pile
+          has_changed = true
+        }
 
-      if group[i] and @is_caught(piece, group) {
-        group[i] = false
-        has_changed = true
+        top_of_pile = y - drops[index] + 1
       }
     }
 
-    if not has_changed { return group }
+    if not has_changed { return drops }
   }
 }
 
-spec fn Room.has_all_that_can_fall(self, marked: [Bool]) -> Bool {
-  marked.size == @pieces.size and every group: List<Bool> {
-    if can_fall_together(@pieces, group) {
-      every i in 0..group.size { marked[i] or not group[i] }
-    }
-  }
-}
+const nothing = -1
 
-// Whether some part of the piece is on the floor, or on a piece that's outside the group.
-fn Room.is_caught(self, piece: Piece, group: [Bool]) -> Bool {
-  proved require group.size == @pieces.size
-  claim result == any cell in piece.cells {
-    cell.y <= 0 or any j in 0..@pieces.size { not group[j] and @pieces[j].cells.has(cell.below()) }
+// For each column, from the floor up, the index of the piece that's in each square.
+fn Room.columns(self) -> List<List<Int>> {
+  var columns = List.filled_by(@size, _ => List.filled(@size, nothing))
+  for index, piece in @pieces {
+    for cell in piece.cells { columns[cell.x][cell.y] = index }
   }
 
-  for cell in piece.cells {
-    if cell.y <= 0 { return true }
-    under = cell.below()
-    for j, other in @pieces {
-      if not group[j] and other.cells.has(under) { return true }
-    }
-  }
-
-  false
-}
-
-fn Room.lower(edit self, group: [Bool]) {
-  proved require can_fall_together(@pieces, group) and group.has(true)
-  claim @fell_from(old self)
-  claim 0 <= total_height(@pieces) < total_height(old @pieces)
-
-  @pieces =
-    List.filled_by(group.size, i => if group[i] { @pieces[i].lowered() } else { @pieces[i] })
+  columns
 }

@@ -45,3 +45,13 @@ test "a piece stops at the first thing under it, even if there's room further do
   expect room_of([piece(:drum, [(1, 3)]), under]).settled().pieces
     == [piece(:drum, [(1, 2)]), under]
 }
+
+test "a piece that's caught far to the right holds up what's on it far to the left" {
+  stairs = [
+    piece(:drum, [(0, 3)]),
+    piece(:atlas, [(0, 2), (1, 2)]),
+    piece(:mattress, [(1, 1), (2, 1), (3, 1)]),
+    piece(:cupboard, [(3, 0)]),
+  ]
+  expect room_of(stairs).settled().pieces == stairs
+}

@@ -22,7 +22,8 @@ claim every way: Way {
   way.her_spin.sign == way.step and way.room_spin.sign == -way.step
 }
 
-pub type Scene { pub readonly room: Room, pub readonly child: Cell }
+// The room is frozen so that her cartwheels can share it, since a search makes many thousands.
+pub type Scene { pub readonly room: Frozen<Room>, pub readonly child: Cell }
   claim @room.is_settled()
   // She has a square to herself, and something to stand on.
   claim @room.is_free(@child) and not @room.is_free(@child.below())
@@ -35,7 +36,7 @@ pub spec fn Scene.is_like(self, other: Scene) -> Bool {
 pub fn Scene.arranged(room: Room, child: Cell) -> Scene? {
   settled = room.settled()
   if not settled.is_free(child) { return none }
-  Scene { child: footing(settled, child), room: settled }
+  Scene { child: footing(settled, child), room: Frozen.of(settled) }
 }
 
 // Where she comes down if she's let go at `from`.
@@ -167,7 +168,7 @@ pub fn Scene.tumble(self, spin: Spin) -> Tumble {
   turned = @room.turned(spin)
   settled = turned.settled()
   if first_hit(turned, settled, @child) is some(hit) { return :hit(hit) }
-  :safe(Scene { child: footing(settled, @child), room: settled })
+  :safe(Scene { child: footing(settled, @child), room: Frozen.of(settled) })
 }
 
 fn first_hit(turned: Room, settled: Room, child: Cell) -> Hit? {
