@@ -1,7 +1,7 @@
 // One try at one room.
 import ./run { Move, Run, accepted_run, plan }
 import ./scene { Scene }
-import ./solver { Attempt, scene_after, shortest_solution, wins }
+import ./solver { Attempt, Solver, scene_after, wins }
 
 part proofs/game
 
@@ -104,24 +104,28 @@ pub fn Game.runs_to_undo(self) -> Int? {
     if @can_win_without(count) { result is some(fewest) and fewest <= count }
   }
 
-  // No run leads out of a dead end, so this can halve the range each time.
-  var too_few = 0, enough = @runs + 1
-  while enough - too_few > 1 {
-    // The answer is over `too_few`, and at most `enough`.
-    invariant 0 <= too_few < enough <= @runs + 1
-    invariant enough > @runs or @can_win_without(enough)
-    invariant every fewer in 1..=too_few { not @can_win_without(fewer) }
-
-    count = too_few + (enough - too_few) / 2
-    proof more_undos_do_no_harm(self, count)
-    earlier = @undone(count)
-    if shortest_solution(earlier.scene) is some(moves) {
-      proof one_way_is_enough(earlier.scene, Attempt { moves })
-      enough = count
-    } else {
-      too_few = count
+  // One solver goes back through them all, so no scene is searched twice.
+  var solver = Solver()
+  scenes = @scenes_before_runs()
+  for count in 1..=@runs {
+    if solver.solve(scenes[@runs - count]) is some(moves) {
+      proof one_way_is_enough(scenes[@runs - count], Attempt { moves })
+      return count
     }
   }
 
-  if enough <= @runs { enough } else { none }
+  none
+}
+
+fn Game.scenes_before_runs(self) -> List<Scene> {
+  claim result.size == @runs
+  claim every done in 0..@runs { scene_after(@start, @moves[..done]) == result[done] }
+
+  var scenes = List<Scene>(), scene = copy @start
+  for move in @moves {
+    scenes.push(scene)
+    scene = plan(scene, move).end()
+  }
+
+  scenes
 }

@@ -24,7 +24,7 @@ pub spec fn wins(start: Scene, moves: [Move]) -> Bool {
 // Unlike a plain list, this has no greatest length, so a proof can always add a move to it.
 pub spec data Attempt { moves: List<Move> }
 
-// Searches breadth first. Returns none if the toy can't be reached from here at all.
+// Returns none if the toy can't be reached from here at all.
 // The page waits for this, so levels.tests limits how many scenes a room may have.
 pub fn shortest_solution(start: Scene) -> List<Move>? {
   claim if result is some(moves) { wins(start, moves) }
@@ -34,7 +34,24 @@ pub fn shortest_solution(start: Scene) -> List<Move>? {
     if wins(start, attempt.moves) { result is some(best) and best.size <= attempt.moves.size }
   }
 
-  var search = Search {}
+  var solver = Solver()
+  solver.solve(start)
+}
+
+// It remembers the scenes that a failed search went through, so that the next one can skip them.
+pub type Solver { dead_ends: Set<Position> }
+  claim Search { seen: @dead_ends }.has_lost_nothing()
+
+pub fn Solver.new() -> Solver { Solver { dead_ends: Set() } }
+
+// Searches breadth first.
+pub fn Solver.solve(edit self, start: Scene) -> List<Move>? {
+  claim if result is some(moves) { wins(start, moves) }
+  claim every attempt: Attempt {
+    if wins(start, attempt.moves) { result is some(best) and best.size <= attempt.moves.size }
+  }
+
+  var search = Search { seen: replace(edit @dead_ends, Set()) }
   search.add(Route { scene: start, moves: [] })
   spec var depth = 0
   while not search.waiting.is_empty() {
@@ -56,6 +73,7 @@ pub fn shortest_solution(start: Scene) -> List<Move>? {
   }
 
   proof nothing_wins(search, start)
+  @dead_ends = search.seen
   none
 }
 

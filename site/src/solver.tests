@@ -135,3 +135,11 @@ test "no number of Undos helps in a room that can't be solved" {
     else panic("those runs are allowed")
   expect game.runs_to_undo() is none
 }
+
+test "a solver that has met dead ends gives the same answers as a new one" {
+  set_time_limit(120s)
+  var solver = Solver()
+  for picture, _ in explore(Model.read(levels[each(0..levels.size)].picture)) {
+    expect solver.solve(scene_of(picture)) == shortest_solution(scene_of(picture))
+  }
+}
