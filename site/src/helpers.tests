@@ -1,3 +1,6 @@
+import ./blueprint { Blueprint, Shape }
+import ./changes { Tool, make_change }
+import ./grid { Cell }
 import ./layout
 import ./run { Move }
 import ./scene { Scene, Way }
@@ -19,3 +22,31 @@ pub fn moves_of(text: Str) -> List<Move> {
     }
   })
 }
+
+// Reads a square such as "C5".
+pub fn square_of(name: Str) -> Cell { Cell { x: Int(name[0] - 'A'), y: Int(name[1] - '1') } }
+
+// Uses each tool in turn on a room. A step such as "sofa_left C5" or "her F1" places something, and
+// "out A1" takes it out.
+pub fn changed(start: Scene, steps: Str) -> Scene {
+  var scene = copy start
+  for step in steps.split_text(", ") {
+    (tool, square) = step_of(step)
+    scene = make_change(scene, tool, square).end
+  }
+
+  scene
+}
+
+pub fn step_of(step: Str) -> (Tool, Cell) {
+  [name, square] = step.words().list() else panic("a step has a tool and a square")
+  tool: Tool = match name {
+    "her" => :place_her
+    "out" => :take_out
+    else => :place(Shape.from_name(name) else panic("that isn't a shape"))
+  }
+
+  (tool, square_of(square))
+}
+
+pub fn made(size: Int, steps: Str) -> Scene { changed(Blueprint.empty(size).build(), steps) }

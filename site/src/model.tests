@@ -22,7 +22,7 @@ pub fn Model.read(picture: Str) -> Model {
 
 pub fn Model.side(self) -> Int { @rows.size }
 
-fn Model.at(self, row: Int, column: Int) -> u8 {
+pub fn Model.at(self, row: Int, column: Int) -> u8 {
   if 0 <= row < @side() and 0 <= column < @side() { @rows[row][column] } else { '#' }
 }
 
@@ -96,6 +96,17 @@ pub fn Model.play(edit self, is_right: Bool, count: Int) -> Outcome {
 
 fn Model.is_by_toy(self) -> Bool {
   [@at(@row, @column - 1), @at(@row, @column + 1), @at(@row + 1, @column)].has('*')
+}
+
+// What the maker does once something has been put in or taken out. Returns false if a piece would
+// fall on her, so try it on a copy.
+pub fn Model.let_go(edit self) -> Bool {
+  while @fall_one_row() {
+    if @at(@row, @column) != '.' { return false }
+  }
+
+  @drop_her()
+  true
 }
 
 // No playroom has these first two, which each have something inside them.

@@ -165,10 +165,26 @@ pub fn Scene.tumble(self, spin: Spin) -> Tumble {
   claim if result is :safe(next) { next.is_quarter_after(self, spin) }
   claim if result is :hit(hit) { @is_first_hit_by(hit, spin) }
 
-  turned = @room.turned(spin)
-  settled = turned.settled()
-  if first_hit(turned, settled, @child) is some(hit) { return :hit(hit) }
-  :safe(Scene { child: footing(settled, @child), room: Frozen.of(settled) })
+  let_go(@room.turned(spin), @child)
+}
+
+// What's loose falls while she stays where she is, and then she comes down.
+pub fn let_go(room: Room, child: Cell) -> Tumble {
+  proved require child.is_inside(room.size)
+  claim room.settled() returns _
+  claim (result is :safe(_)) == every i in 0..room.pieces.size {
+    not passes_through(room.pieces[i], room.settled().pieces[i], child)
+  }
+
+  claim if result is :safe(next) {
+    next.room == room.settled() and next.child.x == child.x and next.has_dropped_from(child.y)
+  }
+
+  claim if result is :hit(hit) { hit.is_first(room, room.settled(), child) }
+
+  settled = room.settled()
+  if first_hit(room, settled, child) is some(hit) { return :hit(hit) }
+  :safe(Scene { child: footing(settled, child), room: Frozen.of(settled) })
 }
 
 fn first_hit(turned: Room, settled: Room, child: Cell) -> Hit? {

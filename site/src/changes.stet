@@ -1,0 +1,62 @@
+// What a player can do to a room in the maker, and why it may be refused.
+import ./blueprint { Shape }
+import ./furniture { Kind, Piece }
+import ./grid { Cell }
+import ./room { Room }
+import ./scene { Scene, let_go }
+
+// Each of these is used on a square.
+pub type Tool = place_her | place(Shape) | take_out
+
+pub type Objection =
+  | sticks_out(Kind)
+  | overlaps_her(Kind)
+  | overlaps(placed: Kind, other: Kind)
+  | in_her_way(Kind)
+  | falls_on_her(Kind)
+  | nothing_there
+
+// A change that's allowed. `room` and `child` are from before anything has fallen.
+pub data Change { room: Room, child: Cell, end: Scene }
+
+pub fn make_change(scene: Scene, tool: Tool, square: Cell) -> Change fails Objection {
+  require square.is_inside(scene.room.size)
+
+  child = if tool == :place_her { square } else { scene.child }
+  pieces = match tool {
+    :place_her => with_room_for_her(scene.room.pieces, square)
+    :place(shape) => with_piece(scene, shape.at(square))
+    :take_out => without_piece_at(scene.room.pieces, square)
+  }
+
+  room = Room.furnished(scene.room.size, pieces) else panic("these pieces were found to fit")
+  match let_go(room, child) {
+    :safe(end) => Change { room, child, end }
+    :hit(hit) => fail :falls_on_her(room.pieces[hit.index].kind)
+  }
+}
+
+fn with_room_for_her(pieces: [Piece], square: Cell) -> List<Piece> fails Objection {
+  if pieces.first_where(piece => piece.cells.has(square)) is some(piece) {
+    fail :in_her_way(piece.kind)
+  }
+
+  pieces
+}
+
+// A room has one shelf, so placing it again moves it.
+fn with_piece(scene: Scene, piece: Piece) -> List<Piece> fails Objection {
+  others = scene.room.pieces.filter(other => piece.kind != :toy_shelf or other.kind != :toy_shelf)
+  if not piece.cells.all(cell => cell.is_inside(scene.room.size)) { fail :sticks_out(piece.kind) }
+  if piece.cells.has(scene.child) { fail :overlaps_her(piece.kind) }
+  if others.first_where(other => other.cells.any(cell => piece.cells.has(cell))) is some(other) {
+    fail :overlaps(piece.kind, other.kind)
+  }
+
+  others + [piece]
+}
+
+fn without_piece_at(pieces: [Piece], square: Cell) -> List<Piece> fails Objection {
+  if not pieces.any(piece => piece.cells.has(square)) { fail :nothing_there }
+  pieces.filter(piece => not piece.cells.has(square))
+}
