@@ -25,7 +25,7 @@ pub spec fn wins(start: Scene, moves: [Move]) -> Bool {
 pub spec data Attempt { moves: List<Move> }
 
 // Returns none if the toy can't be reached from here at all.
-// The page waits for this, so levels.tests limits how many scenes a room may have.
+// The page waits for this, so a room with too many scenes can't be played.
 pub fn shortest_solution(start: Scene) -> List<Move>? {
   claim if result is some(moves) { wins(start, moves) }
 
@@ -75,6 +75,24 @@ pub fn Solver.solve(edit self, start: Scene) -> List<Move>? {
   proof nothing_wins(search, start)
   @dead_ends = search.seen
   none
+}
+
+// Counts the start, and each scene that runs can lead to without getting the toy. It stops counting
+// once it's past `limit`.
+pub fn count_scenes(start: Scene, limit: Int) -> Int {
+  var seen = Set.of([position_of(start)]), waiting: List<Scene> = [start]
+  while seen.size <= limit and waiting.pop() is some(scene) {
+    for column in 0..scene.room.size {
+      tried = plan(scene, move_to(scene, column) else continue)
+      if tried.refusal is not none or tried.gets_toy() { continue }
+      position = position_of(tried.end())
+      if seen.has(position) { continue }
+      seen.add(position)
+      waiting.push(tried.end())
+    }
+  }
+
+  seen.size
 }
 
 // Scenes with the same position play the same, even if two cushions have swapped places.

@@ -106,6 +106,15 @@ test "the search tells no more scenes apart than there are pictures" {
   expect seen.size == explore(Model.read(level.picture)).size
 }
 
+test "the model counts as many scenes, and the count is past a limit just when there are more" {
+  set_time_limit(120s)
+  for seed in 0..300 {
+    model = scattered(5 + seed % 5, u32(seed))
+    (scene, count) = (scene_of(model.picture()), explore(model).size)
+    expect count_scenes(scene, count) == count and count_scenes(scene, count - 1) == count
+  }
+}
+
 test "the model agrees with the runs to undo, along random tries in each room" {
   set_time_limit(120s)
   var rng = random.new(1), answers = Set<(Int, Int)>()
