@@ -3,7 +3,7 @@ import ./blueprint { Shape }
 import ./furniture { Kind, Piece }
 import ./grid { Cell }
 import ./room { Room }
-import ./scene { Scene, let_go }
+import ./scene { Fall, Scene }
 
 // Each of these is used on a square.
 pub type Tool = place_her | place(Shape) | take_out
@@ -16,8 +16,8 @@ pub type Objection =
   | falls_on_her(Kind)
   | nothing_there
 
-// A change that's allowed. `room` and `child` are from before anything has fallen.
-pub data Change { room: Room, child: Cell, end: Scene }
+// A change that's allowed. `child` is where she is until the fall is over.
+pub data Change { fall: Fall, child: Cell, end: Scene }
 
 pub fn make_change(scene: Scene, tool: Tool, square: Cell) -> Change fails Objection {
   require square.is_inside(scene.room.size)
@@ -30,9 +30,10 @@ pub fn make_change(scene: Scene, tool: Tool, square: Cell) -> Change fails Objec
   }
 
   room = Room.furnished(scene.room.size, pieces) else panic("these pieces were found to fit")
-  match let_go(room, child) {
-    :safe(end) => Change { room, child, end }
-    :hit(hit) => fail :falls_on_her(room.pieces[hit.index].kind)
+  fall = Fall(room)
+  match fall.around(child) {
+    :safe(end) => Change { fall, child, end }
+    :hit(hit) => fail :falls_on_her(fall.loose.pieces[hit.index].kind)
   }
 }
 

@@ -3,7 +3,7 @@ import extra/undo
 import ./frame { Frame }
 import ./game { Game }
 import ./levels { levels }
-import ./run { Run, move_to, plan }
+import ./run { Run, runs_from }
 import ./saved
 import ./scene { Way }
 import ./show { Beat }
@@ -35,11 +35,7 @@ var beat_progress = 0.0
 
 pub live level = levels[@level_index]
 
-// For each column, the run that would land her there. Her own column has none.
-pub live runs = List.filled_by(@game.scene.room.size, column => {
-  move_to(@game.scene, column).map(move => plan(@game.scene, move))
-})
-
+pub live runs = runs_from(@game.scene)
 pub live aimed_run = if @aim is some(column) { @runs[column] } else { none }
 pub live can_move = @is_ready and not is_playing_out() and not @game.has_toy
 pub live is_won = not is_playing_out() and @game.has_toy

@@ -1,7 +1,9 @@
 // A run: some cartwheels in a row, and then a quarter turn of the room for each of them.
 import json { Json }
 import ./grid { Spin }
-import ./scene { Hit, Scene, Way, cartwheels_alike, quarters_alike, reaches_alike, safe_alike }
+import ./scene {
+  Fall, Hit, Scene, Way, cartwheels_alike, quarters_alike, reaches_alike, safe_alike,
+}
 
 part proofs/run
 
@@ -77,18 +79,62 @@ pub fn plan(start: Scene, move: Move) -> Run {
     result.steps.size <= move.count and result.landing().cartwheel(move.way) is none
   }
 
-  steps = cartwheels(start, move)
-  var quarters: List<Scene> = [steps[steps.size - 1]]
-  if steps.size <= move.count { return Run { move, steps, quarters, refusal: :blocked } }
+  Track(start, move.way).run(move.count)
+}
 
-  for done in 0..move.count {
-    match quarters[done].tumble(move.way.room_spin) {
+// What all the runs one way from a scene have in common, so that a search works it out just once.
+pub type Track {
+  way: Way,
+  // The scene before she starts, and after each cartwheel that she has room for.
+  steps: List<Scene>,
+  // The quarter that each of those cartwheels would add.
+  falls: List<Fall>,
+}
+
+pub fn Track.new(start: Scene, way: Way) -> Track {
+  var steps: List<Scene> = [start], falls = List<Fall>(), room = start.room
+  while steps[falls.size].cartwheel(way) is some(next) {
+    fall = Fall(room.turned(way.room_spin))
+    room = fall.settled
+    steps.push(next)
+    falls.push(fall)
+  }
+
+  Track { way, steps, falls }
+}
+
+pub fn Track.run(self, count: Count) -> Run {
+  move = Move { way: @way, count }
+  steps: List<Scene> = @steps[..=min(count, @falls.size)]
+  var quarters: List<Scene> = [steps[steps.size - 1]]
+  if steps.size <= count { return Run { move, steps, quarters, refusal: :blocked } }
+
+  for done in 0..count {
+    match quarters[done].tumble(@way.room_spin, @falls[done]) {
       :safe(next) => quarters.push(next)
       :hit(hit) => return Run { move, steps, quarters, refusal: :hit(hit) }
     }
   }
 
   Run { move, steps, quarters, refusal: none }
+}
+
+// For each column, the run that would land her there. Her own column has none.
+pub fn runs_from(scene: Scene) -> List<Run?> {
+  claim result.size == scene.room.size
+  claim every column, run in result {
+    if move_to(scene, column) is some(move) {
+      plan(scene, move) returns _ and run == plan(scene, move)
+    } else {
+      run is none
+    }
+  }
+
+  (left, right) = (Track(scene, :left), Track(scene, :right))
+  List.filled_by(scene.room.size, column => {
+    move = try move_to(scene, column)
+    if move.way == :left { left.run(move.count) } else { right.run(move.count) }
+  })
 }
 
 // The run that the game makes of a move, or none if it's refused.
@@ -100,25 +146,6 @@ pub spec fn accepted_run(scene: Scene, move: Move) -> Run? {
   } else {
     none
   }
-}
-
-// The start, and then the scene after each of the move's cartwheels that she has room for.
-fn cartwheels(start: Scene, move: Move) -> List<Scene> {
-  claim 1 <= result.size <= move.count + 1 and result[0] == start
-  claim every i in 0..result.size {
-    result[i].room == start.room and result[i].child.x == start.child.x + i * move.way.step
-  }
-
-  claim every i in 1..result.size { result[i].is_cartwheel_after(result[i - 1], move.way) }
-  claim if result.size <= move.count { result[result.size - 1].cartwheel(move.way) is none }
-
-  var steps: List<Scene> = [start]
-  for done in 0..move.count {
-    next = steps[done].cartwheel(move.way) else return steps
-    steps.push(next)
-  }
-
-  steps
 }
 
 // The move that would land her in a column, or none if she's there already.

@@ -157,34 +157,47 @@ pub spec fn Scene.is_first_hit_by(self, hit: Hit, spin: Spin) -> Bool {
 
 pub type Tumble = safe(Scene) | hit(Hit)
 
-// She stays where she is while the room turns a quarter behind her and its furniture falls. Then
-// she comes down on whatever is under her.
-pub fn Scene.tumble(self, spin: Spin) -> Tumble {
+// A room before and after its furniture falls, which is the same wherever she is.
+pub type Fall { pub readonly loose: Room, pub readonly settled: Frozen<Room> }
+  claim @loose.settled() returns _ and @settled.value == @loose.settled()
+
+pub fn Fall.new(take loose: Room) -> Fall {
+  claim result.loose == old loose
+
+  settled = Frozen.of(loose.settled())
+  Fall { loose, settled }
+}
+
+// She stays where she is while the furniture falls, and then comes down on whatever is under her.
+pub fn Fall.around(self, child: Cell) -> Tumble {
+  proved require child.is_inside(@loose.size)
+  claim (result is :safe(_)) == every i in 0..@loose.pieces.size {
+    not passes_through(@loose.pieces[i], @settled.pieces[i], child)
+  }
+
+  claim if result is :safe(next) {
+    next.room == @settled and next.child.x == child.x and next.has_dropped_from(child.y)
+  }
+
+  claim if result is :hit(hit) { hit.is_first(@loose, @settled, child) }
+
+  if first_hit(@loose, @settled, child) is some(hit) { return :hit(hit) }
+  :safe(Scene { child: footing(@settled, child), room: @settled })
+}
+
+pub spec fn Fall.follows(self, room: Room, spin: Spin) -> Bool {
+  room.turned(spin) returns _ and @loose == room.turned(spin)
+}
+
+// She stays where she is while the room turns a quarter behind her, and then comes `fall`.
+pub fn Scene.tumble(self, spin: Spin, fall: Fall) -> Tumble {
+  proved require fall.follows(@room, spin)
   claim @can_work_out(spin)
   claim (result is :safe(_)) == @is_safe_to_turn(spin)
   claim if result is :safe(next) { next.is_quarter_after(self, spin) }
   claim if result is :hit(hit) { @is_first_hit_by(hit, spin) }
 
-  let_go(@room.turned(spin), @child)
-}
-
-// What's loose falls while she stays where she is, and then she comes down.
-pub fn let_go(room: Room, child: Cell) -> Tumble {
-  proved require child.is_inside(room.size)
-  claim room.settled() returns _
-  claim (result is :safe(_)) == every i in 0..room.pieces.size {
-    not passes_through(room.pieces[i], room.settled().pieces[i], child)
-  }
-
-  claim if result is :safe(next) {
-    next.room == room.settled() and next.child.x == child.x and next.has_dropped_from(child.y)
-  }
-
-  claim if result is :hit(hit) { hit.is_first(room, room.settled(), child) }
-
-  settled = room.settled()
-  if first_hit(room, settled, child) is some(hit) { return :hit(hit) }
-  :safe(Scene { child: footing(settled, child), room: Frozen.of(settled) })
+  fall.around(@child)
 }
 
 fn first_hit(turned: Room, settled: Room, child: Cell) -> Hit? {

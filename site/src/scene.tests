@@ -34,22 +34,26 @@ test "she can't reach the toy from below, from a corner or across a gap" {
     .can_reach_toy()
 }
 
+fn after_quarter(scene: Scene) -> Tumble {
+  scene.tumble(:anticlockwise, Fall(scene.room.turned(:anticlockwise)))
+}
+
 test "she keeps her column while the room turns, and comes down on what's there" {
-  :safe(next) = scene_of(".... .... .@.. .cb.").tumble(:anticlockwise) else panic("it's safe")
+  :safe(next) = after_quarter(scene_of(".... .... .@.. .cb.")) else panic("it's safe")
   expect picture_of(next) == ".... .... ...b .@.c"
 }
 
 test "a hit names the piece that would reach her first" {
   scene = scene_of(".... .... .... .cb@")
-  :hit(hit) = scene.tumble(:anticlockwise) else panic("both would fall on her")
+  :hit(hit) = after_quarter(scene) else panic("both would fall on her")
   expect scene.room.pieces[hit.index].kind == :cushion and hit.drop == 1
 }
 
 test "a cupboard that the turn would put in her square is a hit" {
-  expect scene_of("... #.. .@.").tumble(:anticlockwise) == :hit(Hit { index: 0, drop: 0 })
+  expect after_quarter(scene_of("... #.. .@.")) == :hit(Hit { index: 0, drop: 0 })
 }
 
 test "a cupboard over her head catches what would have hit her" {
-  :safe(next) = scene_of(".... .... .... .#c@").tumble(:anticlockwise) else panic("it's safe")
+  :safe(next) = after_quarter(scene_of(".... .... .... .#c@")) else panic("it's safe")
   expect picture_of(next) == ".... ...c ...# ...@"
 }

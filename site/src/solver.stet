@@ -1,7 +1,7 @@
 // Finds the fewest runs that get her to the toy, for hints and for checking each room's par.
 import ./furniture { Piece }
 import ./grid { Cell }
-import ./run { Move, Run, accepted_run, move_to, plan, runs_alike }
+import ./run { Move, Run, accepted_run, move_to, plan, runs_alike, runs_from }
 import ./scene { Scene }
 
 part proofs/solver
@@ -82,8 +82,8 @@ pub fn Solver.solve(edit self, start: Scene) -> List<Move>? {
 pub fn count_scenes(start: Scene, limit: Int) -> Int {
   var seen = Set.of([position_of(start)]), waiting: List<Scene> = [start]
   while seen.size <= limit and waiting.pop() is some(scene) {
-    for column in 0..scene.room.size {
-      tried = plan(scene, move_to(scene, column) else continue)
+    for run in runs_from(scene) {
+      tried = run else continue
       if tried.refusal is not none or tried.gets_toy() { continue }
       position = position_of(tried.end())
       if seen.has(position) { continue }
@@ -130,9 +130,9 @@ fn Search.explore(edit self, start: Scene, route: Route) -> List<Move>? {
     are_explored(@seen, route.scene)
   }
 
-  for column in 0..route.scene.room.size {
-    move = move_to(route.scene, column) else continue
-    tried = plan(route.scene, move)
+  for column, run in runs_from(route.scene) {
+    tried = run else continue
+    move = tried.move
     proof stands_for_all_alike(route.scene, move, tried)
     if tried.refusal is not none { continue }
 
