@@ -1,7 +1,7 @@
 // One try at one room.
 import ./run { Move, Run, accepted_run, plan }
 import ./scene { Scene }
-import ./solver { Attempt, Solver, scene_after, wins }
+import ./solver { Attempt, Solver, is_best, scene_after, wins }
 
 part proofs/game
 
@@ -96,25 +96,33 @@ spec fn can_win_from(scene: Scene) -> Bool {
   any attempt: Attempt { wins(scene, attempt.moves) }
 }
 
-// The fewest runs that must be undone to bring the toy back in reach, for a try that has lost it.
-// Returns none if it was never in reach.
-pub fn Game.runs_to_undo(self) -> Int? {
-  claim if result is some(count) { 1 <= count <= @runs and @can_win_without(count) }
+// The shortest way on, or else the fewest runs that must be undone to bring the toy back in reach.
+// It has neither if the toy was never in reach.
+pub data Advice { solution: List<Move>?, runs_to_undo: Int? }
+
+// One solver goes back through the whole try, so no scene is searched twice.
+pub fn Game.advice(self) -> Advice {
+  claim is_best(@scene, result.solution)
+  claim if result.runs_to_undo is some(count) { 1 <= count <= @runs and @can_win_without(count) }
   claim every count in 1..=@runs {
-    if @can_win_without(count) { result is some(fewest) and fewest <= count }
+    if result.solution is none and @can_win_without(count) {
+      result.runs_to_undo is some(fewest) and fewest <= count
+    }
   }
 
-  // One solver goes back through them all, so no scene is searched twice.
   var solver = Solver()
+  solution = solver.solve(@scene)
+  if solution is not none { return Advice { solution, runs_to_undo: none } }
+
   scenes = @scenes_before_runs()
   for count in 1..=@runs {
     if solver.solve(scenes[@runs - count]) is some(moves) {
       proof one_way_is_enough(scenes[@runs - count], Attempt { moves })
-      return count
+      return Advice { solution, runs_to_undo: count }
     }
   }
 
-  none
+  Advice { solution, runs_to_undo: none }
 }
 
 fn Game.scenes_before_runs(self) -> List<Scene> {

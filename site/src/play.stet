@@ -7,7 +7,6 @@ import ./run { Run, runs_from }
 import ./saved
 import ./scene { Way }
 import ./show { Beat }
-import ./solver { shortest_solution }
 import ./sound
 import ./tunes
 
@@ -40,9 +39,10 @@ pub live aimed_run = if @aim is some(column) { @runs[column] } else { none }
 pub live can_move = @is_ready and not is_playing_out() and not @game.has_toy
 pub live is_won = not is_playing_out() and @game.has_toy
 pub live can_undo = @game.runs > 0 or @abandoned.can_undo()
-pub live solution = shortest_solution(@game.scene)
+live advice = @game.advice()
+pub live solution = @advice.solution
 pub live is_stuck = @can_move and @solution is none
-pub live runs_to_undo = if @is_stuck { @game.runs_to_undo() } else { none }
+pub live runs_to_undo = if @is_stuck { @advice.runs_to_undo } else { none }
 
 tested claim if @aim is some(column) { @can_move and 0 <= column < @game.scene.room.size }
 tested claim if @replay is some(playing) { playing.run.end() == @game.scene and not @is_won }

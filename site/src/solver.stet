@@ -24,6 +24,13 @@ pub spec fn wins(start: Scene, moves: [Move]) -> Bool {
 // Unlike a plain list, this has no greatest length, so a proof can always add a move to it.
 pub spec data Attempt { moves: List<Move> }
 
+// The moves win, and no fewer would. If there are none, nothing wins.
+pub spec fn is_best(start: Scene, solution: List<Move>?) -> Bool {
+  (if solution is some(moves) { wins(start, moves) } else { true }) and every attempt: Attempt {
+    if wins(start, attempt.moves) { solution is some(best) and best.size <= attempt.moves.size }
+  }
+}
+
 // Returns none if the toy can't be reached from here at all.
 // The page waits for this, so a room with too many scenes can't be played.
 pub fn shortest_solution(start: Scene) -> List<Move>? {
@@ -44,55 +51,33 @@ pub type Solver { dead_ends: Set<Position> }
 
 pub fn Solver.new() -> Solver { Solver { dead_ends: Set() } }
 
-// Searches breadth first.
 pub fn Solver.solve(edit self, start: Scene) -> List<Move>? {
-  claim if result is some(moves) { wins(start, moves) }
-  claim every attempt: Attempt {
-    if wins(start, attempt.moves) { result is some(best) and best.size <= attempt.moves.size }
-  }
+  claim is_best(start, result)
 
   var search = Search { seen: replace(edit @dead_ends, Set()) }
-  search.add(Route { scene: start, moves: [] })
-  spec var depth = 0
-  while not search.waiting.is_empty() {
-    invariant all_lead_from(start, search.waiting, depth)
-
-    // Nothing wins in `depth` runs, and each scene that they reach is explored or waiting.
-    invariant has_searched(search.seen, start, depth) and search.has_lost_nothing()
-
-    spec before = search
-    routes = replace(edit search.waiting, [])
-    for done, route in routes {
-      invariant every i in 0..done { are_explored(search.seen, routes[i].scene) }
-
-      if search.explore(start, route) is some(moves) { return moves }
-    }
-
-    proof one_run_deeper(before, search, start, depth)
-    spec depth += 1
-  }
-
-  proof nothing_wins(search, start)
-  @dead_ends = search.seen
-  none
+  solution = search.run(start, Int.max_value())
+  if solution is none { @dead_ends = search.seen }
+  solution
 }
 
-// Counts the start, and each scene that runs can lead to without getting the toy. It stops counting
-// once it's past `limit`.
-pub fn count_scenes(start: Scene, limit: Int) -> Int {
-  var seen = Set.of([position_of(start)]), waiting: List<Scene> = [start]
-  while seen.size <= limit and waiting.pop() is some(scene) {
-    for run in runs_from(scene) {
-      tried = run else continue
-      if tried.refusal is not none or tried.gets_toy() { continue }
-      position = position_of(tried.end())
-      if seen.has(position) { continue }
-      seen.add(position)
-      waiting.push(tried.end())
+// `scenes` counts the start, and each scene that runs can lead to without getting the toy.
+pub data Survey { scenes: Int, solution: List<Move>? }
+
+// Solves a room and counts its scenes in one search, which gives up once it's past `limit`.
+pub fn survey(start: Scene, limit: Int) -> Survey {
+  claim result.scenes > limit or is_best(start, result.solution)
+
+  var search = Search {}
+  solution = search.run(start, limit)
+  while search.seen.size <= limit and search.waiting.pop() is some(route) {
+    for run in runs_from(route.scene) {
+      if run is some(tried) and tried.refusal is none and not tried.gets_toy() {
+        search.add(Route { scene: tried.end(), moves: route.moves + [tried.move] })
+      }
     }
   }
 
-  seen.size
+  Survey { scenes: search.seen.size, solution }
 }
 
 // Scenes with the same position play the same, even if two cushions have swapped places.
@@ -107,6 +92,41 @@ fn position_of(scene: Scene) -> Position {
 
 data Route { scene: Scene, moves: List<Move> }
 data Search { seen: Set<Position> = Set(), waiting: List<Route> = [] }
+
+// Searches breadth first, until it finds the toy or has seen more than `limit` scenes. Once it has
+// found the toy, what it has yet to explore is left waiting.
+fn Search.run(edit self, start: Scene, limit: Int) -> List<Move>? {
+  proved require @waiting.is_empty() and @has_lost_nothing()
+  claim @seen.size > limit or is_best(start, result)
+  claim if @seen.size <= limit and result is none { @waiting.is_empty() and @has_lost_nothing() }
+
+  @add(Route { scene: start, moves: [] })
+  spec var depth = 0
+  while not @waiting.is_empty() {
+    invariant all_lead_from(start, @waiting, depth)
+
+    // Nothing wins in `depth` runs, and each scene that they reach is explored or waiting.
+    invariant has_searched(@seen, start, depth) and @has_lost_nothing()
+
+    spec before = self
+    routes = replace(edit @waiting, [])
+    for done, route in routes {
+      invariant every i in 0..done { are_explored(@seen, routes[i].scene) }
+
+      if @seen.size > limit { return none }
+      if @explore(start, route) is some(moves) {
+        @waiting.extend(routes[done..])
+        return moves
+      }
+    }
+
+    proof one_run_deeper(before, self, start, depth)
+    spec depth += 1
+  }
+
+  proof nothing_wins(self, start)
+  none
+}
 
 fn Search.add(edit self, take route: Route) {
   claim @grew_from(old self) and has_seen(@seen, route.scene)

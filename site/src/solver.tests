@@ -111,7 +111,8 @@ test "the model counts as many scenes, and the count is past a limit just when t
   for seed in 0..300 {
     model = scattered(5 + seed % 5, u32(seed))
     (scene, count) = (scene_of(model.picture()), explore(model).size)
-    expect count_scenes(scene, count) == count and count_scenes(scene, count - 1) == count
+    expect survey(scene, count) == Survey { scenes: count, solution: shortest_solution(scene) }
+    expect survey(scene, count - 1).scenes == count
   }
 }
 
@@ -128,7 +129,7 @@ test "the model agrees with the runs to undo, along random tries in each room" {
         if in_reach.has(picture_of(game.scene)) {
           runs_in_reach = game.runs
         } else {
-          expect game.runs_to_undo() == game.runs - runs_in_reach
+          expect game.advice().runs_to_undo == game.runs - runs_in_reach
           answers.add((game.runs - runs_in_reach, game.runs))
         }
       }
@@ -142,7 +143,7 @@ test "the model agrees with the runs to undo, along random tries in each room" {
 test "no number of Undos helps in a room that can't be solved" {
   game = Game.resume(scene_of("..... ..... ..*.. ..... @...."), moves_of("1 right, 1 left"))
     else panic("those runs are allowed")
-  expect game.runs_to_undo() is none
+  expect game.advice().runs_to_undo is none
 }
 
 test "a solver that has met dead ends gives the same answers as a new one" {

@@ -1,6 +1,6 @@
 // Whether a made room can be played, and in how few runs.
 import ./scene { Scene }
-import ./solver { Attempt, count_scenes, shortest_solution, wins }
+import ./solver { Attempt, survey, wins }
 
 // No search in a room that can be played goes through more scenes than this.
 const most_scenes = 2000
@@ -26,8 +26,9 @@ pub fn judge(start: Scene) -> Verdict {
 
   if not start.room.pieces.any(piece => piece.kind == :toy_shelf) { return :no_shelf }
   if start.can_reach_toy() { return :already_there }
-  if count_scenes(start, most_scenes) > most_scenes { return :too_tangled }
-  moves = shortest_solution(start) else return :out_of_reach
+  found = survey(start, most_scenes)
+  if found.scenes > most_scenes { return :too_tangled }
+  moves = found.solution else return :out_of_reach
   :par(moves.size)
 }
 

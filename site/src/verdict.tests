@@ -1,5 +1,6 @@
 import ./helpers { changed, made, scene_of, tangle }
 import ./levels { levels }
+import ./solver { shortest_solution }
 
 test "a copy of each of the 18 rooms has its par" {
   level = levels[each(0..levels.size)]
@@ -19,9 +20,9 @@ test "the first verdict that applies is given" {
 test "a room with over 7,000 scenes is too tangled, and one with 1,332 has a par" {
   set_time_limit(120s)
   scene = made(9, tangle)
-  expect count_scenes(scene, 7000) > 7000 and judge(scene) == :too_tangled
+  expect survey(scene, 7000).scenes > 7000 and judge(scene) == :too_tangled
   simpler = changed(scene, "out A1")
-  expect count_scenes(simpler, 7000) == 1332 and judge(simpler) == :par(5)
+  expect survey(simpler, 7000).scenes == 1332 and judge(simpler) == :par(5)
 }
 
 test "a room is too tangled even if its toy can be reached" {
@@ -39,6 +40,6 @@ test "2,000 scenes aren't too many, and 2,001 are" {
   too_many = scene_of(
     "...b.d.#. #.#####.c .d.##..## c#......* #b#...#d. .#.cd..#. .#.c#d..b ..b#c#c.b @bb.cccc#"
   )
-  expect count_scenes(most, 9999) == 2000 and judge(most) == :par(26)
-  expect count_scenes(too_many, 9999) == 2001 and judge(too_many) == :too_tangled
+  expect survey(most, 9999).scenes == 2000 and judge(most) == :par(26)
+  expect survey(too_many, 9999).scenes == 2001 and judge(too_many) == :too_tangled
 }
