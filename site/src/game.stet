@@ -130,7 +130,15 @@ fn Game.scenes_before_runs(self) -> List<Scene> {
   claim every done in 0..@runs { scene_after(@start, @moves[..done]) == result[done] }
 
   var scenes = List<Scene>(), scene = copy @start
-  for move in @moves {
+  for done, move in @moves {
+    invariant scenes.size == done
+    invariant every earlier in 0..done { scene_after(@start, @moves[..earlier]) == scenes[earlier] }
+    invariant done == @runs or scene_after(@start, @moves[..done]) == scene
+
+    proof if done + 1 < @runs {
+      every_start_of_a_try_is_one(@start, @moves[..@runs - 1], done + 1)
+    }
+
     scenes.push(scene)
     scene = plan(scene, move).end()
   }

@@ -52,5 +52,6 @@ pub fn step_of(step: Str) -> (Tool, Cell) {
 pub fn made(size: Int, steps: Str) -> Scene { changed(Blueprint.empty(size).build(), steps) }
 
 // In a room 9 wide, play could reach over 7,000 scenes from here.
-pub const tangle = "her F1, cupboard E4, cupboard F7, cupboard I7, bookcase A1, books B1, books D1, "
-  + "drum C1, cushion H1, cushion I8, toy_shelf B9"
+pub const tangle =
+  "her F1, cupboard E4, cupboard F7, cupboard I7, bookcase A1, books B1, books D1, "
+    + "drum C1, cushion H1, cushion I8, toy_shelf B9"

@@ -93,23 +93,52 @@ pub fn Room.settled(self) -> Room {
   claim terminates
 
   drops = @drops()
-  Room {
-    size: @size,
-    pieces: List.filled_by(@pieces.size, i => @pieces[i].lowered(drops[i])),
-    turns: @turns,
+  pieces = List.filled_by(@pieces.size, i => @pieces[i].lowered(drops[i]))
+  prove every group: List<Bool> {
+    if can_fall_together(pieces, group) { not group.has(true) }
+  } by {
+    nothing_falls_further(self, drops, pieces, group)
   }
+
+  Room { size: @size, pieces, turns: @turns }
 }
 
 // How far each piece falls. It starts with everything loose falling too far, and goes up the
 // columns, holding back whatever would sink into the floor or the piece under it.
 fn Room.drops(self) -> List<Int> {
+  claim @allows(result) and @is_upper_bound(result)
+  claim terminates
+
   columns = @columns()
   var drops = @pieces.map(piece => if piece.kind.is_loose { @size } else { 0 })
   loop {
+    invariant @is_upper_bound(drops)
+    decreases drops.sum()
+
+    spec before = drops
     var has_changed = false
-    for column in columns {
+    for x, column in columns {
+      invariant @is_upper_bound(drops) and drops.sum() <= before.sum() - Int(has_changed)
+      invariant has_changed or every k in 0..x { is_stacked(columns[k], drops, @size) }
+
       var top_of_pile = 0
       for y, index in column {
+        invariant @is_upper_bound(drops) and drops.sum() <= before.sum() - Int(has_changed)
+        invariant has_changed or every k in 0..x { is_stacked(columns[k], drops, @size) }
+        invariant has_changed or is_stacked(column, drops, y)
+        invariant has_changed or every lower in 0..y {
+          column[lower] == nothing or lower - drops[column[lower]] < top_of_pile
+        }
+
+        // Whatever is higher up this column has to land on the pile so far.
+        invariant 0 <= top_of_pile <= y and every other: List<Int> {
+          every upper in y..@size {
+            if @allows(other) and column[upper] != nothing {
+              upper - other[column[upper]] >= top_of_pile
+            }
+          }
+        }
+
         if index == nothing { continue }
         if y - drops[index] < top_of_pile {
           drops[index] = y - top_of_pile
@@ -124,10 +153,61 @@ fn Room.drops(self) -> List<Int> {
   }
 }
 
+// If each piece fell this far, none would be in the floor, or in or below what it was above.
+spec fn Room.allows(self, drops: [Int]) -> Bool {
+  drops.size == @pieces.size and every i in 0..@pieces.size {
+    drops[i] >= 0
+      and (@pieces[i].kind.is_loose or drops[i] == 0)
+      and every upper in @pieces[i].cells {
+        drops[i] <= upper.y and every j in 0..@pieces.size {
+          every lower in @pieces[j].cells {
+            if upper.x == lower.x and upper.y > lower.y { upper.y - drops[i] > lower.y - drops[j] }
+          }
+        }
+      }
+  }
+}
+
+// No piece could fall further than this.
+spec fn Room.is_upper_bound(self, bound: [Int]) -> Bool {
+  bound.size == @pieces.size
+    and (every i in 0..bound.size {
+      bound[i] >= 0 and (@pieces[i].kind.is_loose or bound[i] == 0)
+    })
+    and every drops: List<Int> {
+      if @allows(drops) {
+        every i in 0..bound.size { drops[i] <= bound[i] }
+      }
+    }
+}
+
+// Below `height`, the column's squares would keep their order, and stay above the floor.
+spec fn is_stacked(column: [Int], drops: [Int], height: Int) -> Bool {
+  every y in 0..min(height, column.size) {
+    if 0 <= column[y] < drops.size {
+      drops[column[y]] <= y and every lower in 0..y {
+        if 0 <= column[lower] < drops.size { y - drops[column[y]] > lower - drops[column[lower]] }
+      }
+    }
+  }
+}
+
 const nothing = -1
 
 // For each column, from the floor up, the index of the piece that's in each square.
 fn Room.columns(self) -> List<List<Int>> {
+  claim result.size == @size and every x in 0..@size { result[x].size == @size }
+  claim every i in 0..@pieces.size {
+    every cell in @pieces[i].cells { result[cell.x][cell.y] == i }
+  }
+
+  claim every x in 0..@size {
+    every y in 0..@size {
+      index = result[x][y]
+      index == nothing or (0 <= index < @pieces.size and @pieces[index].cells.has(Cell { x, y }))
+    }
+  }
+
   var columns = List.filled_by(@size, _ => List.filled(@size, nothing))
   for index, piece in @pieces {
     for cell in piece.cells { columns[cell.x][cell.y] = index }

@@ -83,17 +83,34 @@ pub fn plan(start: Scene, move: Move) -> Run {
 }
 
 // What all the runs one way from a scene have in common, so that a search works it out just once.
-pub type Track {
+type Track {
   way: Way,
   // The scene before she starts, and after each cartwheel that she has room for.
   steps: List<Scene>,
   // The quarter that each of those cartwheels would add.
   falls: List<Fall>,
 }
+  claim is_track(@way, @steps, @falls) and @steps[@falls.size].cartwheel(@way) is none
 
-pub fn Track.new(start: Scene, way: Way) -> Track {
+spec fn is_track(way: Way, steps: [Scene], falls: [Fall]) -> Bool {
+  steps.size == falls.size + 1
+    and (every i in 1..steps.size { steps[i].is_cartwheel_after(steps[i - 1], way) })
+    and (every i in 0..steps.size {
+      steps[i].room == steps[0].room and steps[i].child.x == steps[0].child.x + i * way.step
+    })
+    and every i in 0..falls.size {
+      falls[i].follows(if i == 0 { steps[0].room } else { falls[i - 1].settled }, way.room_spin)
+    }
+}
+
+fn Track.new(start: Scene, way: Way) -> Track {
+  claim result.way == way and result.steps[0] == start
+
   var steps: List<Scene> = [start], falls = List<Fall>(), room = start.room
   while steps[falls.size].cartwheel(way) is some(next) {
+    invariant is_track(way, steps, falls) and steps[0] == start
+    invariant room == if falls.last() is some(last) { last.settled } else { start.room }
+
     fall = Fall(room.turned(way.room_spin))
     room = fall.settled
     steps.push(next)
@@ -103,13 +120,18 @@ pub fn Track.new(start: Scene, way: Way) -> Track {
   Track { way, steps, falls }
 }
 
-pub fn Track.run(self, count: Count) -> Run {
+fn Track.run(self, count: Count) -> Run {
   move = Move { way: @way, count }
   steps: List<Scene> = @steps[..=min(count, @falls.size)]
   var quarters: List<Scene> = [steps[steps.size - 1]]
   if steps.size <= count { return Run { move, steps, quarters, refusal: :blocked } }
 
   for done in 0..count {
+    invariant quarters.size == done + 1 and quarters[0] == steps[count]
+    invariant quarters[done].room.turns == steps[0].room.turns - done * @way.her_spin.sign
+    invariant quarters[done].room
+      == if done == 0 { steps[0].room } else { @falls[done - 1].settled }
+
     match quarters[done].tumble(@way.room_spin, @falls[done]) {
       :safe(next) => quarters.push(next)
       :hit(hit) => return Run { move, steps, quarters, refusal: :hit(hit) }

@@ -192,7 +192,6 @@ pub spec fn Fall.follows(self, room: Room, spin: Spin) -> Bool {
 // She stays where she is while the room turns a quarter behind her, and then comes `fall`.
 pub fn Scene.tumble(self, spin: Spin, fall: Fall) -> Tumble {
   proved require fall.follows(@room, spin)
-  claim @can_work_out(spin)
   claim (result is :safe(_)) == @is_safe_to_turn(spin)
   claim if result is :safe(next) { next.is_quarter_after(self, spin) }
   claim if result is :hit(hit) { @is_first_hit_by(hit, spin) }

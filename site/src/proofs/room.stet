@@ -1,5 +1,23 @@
-// What follows from the claims on settling.
+// Why the furniture ends up settled, and what follows from that.
 part of room
+
+// If some pieces could fall on from there, their drops could have been one longer.
+proof fn nothing_falls_further(room: Room, drops: [Int], fallen: [Piece], group: [Bool]) {
+  require room.allows(drops) and room.is_upper_bound(drops) and can_fall_together(fallen, group)
+  require fallen.size == room.pieces.size and every i in 0..fallen.size {
+    fallen[i].kind == room.pieces[i].kind
+      and fallen[i].cells.size == room.pieces[i].cells.size
+      and every k, cell in room.pieces[i].cells {
+        fallen[i].cells[k].x == cell.x and fallen[i].cells[k].y == cell.y - drops[i]
+      }
+  }
+
+  claim not group.has(true)
+
+  longer = range_list(0, drops.size).map(i => drops[i] + Int(group[i]))
+  prove room.allows(longer)
+  prove every i in 0..drops.size { longer[i] <= drops[i] }
+}
 
 pub proof fn each_settled_piece_is_held_up(room: Room, index: Int) {
   require room.is_settled() and 0 <= index < room.pieces.size
