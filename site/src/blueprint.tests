@@ -4,7 +4,7 @@ import ./levels { levels }
 fn room_with(pieces: [Placement]) -> Blueprint { Blueprint { ..Blueprint.empty(6), pieces } }
 
 test "each of the 18 rooms is built again from its blueprint, just as it starts" {
-  start = levels[each(0..levels.size)].start()
+  start = levels[each(0..levels.size)].start
   expect Blueprint.of(start).build() == start
 }
 
@@ -44,7 +44,7 @@ test "any blueprint is built or refused, without a panic" (size: Int, pieces: Li
 }
 
 test "a key goes by the layout, and not by the order of placing" {
-  blueprint = Blueprint.of(levels[each(0..levels.size)].start())
+  blueprint = Blueprint.of(levels[each(0..levels.size)].start)
   expect Blueprint { ..blueprint, pieces: blueprint.pieces.reversed() }.key() == blueprint.key()
   expect Blueprint { ..blueprint, pieces: blueprint.pieces[1..] }.key() != blueprint.key()
   expect Blueprint { ..blueprint, size: 10 }.key() != blueprint.key()

@@ -6,11 +6,11 @@ import ./model { Model }
 
 test "what's placed in the air lands on what's under it" {
   scene = made(7, "sofa_left C5, cushion B7, cushion D7, books D7, toy_shelf E4")
-  expect picture_of(scene) == picture_of(levels[0].start())
+  expect picture_of(scene) == picture_of(levels[0].start)
 }
 
 test "a change is refused if it would overlap, stick out or drop something on her" {
-  start = levels[0].start()
+  start = levels[0].start
   expect changed(start, "cushion A5") fails Objection.falls_on_her(:cushion)
   expect changed(start, "mattress F1") fails Objection.sticks_out(:mattress)
   expect changed(start, "bookcase G7") fails Objection.sticks_out(:bookcase)
@@ -21,7 +21,7 @@ test "a change is refused if it would overlap, stick out or drop something on he
 }
 
 test "any square of a piece takes it out, and what was on it falls" {
-  scene = changed(levels[0].start(), each("out C1", "out E1", "out C2"))
+  scene = changed(levels[0].start, each("out C1", "out E1", "out C2"))
   expect picture_of(scene) == "....... ....... ....... ....*.. ....... ...b... @c.c..."
 }
 

@@ -11,7 +11,7 @@ pub view Forecast(run: Run) {
     for index, still in stills key index {
       quarter = index + 1
       <li class.current={is_playing(quarter)} class.danger={still.culprit is not none}>
-        <Snapshot level={play.level} frame={still}/>
+        <Snapshot decor={play.level.decor()} frame={still}/>
         "Quarter {quarter}"
       </li>
     }

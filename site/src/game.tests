@@ -99,6 +99,6 @@ test "there are no more runs once she has the toy" {
 
 test "a try isn't resumed if any of its runs is refused or gets the toy, whatever follows" {
   bad = each("6 right", "3 right", "{Int.max_value()} right", "{Int.max_value()} left")
-  expect Game.resume(levels[0].start(), moves_of("{bad}, 1 right")) is none
-  expect Game.resume(levels[0].start(), moves_of("1 right, 1 right"))?.runs == 2
+  expect Game.resume(levels[0].start, moves_of("{bad}, 1 right")) is none
+  expect Game.resume(levels[0].start, moves_of("1 right, 1 right"))?.runs == 2
 }

@@ -1,8 +1,10 @@
 // The playrooms, in the order that they're played. layout.stet has the key to their letters.
+import json { Json }
 import ./layout
 import ./scene { Scene }
 
 pub type Toy = teddy | duck | rocket | rabbit | boat | robot
+Toy is Json
 
 pub data Level {
   name: Text,
@@ -14,11 +16,21 @@ pub data Level {
   // How many squares the window is to the right of the middle.
   window: F64,
   tip: Text,
-  picture: Text,
+  start: Scene,
+  // Only a room that a player has made has this.
+  layout_key: Text? = none,
 }
 
-pub fn Level.start(self) -> Scene {
-  layout.parse(@picture) else panic("a level's picture isn't of a scene at rest")
+// What its try and its stars are kept under.
+pub fn Level.key(self) -> Text { @layout_key else @name }
+
+// All that a picture needs besides its frame.
+pub data Decor { toy: Toy, hue: Int, window: F64 }
+
+pub fn Level.decor(self) -> Decor { Decor { toy: @toy, hue: @hue, window: @window } }
+
+fn drawn(picture: Str) -> Scene {
+  layout.parse(picture) else panic("a level's picture isn't of a scene at rest")
 }
 
 pub const levels: List<Level> = [
@@ -29,7 +41,7 @@ pub const levels: List<Level> = [
     hue: 42,
     window: -2.0,
     tip: "She can cartwheel up one step at a time. Land her beside the teddy.",
-    picture: """
+    start: drawn("""
       .......
       .......
       .......
@@ -37,7 +49,7 @@ pub const levels: List<Level> = [
       ...b...
       ..Sc...
       @cSSS..
-      """,
+      """),
   },
   Level {
     name: "Wrong Way First",
@@ -46,14 +58,14 @@ pub const levels: List<Level> = [
     hue: 190,
     window: -1.0,
     tip: "There are no stairs yet. Go left, and see what a quarter turn builds.",
-    picture: """
+    start: drawn("""
       ......
       ...*..
       b....#
       c.....
       A.....
       AA@c..
-      """,
+      """),
   },
   Level {
     name: "Over the Sofa",
@@ -62,7 +74,7 @@ pub const levels: List<Level> = [
     hue: 140,
     window: 2.0,
     tip: "Cupboards are screwed to the wall. They turn with the room, but never fall.",
-    picture: """
+    start: drawn("""
       .......
       .......
       ..*....
@@ -70,7 +82,7 @@ pub const levels: List<Level> = [
       ....c..
       ...#S..
       @bSSSBB
-      """,
+      """),
   },
   Level {
     name: "Mind Your Head",
@@ -79,7 +91,7 @@ pub const levels: List<Level> = [
     hue: 345,
     window: 0.0,
     tip: "Furniture piles up on the side that she's heading for, so don't go too far.",
-    picture: """
+    start: drawn("""
       .......
       .......
       .#...*.
@@ -87,7 +99,7 @@ pub const levels: List<Level> = [
       .......
       d...A..
       bc@AAbc
-      """,
+      """),
   },
   Level {
     name: "Cupboard Love",
@@ -96,7 +108,7 @@ pub const levels: List<Level> = [
     hue: 215,
     window: 1.0,
     tip: "Two short runs turn the room as far as one long one, but cross different ground.",
-    picture: """
+    start: drawn("""
       .......
       .......
       ..*...b
@@ -104,7 +116,7 @@ pub const levels: List<Level> = [
       ....##c
       ......S
       @...SSS
-      """,
+      """),
   },
   Level {
     name: "Top Drawer",
@@ -113,7 +125,7 @@ pub const levels: List<Level> = [
     hue: 22,
     window: -2.4,
     tip: "The dresser is too tall whichever way up it is, so it needs a step of its own.",
-    picture: """
+    start: drawn("""
       .......
       ..b..c.
       ..K..*.
@@ -121,7 +133,7 @@ pub const levels: List<Level> = [
       c.#....
       DD.....
       DD....@
-      """,
+      """),
   },
   Level {
     name: "Sleepover",
@@ -130,7 +142,7 @@ pub const levels: List<Level> = [
     hue: 265,
     window: -1.0,
     tip: "A mattress is a wall on its end, and a bridge on its side.",
-    picture: """
+    start: drawn("""
       ........
       ........
       d.....*.
@@ -139,7 +151,7 @@ pub const levels: List<Level> = [
       ........
       .b...A..
       MMM@AAbc
-      """,
+      """),
   },
   Level {
     name: "Bare Necessities",
@@ -148,7 +160,7 @@ pub const levels: List<Level> = [
     hue: 5,
     window: -2.0,
     tip: "There are only four things to climb, so the cupboards will have to help.",
-    picture: """
+    start: drawn("""
       .......
       ....c..
       ....*..
@@ -156,7 +168,7 @@ pub const levels: List<Level> = [
       .......
       ...#.K.
       d.@..Kb
-      """,
+      """),
   },
   Level {
     name: "Moving Day",
@@ -165,7 +177,7 @@ pub const levels: List<Level> = [
     hue: 90,
     window: 2.0,
     tip: "Every fourth column brings the room back the same way up.",
-    picture: """
+    start: drawn("""
       .........
       .........
       .##......
@@ -175,7 +187,7 @@ pub const levels: List<Level> = [
       ...cb.K..
       ...Ac.S.d
       @.AASSS.b
-      """,
+      """),
   },
   Level {
     name: "There and Back",
@@ -184,7 +196,7 @@ pub const levels: List<Level> = [
     hue: 170,
     window: -2.0,
     tip: "Turning the room back doesn't put the furniture back.",
-    picture: """
+    start: drawn("""
       .......
       .......
       ....*.c
@@ -192,7 +204,7 @@ pub const levels: List<Level> = [
       .#..c..
       ....S..
       .b@.SSS
-      """,
+      """),
   },
   Level {
     name: "Story Time",
@@ -201,7 +213,7 @@ pub const levels: List<Level> = [
     hue: 235,
     window: -2.0,
     tip: "She can drop from any height, so a run may go over a pile as well as up it.",
-    picture: """
+    start: drawn("""
       ........
       ........
       ......*.
@@ -210,7 +222,7 @@ pub const levels: List<Level> = [
       ...#b...
       .K..bA..
       cK..AAc@
-      """,
+      """),
   },
   Level {
     name: "Leaning Tower",
@@ -219,7 +231,7 @@ pub const levels: List<Level> = [
     hue: 50,
     window: -2.7,
     tip: "What's stacked against the wall now will be spread out after a turn.",
-    picture: """
+    start: drawn("""
       ........
       ........
       ...b..*.
@@ -228,7 +240,7 @@ pub const levels: List<Level> = [
       .......K
       .......S
       cb@..SSS
-      """,
+      """),
   },
   Level {
     name: "Pillow Fight",
@@ -237,7 +249,7 @@ pub const levels: List<Level> = [
     hue: 330,
     window: 2.0,
     tip: "Small things settle into stairs by themselves. Big things get in the way.",
-    picture: """
+    start: drawn("""
       .........
       .........
       .c.......
@@ -247,7 +259,7 @@ pub const levels: List<Level> = [
       .....#...
       bd....S.b
       MMMcc@SSS
-      """,
+      """),
   },
   Level {
     name: "Round the World",
@@ -256,7 +268,7 @@ pub const levels: List<Level> = [
     hue: 200,
     window: -2.5,
     tip: "Decide which way up the room should end, and work backward.",
-    picture: """
+    start: drawn("""
       ........
       ......c#
       ......*.
@@ -265,7 +277,7 @@ pub const levels: List<Level> = [
       ........
       ....A..d
       .c@bAABB
-      """,
+      """),
   },
   Level {
     name: "Topsy-Turvy",
@@ -274,7 +286,7 @@ pub const levels: List<Level> = [
     hue: 120,
     window: 0.5,
     tip: "The toy's shelf catches furniture, just as a cupboard does.",
-    picture: """
+    start: drawn("""
       ........
       ........
       .*.....c
@@ -283,7 +295,7 @@ pub const levels: List<Level> = [
       .....#..
       ..Sc...d
       cbSSS@.b
-      """,
+      """),
   },
   Level {
     name: "The Long Way",
@@ -292,7 +304,7 @@ pub const levels: List<Level> = [
     hue: 28,
     window: 0.0,
     tip: "A run that seems to lead away from the toy may be fetching a step.",
-    picture: """
+    start: drawn("""
       .........
       ..#......
       ......#..
@@ -302,7 +314,7 @@ pub const levels: List<Level> = [
       ...#.....
       cA...S.bc
       AAc@bSSSd
-      """,
+      """),
   },
   Level {
     name: "Floor Routine",
@@ -311,7 +323,7 @@ pub const levels: List<Level> = [
     hue: 310,
     window: 3.0,
     tip: "Long runs, and plenty of them. Stick the landing!",
-    picture: """
+    start: drawn("""
       .........
       .........
       ..c..b...
@@ -321,7 +333,7 @@ pub const levels: List<Level> = [
       ....#...c
       .bA.....S
       dAAc.@SSS
-      """,
+      """),
   },
   Level {
     name: "Perfect Ten",
@@ -330,7 +342,7 @@ pub const levels: List<Level> = [
     hue: 255,
     window: 0.0,
     tip: "Seven runs, and not one to spare.",
-    picture: """
+    start: drawn("""
       ........
       ..#.....
       .....*..
@@ -339,6 +351,6 @@ pub const levels: List<Level> = [
       d..#....
       cA......
       AAc.bBB@
-      """,
+      """),
   },
 ]

@@ -9,10 +9,10 @@ fn stands_on_furniture(scene: Scene) -> Bool {
 
 test "par is the fewest runs that solve a room, and the last of them climbs furniture" {
   level = levels[each(0..levels.size)]
-  moves = shortest_solution(level.start()) else panic("the room can't be solved")
+  moves = shortest_solution(level.start) else panic("the room can't be solved")
   expect moves.size == level.par
 
-  var game = Game(level.start())
+  var game = Game(level.start)
   for move in moves[..level.par - 1] { _ = game.play(move) }
   expect not game.has_toy
   last = game.play(moves[level.par - 1]) else panic("the game isn't won yet")
@@ -21,7 +21,7 @@ test "par is the fewest runs that solve a room, and the last of them climbs furn
 }
 
 test "each room starts with her on the floor, and one toy at least three squares up" {
-  scene = levels[each(0..levels.size)].start()
+  scene = levels[each(0..levels.size)].start
   [shelf] = scene.room.pieces.filter(piece => piece.kind == :toy_shelf) else panic("not one toy")
   expect scene.child.y == 0 and shelf.cells[0].y >= 3
 }
@@ -40,7 +40,7 @@ fn drawn_shapes(kind: Kind) -> List<List<(Int, Int)>> {
 }
 
 test "each piece is the shape that it's drawn" {
-  for piece in levels[each(0..levels.size)].start().room.pieces {
+  for piece in levels[each(0..levels.size)].start.room.pieces {
     corner = piece.cells[0]
     shape = piece.cells.map(cell => (cell.x - corner.x, cell.y - corner.y))
     expect drawn_shapes(piece.kind).has(shape)
@@ -51,7 +51,7 @@ test "each piece is the shape that it's drawn" {
 expect Set.of(levels.map(level => level.name)).size == levels.size
 
 test "no room has so many scenes that searching them all would freeze the page" {
-  var waiting: List<Scene> = [levels[each(0..levels.size)].start()], seen = Set<Text>()
+  var waiting: List<Scene> = [levels[each(0..levels.size)].start], seen = Set<Text>()
   while waiting.pop() is some(scene) {
     if seen.has(layout.print(scene)) { continue }
     seen.add(layout.print(scene))

@@ -50,7 +50,7 @@ view Tile(index: Int, on.choose) {
     autofocus={index == play.level_index}
     on.click={on.choose()}
   >
-    <Snapshot level={level} frame={Frame.still(level.start())}/>
+    <Snapshot decor={level.decor()} frame={Frame.still(level.start)}/>
     <span class="name">"{index + 1}. {level.name}"</span>
     <Stars count={saved.best.stars(level)}/>
     if @runs > 0 {

@@ -14,7 +14,7 @@ pub type Remark = hinted | refused
 pub data Replay { run: Run, beat: Beat }
 
 pub var level_index = saved.last_level_index()
-pub var game = Game(levels[@level_index].start())
+pub var game = Game(levels[@level_index].start)
 
 // The kept tries take a moment to read, and a run taken before then would replace this room's.
 pub var is_ready = false
@@ -156,7 +156,7 @@ pub fn undo_run() {
 pub fn start_over() {
   if @game.runs == 0 { return }
   @abandoned.record(@game)
-  @game = Game(@level.start())
+  @game = Game(@level.start)
   keep_change()
 }
 

@@ -47,7 +47,7 @@ pub fn keep_try(level: Level, game: Game) {
 
 // The room as it was left, or afresh if it has no try that can be resumed.
 pub fn game_in(level: Level) -> Game {
-  start = level.start()
+  start = level.start
   kept = @tries.all.get(level.name) else return Game(start)
   Game.resume(start, kept.moves) else Game(start)
 }

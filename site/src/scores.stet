@@ -4,7 +4,7 @@ import ./levels { Level }
 
 pub const most_stars = 3
 
-// Rooms go by name, so that scores stay with them if they're put in another order.
+// Rooms go by their keys, so that scores stay with them if they're put in another order.
 pub data Scores { fewest_runs: Map<Text, Int> = Map() }
 Scores is Json
 
@@ -43,11 +43,11 @@ pub fn Scores.merged(self, others: Scores) -> Scores {
 }
 
 pub fn Scores.stars(self, level: Level) -> Int {
-  claim (result > 0) == @fewest_runs.has(level.name)
+  claim (result > 0) == @fewest_runs.has(level.key())
   claim result
-    == if @fewest_runs.get(level.name) is some(best) { stars_for(best, level.par) } else { 0 }
+    == if @fewest_runs.get(level.key()) is some(best) { stars_for(best, level.par) } else { 0 }
 
-  runs = @fewest_runs.get(level.name) else return 0
+  runs = @fewest_runs.get(level.key()) else return 0
   stars_for(runs, level.par)
 }
 

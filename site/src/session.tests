@@ -3,7 +3,7 @@
 import json
 import random
 import test_tabs { BrowserTab, css }
-import ./helpers { scene_of }
+import ./helpers { picture_of, scene_of }
 import ./levels { levels }
 import ./model { Model }
 import ./page_helpers { choose_room, hold, open_game, score }
@@ -25,7 +25,7 @@ data Session {
   kept: Map<Int, List<Try>> = Map(),
 }
 
-fn fresh_try(room: Int) -> Try { Try { model: Model.read(levels[room].picture) } }
+fn fresh_try(room: Int) -> Try { Try { model: Model.read(picture_of(levels[room].start)) } }
 
 fn Session.open(edit self, room: Int) {
   if not @now.has_toy {

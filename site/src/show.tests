@@ -5,7 +5,7 @@ import ./run { Move, move_to, plan }
 import ./solver { shortest_solution }
 
 fn winning_runs(level_index: Int) -> List<Run> {
-  var scene = levels[level_index].start(), runs = List<Run>()
+  var scene = levels[level_index].start, runs = List<Run>()
   for move in shortest_solution(scene) else panic("the room can't be solved") {
     run = plan(scene, move)
     scene = run.end()
@@ -137,7 +137,7 @@ fn clearance(frame: Frame, child: Figure) -> F64 {
 }
 
 test "in room 9's first run she's always within the walls, and at B1 when things start to fall" {
-  run = plan(levels[8].start(), Move { way: :right, count: 1 })
+  run = plan(levels[8].start, Move { way: :right, count: 1 })
   for beat in beats(run) {
     for moment in 0..=100 {
       frame = frame_at(run, beat, F64(moment) / 100.0)

@@ -2,17 +2,17 @@
 import browser
 import ./art/picture { draw_picture }
 import ./frame { Frame }
-import ./levels { Level }
+import ./levels { Decor }
 
-pub view Snapshot(level: Level, frame: Frame) {
+pub view Snapshot(decor: Decor, frame: Frame) {
   var canvas: HTMLCanvasElement? = none
 
   task paint {
     run while @canvas is not none
-    restart on level, frame
+    restart on decor, frame
 
     pen = @canvas?.get_context("2d") else return
-    draw_picture(pen, level, frame)
+    draw_picture(pen, decor, frame)
   }
 
   <canvas width="480" height="480" aria-hidden="true" on.mount={@canvas = element}></canvas>

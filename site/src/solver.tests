@@ -81,7 +81,7 @@ fn check_every_scene(start: Model) -> Int? {
 test "the model agrees with each par, and with every hint and dead end that a player can meet" {
   set_time_limit(120s)
   level = levels[each(0..levels.size)]
-  expect check_every_scene(Model.read(level.picture)) == level.par
+  expect check_every_scene(Model.read(picture_of(level.start))) == level.par
 }
 
 test "the model agrees in generated rooms too" {
@@ -93,7 +93,7 @@ test "the model agrees in generated rooms too" {
 // levels.tests limits each room's pictures, and this ties the search's work to that.
 test "the search tells no more scenes apart than there are pictures" {
   level = levels[each(0..levels.size)]
-  var waiting: List<Scene> = [level.start()], seen = Set<Position>()
+  var waiting: List<Scene> = [level.start], seen = Set<Position>()
   while waiting.pop() is some(scene) {
     if seen.has(position_of(scene)) { continue }
     seen.add(position_of(scene))
@@ -103,7 +103,7 @@ test "the search tells no more scenes apart than there are pictures" {
     }
   }
 
-  expect seen.size == explore(Model.read(level.picture)).size
+  expect seen.size == explore(Model.read(picture_of(level.start))).size
 }
 
 test "the model counts as many scenes, and the count is past a limit just when there are more" {
@@ -120,9 +120,9 @@ test "the model agrees with the runs to undo, along random tries in each room" {
   set_time_limit(120s)
   var rng = random.new(1), answers = Set<(Int, Int)>()
   for level in levels {
-    in_reach = runs_to_toy(explore(Model.read(level.picture)))
+    in_reach = runs_to_toy(explore(Model.read(picture_of(level.start))))
     for _ in 0..4 {
-      var game = Game(level.start()), runs_in_reach = 0
+      var game = Game(level.start), runs_in_reach = 0
       for _ in 0..40 {
         _ = game.play(move_to(game.scene, rng.below(game.scene.room.size)) else continue)
         if game.has_toy { break }
@@ -149,7 +149,7 @@ test "no number of Undos helps in a room that can't be solved" {
 test "a solver that has met dead ends gives the same answers as a new one" {
   set_time_limit(120s)
   var solver = Solver()
-  for picture, _ in explore(Model.read(levels[each(0..levels.size)].picture)) {
+  for picture, _ in explore(Model.read(picture_of(levels[each(0..levels.size)].start))) {
     expect solver.solve(scene_of(picture)) == shortest_solution(scene_of(picture))
   }
 }

@@ -81,7 +81,7 @@ fn animate(canvas: HTMLCanvasElement) {
     now = await Window.next_frame()
     match_screen(canvas)
     clock = if play.wants_motion() { now / 1000.0 } else { 0.0 }
-    draw_picture(pen, play.level, play.frame(), clock: clock)
+    draw_picture(pen, play.level.decor(), play.frame(), clock: clock)
     if play.aimed_run is some(run) { draw_trail(pen, run, clock) }
     if play.is_won { draw_confetti(pen, play.game.scene.room.size, clock) }
   }

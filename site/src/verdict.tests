@@ -4,7 +4,7 @@ import ./solver { shortest_solution }
 
 test "a copy of each of the 18 rooms has its par" {
   level = levels[each(0..levels.size)]
-  expect judge(level.start()) == :par(level.par)
+  expect judge(level.start) == :par(level.par)
 }
 
 test "the first verdict that applies is given" {

@@ -3,7 +3,7 @@ import browser
 import math { tau }
 import ../frame { Frame, room_scale, time_to_fall }
 import ../furniture { Piece }
-import ../levels { Level }
+import ../levels { Decor }
 import ./child { draw_child }
 import ./effects { draw_dizziness, draw_dust, draw_warning }
 import ./pieces { draw_piece }
@@ -16,7 +16,7 @@ const room_share = 0.88
 const quarter_turn = tau / 4.0
 
 // It leaves the pen measuring in the room's squares, for anything that's drawn over it.
-pub fn draw_picture(pen: Pen, level: Level, frame: Frame, clock: F64 = 0.0) {
+pub fn draw_picture(pen: Pen, decor: Decor, frame: Frame, clock: F64 = 0.0) {
   room = frame.room
   width = F64(pen.canvas.width)
   square = width * room_share / F64(room.size)
@@ -31,13 +31,13 @@ pub fn draw_picture(pen: Pen, level: Level, frame: Frame, clock: F64 = 0.0) {
 
   pen.save()
   tilt_room(pen, middle, frame.tilt)
-  draw_room(pen, level, frame)
+  draw_room(pen, decor, frame)
   draw_landings(pen, frame)
   mark_culprit(pen, frame)
   pen.restore()
 
   child = frame.child
-  toy = if frame.has_toy { some(level.toy) } else { none }
+  toy = if frame.has_toy { some(decor.toy) } else { none }
   placed(pen, child.x, -child.y, 0.0, () => draw_dizziness(pen, frame.dizziness, clock))
   placed(pen, child.x, -child.y, child.spin * tau, () => draw_child(pen, child.mood, toy, clock))
 }
@@ -50,11 +50,11 @@ fn tilt_room(pen: Pen, middle: F64, tilt: F64) {
   pen.translate(-middle, middle)
 }
 
-fn draw_room(pen: Pen, level: Level, frame: Frame) {
+fn draw_room(pen: Pen, decor: Decor, frame: Frame) {
   room = frame.room
   middle = F64(room.size - 1) / 2.0
   angle = F64(room.turns) * quarter_turn
-  placed(pen, middle, -middle, angle, () => draw_walls(pen, room.size, level.hue, level.window))
+  placed(pen, middle, -middle, angle, () => draw_walls(pen, room.size, decor.hue, decor.window))
   for index, piece in room.pieces {
     (x, resting_y) = middle_of(piece)
     y = resting_y + frame.lift(index)
@@ -65,7 +65,7 @@ fn draw_room(pen: Pen, level: Level, frame: Frame) {
 
     // The toy rolls round inside its shelf, and so stays upright.
     if piece.kind == :toy_shelf and not frame.has_toy {
-      placed(pen, x, -y, -frame.tilt * quarter_turn, () => draw_toy(pen, level.toy))
+      placed(pen, x, -y, -frame.tilt * quarter_turn, () => draw_toy(pen, decor.toy))
     }
   }
 }
