@@ -254,6 +254,75 @@ h1 em {
 .tools { grid-area: tools; display: flex; gap: 0.5rem }
 .tools button { flex: auto; min-height: 2.75rem; padding-inline: 0.25rem }
 
+/* The maker */
+
+.making .brief { grid-template-columns: 100% }
+.making .stage { --wall: calc(3.1cqw + 0.2rem); container-type: inline-size; padding-bottom: 1rem }
+
+.verdict {
+  display: flex;
+  align-items: center;
+  gap: 0.5rem;
+  padding: 0.3rem 0.8rem;
+  border-radius: 12px;
+  background: var(--dusk);
+  color: var(--coral);
+  font-weight: 700;
+}
+
+.verdict.ready { color: var(--gold) }
+
+/* Like the landings, these cover the 88% of the canvas that's inside the room. */
+.squares { position: absolute; top: 0; left: 0; display: grid; width: 88%; margin: 6%; aspect-ratio: 1 }
+.squares div { display: flex }
+
+.squares button {
+  position: relative;
+  flex: 1 1 0;
+  min-width: 0;
+  min-height: 0;
+  height: auto;
+  padding: 0;
+  border-radius: 4px;
+  background: none;
+  cursor: pointer;
+  touch-action: manipulation;
+  -webkit-tap-highlight-color: transparent;
+}
+
+.squares button:focus-visible {
+  z-index: 1;
+  outline: 3px solid var(--night);
+  outline-offset: 0;
+  box-shadow: 0 0 0 6px var(--gold);
+}
+
+.squares small { position: absolute; color: var(--mist); font-size: 0.75rem; pointer-events: none }
+.squares .file { top: calc(100% + var(--wall)); inset-inline: 0; text-align: center }
+.squares .rank { top: 50%; right: calc(100% + var(--wall)); translate: 0 -50% }
+
+.choices { display: grid; gap: 0.4rem }
+.choices.pieces { grid-template-columns: repeat(5, 1fr) }
+
+.choices label {
+  position: relative;
+  display: grid;
+  grid-template: 100% / 100%;
+  place-items: center;
+  min-width: 0;
+  aspect-ratio: 1;
+  margin: 0;
+  padding: 0;
+  border-radius: 12px;
+  background: var(--haze);
+}
+
+.choices label:hover { filter: brightness(1.15) }
+.choices label:has(:checked) { background: var(--night); box-shadow: inset 0 0 0 3px var(--gold) }
+.choices label:has(:focus-visible) { outline: 2px solid var(--cream); outline-offset: 2px }
+.choices input { position: absolute; inset: 0; width: 100%; height: 100%; margin: 0; opacity: 0; cursor: pointer }
+.choices svg { width: 55%; height: 55%; color: var(--coral); pointer-events: none }
+
 /* The list of rooms */
 
 dialog.picker {
@@ -265,6 +334,8 @@ dialog.picker {
 
 .picker header { display: flex; align-items: center; gap: 1rem }
 .picker header p { color: var(--gold) }
+.picker h3 { margin-bottom: 0.4rem; color: var(--mist); font-size: 1rem }
+.picker .make { justify-self: start; align-self: start; min-height: 2.75rem; font-weight: 700 }
 .rooms { display: grid; grid-template-columns: repeat(auto-fill, minmax(9rem, 1fr)); gap: 0.4rem }
 
 .rooms button {
@@ -307,6 +378,9 @@ dialog.picker {
   .stage { justify-self: center; width: min(100%, max(16rem, 100dvh - 3.5rem)) }
   .panel { padding: 0.75rem }
   .panel .forecast { --across: 3; width: 100% }
+  .choices { gap: 0.2rem }
+  .choices.pieces { grid-template-columns: repeat(8, 1fr) }
+  .choices label { border-radius: 8px }
 }
 
 /* On an upright phone, a run's last picture goes beside its name, ahead of the other quarters. */

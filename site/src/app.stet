@@ -3,6 +3,8 @@ import widgets/tooltips
 import ./controls { Tools, press_key }
 import ./game { Game }
 import ./levels { levels }
+import ./maker { Maker }
+import ./making
 import ./panel { Panel }
 import ./picker { Picker }
 import ./play
@@ -25,17 +27,21 @@ claim before Scores.record(_, _, runs) {
 }
 
 view Page() {
-  <main class="dark" on.keydown={press_key(event)}>
+  <main class="dark" class.making={making.is_open} on.keydown={if not making.is_open { press_key(event) }}>
     if play.is_ready {
       <header>
         <h1><em>"Dizzy"</em> " After Cartwheels"</h1>
         <sound.Switch/>
         <Picker/>
       </header>
-      <Brief/>
-      <Stage/>
-      <Panel/>
-      <Tools/>
+      if making.is_open {
+        <Maker/>
+      } else {
+        <Brief/>
+        <Stage/>
+        <Panel/>
+        <Tools/>
+      }
     }
     <tooltips.Tooltips/>
   </main>

@@ -8,6 +8,11 @@ import ./scene { Fall, Scene }
 // Each of these is used on a square.
 pub type Tool = place_her | place(Shape) | take_out
 
+// The squares that it covers, if it's used on this one.
+pub fn Tool.squares_from(self, square: Cell) -> List<Cell> {
+  if self is :place(shape) { shape.at(square).cells } else { [square] }
+}
+
 pub type Objection =
   | sticks_out(Kind)
   | overlaps_her(Kind)

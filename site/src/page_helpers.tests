@@ -1,6 +1,7 @@
 import test_tabs { BrowserTab, css, open_blank_tab }
-import ./helpers { moves_of }
-import ./wording { name_move }
+import ./helpers { moves_of, step_of }
+import ./levels { levels }
+import ./wording { name_move, name_square, name_tool }
 
 // Without motion, a run is over as soon as it's made.
 pub fn open_game(has_touch: Bool = false, has_motion: Bool = false) -> BrowserTab {
@@ -46,3 +47,26 @@ pub fn hold(tab: BrowserTab, key: Str) {
   for _ in 0..2 { tab.key_repeat(key) }
   tab.key_up(key)
 }
+
+// Begins a room from a start such as "7 squares wide".
+pub fn make_room(tab: BrowserTab, start: Str) {
+  for button in ["Rooms", "Make a room", start] { tab.click(button) }
+}
+
+pub fn copy_room(tab: BrowserTab, number: Int) {
+  make_room(tab, "Copy {number}. {levels[number - 1].name}")
+}
+
+// Takes steps such as "sofa_left C5, her F1, out A1".
+pub fn place(tab: BrowserTab, steps: Str) {
+  for step in steps.split_text(", ") {
+    (tool, square) = step_of(step)
+    tab.click(name_tool(tool))
+    tab.click(name_square(square))
+  }
+}
+
+pub fn verdict_of(tab: BrowserTab) -> Text { tab.texts(css(".verdict"))[0] }
+
+// Where she and each piece are, as the picture's label gives it.
+pub fn room_of(tab: BrowserTab) -> Text { tab.name_of(css("#room")).replace("A playroom. ", "") }

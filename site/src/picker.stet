@@ -3,17 +3,26 @@ import icons { Icon }
 import widgets/dialog
 import ./frame { Frame }
 import ./levels { levels }
+import ./making
 import ./play
 import ./saved
 import ./scores { most_stars }
 import ./snapshot { Snapshot }
+import ./starts { Starts }
 import ./victory { Stars }
 
 pub view Picker() {
   var is_open = false
+  var is_starting = false
+
+  fn close() {
+    @is_open = false
+    @is_starting = false
+  }
 
   fn choose(index: Int) {
-    @is_open = false
+    close()
+    making.leave()
 
     // The open room is left alone, unless it's won or another tab has changed its try.
     if index != play.level_index or play.game != saved.game_in(play.level) {
@@ -25,17 +34,26 @@ pub view Picker() {
     <Icon name={icons.layout_grid}/>
   </button>
   if @is_open {
-    <dialog.Dialog class="picker" aria-label="Playrooms" on.close={@is_open = false}>
+    <dialog.Dialog class="picker" aria-label="Playrooms" on.close={close()}>
       <header>
-        <h2>"Playrooms"</h2>
-        <p>"{saved.total_stars} of {levels.size * most_stars} stars"</p>
-        <button class="icon" aria-label="Close" on.click={@is_open = false}>
-          <Icon name={icons.x}/>
-        </button>
+        if @is_starting {
+          <h2>"Make a room"</h2>
+        } else {
+          <h2>"Playrooms"</h2>
+          <p>"{saved.total_stars} of {levels.size * most_stars} stars"</p>
+        }
+        <button class="icon" aria-label="Close" on.click={close()}><Icon name={icons.x}/></button>
       </header>
-      <div class="rooms">
-        for index in 0..levels.size { <Tile index={index} on.choose={choose(index)}/> }
-      </div>
+      if @is_starting {
+        <Starts on.begin={close()}/>
+      } else {
+        <button class="primary make" on.click={@is_starting = true}>
+          <Icon name={icons.plus}/>"Make a room"
+        </button>
+        <div class="rooms">
+          for index in 0..levels.size { <Tile index={index} on.choose={choose(index)}/> }
+        </div>
+      }
     </dialog.Dialog>
   }
 }

@@ -180,7 +180,7 @@ fn show_room() {
   if not @is_won { Window.scroll_into_view("stage") }
 }
 
-fn clear_stage() {
+pub fn clear_stage() {
   stop_replay()
   @aim = none
   @remark = none

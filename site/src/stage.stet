@@ -88,7 +88,7 @@ fn animate(canvas: HTMLCanvasElement) {
 }
 
 // Gives the canvas a pixel for each of the screen's, so that it's sharp at any size.
-fn match_screen(canvas: HTMLCanvasElement) {
+pub fn match_screen(canvas: HTMLCanvasElement) {
   pixels = (F64(canvas.client_width) * window.device_pixel_ratio).to_int_clamped(1, 2048)
   if canvas.width == pixels and canvas.height == pixels { return }
   canvas.width = pixels

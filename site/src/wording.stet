@@ -1,9 +1,11 @@
-// How the page puts a run into words.
+// How the page puts things into words.
+import ./changes { Objection, Tool }
 import ./grid { Cell }
 import ./levels { Toy }
 import ./run { Move, Refusal, Run }
 import ./scene { Scene }
 import ./show { Beat }
+import ./verdict { Verdict }
 
 pub fn name_move(move: Move) -> Text {
   "{move.count.with_noun("cartwheel", "cartwheels")} to the {move.way.name}"
@@ -48,6 +50,44 @@ pub fn judge(runs: Int, par: Int) -> Text {
   "That took {runs.with_noun("run", "runs")}, {verdict}."
 }
 
+pub fn name_tool(tool: Tool) -> Text {
+  match tool {
+    :place_her => "Her"
+    :place(shape) => shape.label
+    :take_out => "Take out"
+  }
+}
+
+pub fn advise_tool(tool: Tool) -> Text {
+  match tool {
+    :place_her => "Pick the square where she starts."
+    :place(shape) if shape.kind.is_loose => "Pick a square for its bottom left."
+    :place(_) => "Pick a square to screw it to."
+    :take_out => "Pick the piece to take out."
+  }
+}
+
+pub fn object(objection: Objection) -> Text {
+  match objection {
+    :sticks_out(kind) => "{kind.label} would stick out of the room."
+    :overlaps_her(kind) => "{kind.label} would overlap her."
+    :overlaps(kind, other) => "{kind.label} would overlap {other.label.lower_ascii()}."
+    :in_her_way(kind) => "She would overlap {kind.label.lower_ascii()}."
+    :falls_on_her(kind) => "{kind.label} would fall on her."
+    :nothing_there => "There's no piece there to take out."
+  }
+}
+
+pub fn announce(verdict: Verdict) -> Text {
+  match verdict {
+    :no_shelf => "Add the toy's shelf"
+    :already_there => "She can already reach the toy"
+    :too_tangled => "Too tangled to check"
+    :out_of_reach => "The toy can't be reached"
+    :par(runs) => "Par {runs}"
+  }
+}
+
 // What the picture shows, for someone who can't see it.
 pub fn describe_scene(scene: Scene) -> Text {
   pieces =
@@ -56,4 +96,4 @@ pub fn describe_scene(scene: Scene) -> Text {
 }
 
 // As on a chessboard, A1 is at the bottom left.
-fn name_square(cell: Cell) -> Text { "{Char(u8(Int('A') + cell.x))}{cell.y + 1}" }
+pub fn name_square(cell: Cell) -> Text { "{Char(u8(Int('A') + cell.x))}{cell.y + 1}" }

@@ -3,7 +3,7 @@ import browser
 import math { tau }
 import ../frame { Frame, room_scale, time_to_fall }
 import ../furniture { Piece }
-import ../levels { Decor }
+import ../levels { Decor, Toy }
 import ./child { draw_child }
 import ./effects { draw_dizziness, draw_dust, draw_warning }
 import ./pieces { draw_piece }
@@ -58,16 +58,27 @@ fn draw_room(pen: Pen, decor: Decor, frame: Frame) {
   for index, piece in room.pieces {
     (x, resting_y) = middle_of(piece)
     y = resting_y + frame.lift(index)
-    placed(pen, x, -y, angle, () => {
-      if is_mirrored(piece, angle) { pen.scale(-1, 1) }
-      draw_piece(pen, piece.kind, index)
-    })
+    placed(pen, x, -y, angle, () => draw_facing(pen, piece, angle, index))
 
     // The toy rolls round inside its shelf, and so stays upright.
     if piece.kind == :toy_shelf and not frame.has_toy {
       placed(pen, x, -y, -frame.tilt * quarter_turn, () => draw_toy(pen, decor.toy))
     }
   }
+}
+
+// A piece that hasn't turned, in its own squares.
+pub fn draw_upright(pen: Pen, piece: Piece, toy: Toy, variety: Int) {
+  (x, y) = middle_of(piece)
+  placed(pen, x, -y, 0.0, () => {
+    draw_facing(pen, piece, 0.0, variety)
+    if piece.kind == :toy_shelf { draw_toy(pen, toy) }
+  })
+}
+
+fn draw_facing(pen: Pen, piece: Piece, angle: F64, variety: Int) {
+  if is_mirrored(piece, angle) { pen.scale(-1, 1) }
+  draw_piece(pen, piece.kind, variety)
 }
 
 fn draw_landings(pen: Pen, frame: Frame) {

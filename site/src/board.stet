@@ -1,0 +1,56 @@
+// The maker's picture of the room, with a button over each square.
+import browser
+import ./art/picture { draw_picture }
+import ./frame { Frame }
+import ./grid { Cell }
+import ./making
+import ./play
+import ./stage { match_screen }
+import ./wording
+
+pub view Board() {
+  size = making.scene.room.size
+
+  <div class="stage" class.refusing={making.objection is not none}>
+    <canvas
+      id="room"
+      role="img"
+      aria-label={wording.describe_scene(making.scene)}
+      on.mount={await animate(element)}
+    ></canvas>
+    <div class="squares" role="group" aria-label="Squares">
+      for y in reverse 0..size {
+        <div>
+          for x in 0..size { <Square square={Cell { x, y }}/> }
+        </div>
+      }
+    </div>
+    if making.objection is some(objection) {
+      <p class="banner" role="alert">{wording.object(objection)}</p>
+    }
+  </div>
+}
+
+view Square(square: Cell) {
+  name = wording.name_square(square)
+
+  <button
+    id="square-{square.x}-{square.y}"
+    class="plain"
+    aria-label={name}
+    on.click={making.use_tool(making.tool, square)}
+  >
+    if square.y == 0 { <small class="file">{name[..1]}</small> }
+    if square.x == 0 { <small class="rank">{name[1..]}</small> }
+  </button>
+}
+
+fn animate(canvas: HTMLCanvasElement) {
+  pen = canvas.get_context("2d") else return
+  loop {
+    now = await Window.next_frame()
+    match_screen(canvas)
+    clock = if play.wants_motion() { now / 1000.0 } else { 0.0 }
+    draw_picture(pen, making.design.decor(), Frame.still(making.scene), clock: clock)
+  }
+}
