@@ -425,3 +425,11 @@ dialog.picker {
 @media (orientation: portrait) and (max-width: 46rem) and (min-height: 40rem) {
   .stage { width: min(100%, 100svh - 25rem) }
 }
+
+/* The maker needs less space under the room, for its tools. */
+@media (orientation: portrait) and (max-width: 46rem) {
+  main.making { grid-template-rows: repeat(5, auto) }
+  .making .stage { width: clamp(16rem, 100svh - 22.5rem, 100%); padding-bottom: 0.6rem }
+  .making .panel { gap: 0.3rem; padding: 0.4rem }
+  .making .panel h3 { font-size: 0.95rem }
+}

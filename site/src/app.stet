@@ -27,7 +27,7 @@ claim before Scores.record(_, _, runs) {
 }
 
 view Page() {
-  <main class="dark" class.making={making.is_open} on.keydown={if not making.is_open { press_key(event) }}>
+  <main class="dark" class.making={making.is_open} on.keydown={if making.is_open { maker.press_key(event) } else { press_key(event) }}>
     if play.is_ready {
       <header>
         <h1><em>"Dizzy"</em> " After Cartwheels"</h1>

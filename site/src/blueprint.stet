@@ -109,6 +109,11 @@ pub fn Blueprint.build(self) -> Scene fails Flaw {
   scene
 }
 
+// This is for a blueprint that the maker made, or that has been built before.
+pub fn Blueprint.start(self) -> Scene {
+  @build() catch _ { panic("a room that can't be built is never listed or opened") }
+}
+
 // Two rooms have the same key if they have the same layout, in whatever order it was placed.
 pub fn Blueprint.key(self) -> Text {
   json.encode(Blueprint { ..self, pieces: @pieces.sorted_by(((_, x, y)) => (x, y)) })

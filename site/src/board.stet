@@ -1,7 +1,7 @@
 // The maker's picture of the room, with a button over each square.
 import browser
 import ./art/picture { draw_picture }
-import ./frame { Frame }
+import ./art/samples { draw_aim }
 import ./grid { Cell }
 import ./making
 import ./play
@@ -18,7 +18,7 @@ pub view Board() {
       aria-label={wording.describe_scene(making.scene)}
       on.mount={await animate(element)}
     ></canvas>
-    <div class="squares" role="group" aria-label="Squares">
+    <div class="squares" role="group" aria-label="Squares" on.pointerleave={making.stop_aiming()}>
       for y in reverse 0..size {
         <div>
           for x in 0..size { <Square square={Cell { x, y }}/> }
@@ -38,6 +38,9 @@ view Square(square: Cell) {
     id="square-{square.x}-{square.y}"
     class="plain"
     aria-label={name}
+    tabindex={if square == making.cursor { 0 } else { -1 }}
+    on.pointermove={if not event.touch { making.aim_at(square) }}
+    on.keydown={if event.key is "Delete" | "Backspace" { making.use_tool(:take_out, square) }}
     on.click={making.use_tool(making.tool, square)}
   >
     if square.y == 0 { <small class="file">{name[..1]}</small> }
@@ -51,6 +54,9 @@ fn animate(canvas: HTMLCanvasElement) {
     now = await Window.next_frame()
     match_screen(canvas)
     clock = if play.wants_motion() { now / 1000.0 } else { 0.0 }
-    draw_picture(pen, making.design.decor(), Frame.still(making.scene), clock: clock)
+    draw_picture(pen, making.design.decor(), making.frame(), clock: clock)
+    if making.is_aiming {
+      draw_aim(pen, making.scene.room, making.tool, making.cursor, making.design.toy, making.would_allow)
+    }
   }
 }

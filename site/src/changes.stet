@@ -42,6 +42,11 @@ pub fn make_change(scene: Scene, tool: Tool, square: Cell) -> Change fails Objec
   }
 }
 
+pub fn is_allowed(scene: Scene, tool: Tool, square: Cell) -> Bool {
+  _ = make_change(scene, tool, square) catch _ { return false }
+  true
+}
+
 fn with_room_for_her(pieces: [Piece], square: Cell) -> List<Piece> fails Objection {
   if pieces.first_where(piece => piece.cells.has(square)) is some(piece) {
     fail :in_her_way(piece.kind)

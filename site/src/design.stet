@@ -15,11 +15,6 @@ Design is Json
 
 pub fn Design.new(layout: Blueprint, toy: Toy) -> Design { Design { name: "My room", toy, layout } }
 
-// This is for a design that the maker made, or that has been built before.
-pub fn Design.start(self) -> Scene {
-  @layout.build() catch _ { panic("a design that can't be built is never kept or opened") }
-}
-
 // The order of placing makes no difference.
 pub fn Design.is_same_as(self, other: Design) -> Bool {
   @name == other.name and @toy == other.toy and @layout.key() == other.layout.key()

@@ -2,7 +2,7 @@
 import math { pi }
 import ./grid { Cell, Spin }
 import ./room { Room }
-import ./scene { Scene }
+import ./scene { Fall, Scene }
 
 // In squares a second, each second.
 const gravity = 44.0
@@ -66,11 +66,19 @@ pub fn room_scale(tilt: F64) -> F64 {
 
 // The room has turned a quarter since `before`, and its furniture has been falling for `seconds`.
 pub fn Frame.falling(before: Scene, spin: Spin, seconds: F64) -> Frame {
-  turned = before.room.turned(spin)
-  room = turned.settled()
-  falls =
-    List.filled_by(room.pieces.size, i => turned.pieces[i].cells[0].y - room.pieces[i].cells[0].y)
-  Frame { room, child: Figure.at(before.child, :dizzy), falls, seconds_falling: seconds }
+  Frame.during(Fall(before.room.turned(spin)), Figure.at(before.child, :dizzy), seconds)
+}
+
+pub fn Frame.during(fall: Fall, child: Figure, seconds: F64) -> Frame {
+  (loose, settled) = (fall.loose.pieces, fall.settled.pieces)
+  falls = List.filled_by(loose.size, i => loose[i].cells[0].y - settled[i].cells[0].y)
+  Frame { room: fall.settled, child, falls, seconds_falling: seconds }
+}
+
+// As in the rules, she keeps her square until all the furniture has landed.
+pub fn Frame.bring_her_down(edit self, squares: Int) {
+  since_settling = max(@seconds_falling - @time_to_settle(), 0.0)
+  @child.y -= min(fallen_in(since_settling), F64(squares))
 }
 
 // How far a piece has still to fall. Everything falls at one rate, so nothing catches up with

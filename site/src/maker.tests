@@ -1,12 +1,14 @@
-import test_tabs { css }
-import ./helpers { tangle }
+import test_tabs { BrowserTab, css, role }
+import ./helpers { step_of, tangle }
 import ./page_helpers {
-  choose_room, copy_room, make_room, open_game, place, room_of, score, verdict_of,
+  choose_room, copy_room, go, her_square, make_room, open_game, place, room_of, score, verdict_of,
 }
+import ./wording { name_square, name_tool }
 
 with test_tabs
 
 test "pieces land where they fall, and the room has a par once it has a shelf" {
+  set_time_limit(120s)
   tab = open_game()
   make_room(tab, "7 squares wide")
   expect room_of(tab).trim() == "She's at A1." and tab.count(css(".squares button")) == 49
@@ -19,6 +21,7 @@ test "pieces land where they fall, and the room has a par once it has a shelf" {
 }
 
 test "a change that's refused says why, and leaves nothing to undo" {
+  set_time_limit(120s)
   tab = open_game()
   copy_room(tab, 1)
   before = room_of(tab)
@@ -40,6 +43,7 @@ test "a change that's refused says why, and leaves nothing to undo" {
 }
 
 test "Undo takes back one change at a time, falls and all, until the maker is left" {
+  set_time_limit(120s)
   tab = open_game()
   copy_room(tab, 1)
   before = room_of(tab)
@@ -68,4 +72,92 @@ test "a room with too many scenes is too tangled to check" {
   expect verdict_of(tab) == "Too tangled to check"
   place(tab, "out A1")
   expect verdict_of(tab) == "Par 5"
+}
+
+// What the maker says along the way, as `use` takes each step.
+fn build_a_loft(tab: BrowserTab, use: fn(Str)) {
+  for step in ["cupboard A3", "drum A6", "out A3"] { use(step) }
+  expect tab.texts(css(".banner")) == ["The drum would fall on her."]
+  expect room_of(tab) == "She's at A1. A cupboard: A3. The drum: A4."
+  for (step, verdict) in [
+    ("toy_shelf B1", "She can already reach the toy"),
+    ("toy_shelf C5", "The toy can't be reached"),
+    ("toy_shelf F6", "Par 3"),
+  ] {
+    use(step)
+    expect verdict_of(tab) == verdict
+  }
+
+  use("her A6")
+  expect her_square(tab) == "A5"
+  use("out A3")
+  expect room_of(tab) == "She's at A2. The drum: A1. The toy's shelf: F6."
+}
+
+fn press_until(tab: BrowserTab, key: Str, target: Str) {
+  for _ in 0..40 {
+    if tab.is_focused(target) { return }
+    tab.press(key)
+  }
+
+  expect tab.is_focused(target)
+}
+
+test "a room can be made with keys alone" {
+  set_time_limit(120s)
+  tab = open_game()
+  for (key, button) in [("tab", "Rooms"), ("shift+tab", "Make a room"), ("tab", "6 squares wide")] {
+    press_until(tab, key, button)
+    tab.press("enter")
+  }
+
+  tab.press("left")
+  build_a_loft(tab, step => {
+    (tool, square) = step_of(step)
+    tab.press("tab")
+    press_until(tab, "right", role(:radio, name_tool(tool)))
+    tab.press("shift+tab")
+    for key in ["left", "down"] {
+      for _ in 0..6 { tab.press(key) }
+    }
+
+    for _ in 0..square.x { tab.press("right") }
+    for _ in 0..square.y { tab.press("up") }
+    tab.press(if square.y % 2 == 0 { "enter" } else { "space" })
+  })
+
+  tab.press("z")
+  expect her_square(tab) == "A5"
+  for key in ["up", "delete"] { tab.press(key) }
+  expect room_of(tab) == "She's at A4. A cupboard: A3. The toy's shelf: F6."
+}
+
+test "a room can be made by finger, with it, its verdict and the pieces all in sight" {
+  set_time_limit(120s)
+  tab = open_game(has_touch: true)
+  tab.resize(390, 700)
+  for button in ["Rooms", "Make a room", "6 squares wide"] { tab.tap(button) }
+  build_a_loft(tab, step => {
+    (tool, square) = step_of(step)
+    tab.tap(name_tool(tool))
+    tab.tap(name_square(square))
+    for box in tab.bounding_boxes(css("h1, .verdict, #room, .tools, .pieces")) {
+      expect box.y > -1.0 and box.y + box.height <= 700.0
+    }
+  })
+
+  for width in [390, 320] {
+    tab.resize(width, 700)
+    expect not tab.overflows_horizontally(css("html"))
+  }
+}
+
+test "the game's keys leave its try alone while the maker is open" {
+  set_time_limit(120s)
+  tab = open_game()
+  go(tab, "1 right")
+  copy_room(tab, 2)
+  for key in ["z", "r", "h", "right", "enter"] { tab.press(key) }
+  choose_room(tab, 1)
+  expect her_square(tab) == "B1" and score(tab) == ["1", "1"]
 }

@@ -1,10 +1,12 @@
 // The state of the room that's in the maker, and the things that a player can do to it.
 import extra/undo
 import ./blueprint { Blueprint, narrowest }
-import ./changes { Objection, Tool, make_change }
+import ./changes { Change, Objection, Tool, is_allowed, make_change }
 import ./design { Design }
+import ./frame { Frame }
 import ./grid { Cell }
 import ./play
+import ./show
 import ./sound
 import ./tunes
 import ./verdict { judge }
@@ -15,20 +17,31 @@ var history = undo.History<Design>.new(max_steps: Size.max_items())
 
 pub var tool: Tool = :place(:toy_shelf)
 
+// The square that the keys go on from, and whether to show what the tool would do there.
+pub var cursor = Cell { x: 0, y: 0 }
+pub var is_aiming = false
+
+// The room takes a change all at once, and the page then plays out its fall.
+var falling: Change? = none
+var seconds_falling = 0.0
+
 // Why the last change was refused.
 pub var objection: Objection? = none
 
 // This stands between the design and its verdict, so that a new name or toy needs no new search.
 live layout = @design.layout
-pub live scene = @layout.build() catch _ { panic("only a room that can be built is opened") }
+pub live scene = @layout.start()
 pub live verdict = judge(@scene)
 pub live can_undo = @history.can_undo()
+
+pub live would_allow = is_allowed(@scene, @tool, @cursor)
 
 pub fn begin(first: Design) {
   play.clear_stage()
   @history.clear()
   @design = first
-  @objection = none
+  @cursor = Cell { x: 0, y: 0 }
+  clear_board()
   @is_open = true
   Window.scroll("html", 0, 0)
 }
@@ -40,7 +53,22 @@ pub fn choose(chosen: Tool) {
   @objection = none
 }
 
+pub fn aim_at(square: Cell) {
+  if square != @cursor { @objection = none }
+  @cursor = square
+  @is_aiming = true
+}
+
+pub fn stop_aiming() { @is_aiming = false }
+
+pub fn nudge_cursor(right: Int, up: Int) {
+  next = Cell { x: @cursor.x + right, y: @cursor.y + up }
+  aim_at(if next.is_inside(@scene.room.size) { next } else { @cursor })
+  Window.focus("square-{@cursor.x}-{@cursor.y}")
+}
+
 pub fn use_tool(used: Tool, square: Cell) {
+  @cursor = square
   change = make_change(@scene, used, square) catch reason {
     @objection = reason
     sound.play(tunes.refusal)
@@ -48,18 +76,45 @@ pub fn use_tool(used: Tool, square: Cell) {
   }
 
   revise(Design { ..@design, layout: Blueprint.of(change.end) })
+  if play.wants_motion() { play_out(change) }
 }
 
 fn revise(next: Design) {
-  @objection = none
+  clear_board()
   if next.is_same_as(@design) { return }
   @history.record(@design)
   @design = next
 }
 
 pub fn undo_change() {
-  @objection = none
+  clear_board()
   var earlier = copy @design
   @history.undo(edit earlier)
   @design = earlier
+}
+
+fn clear_board() {
+  play_out.stop()
+  @falling = none
+  @is_aiming = false
+  @objection = none
+}
+
+action play_out(change: Change) {
+  restart if running
+
+  @falling = change
+  @seconds_falling = 0.0
+  began = await Window.next_frame()
+  while @seconds_falling < show.seconds_after(change) {
+    now = await Window.next_frame()
+    @seconds_falling = (now - began) / 1000.0
+  }
+
+  @falling = none
+}
+
+pub fn frame() -> Frame {
+  change = @falling else return Frame.still(@scene)
+  show.frame_after(change, @seconds_falling)
 }

@@ -1,6 +1,6 @@
 // Reads the canvases back, a square at a time, and compares them with pictures worked out by hand.
 import test_tabs { BrowserTab, TestColor, css, wait }
-import ./page_helpers { choose_room, open_game }
+import ./page_helpers { choose_room, make_room, open_game, place }
 
 with test_tabs
 
@@ -15,6 +15,8 @@ fn is_leotard(color: TestColor) -> Bool {
   (color.r - 232).abs() < 12 and color.g < 80 and (color.b - 109).abs() < 15
 }
 
+fn is_pale(color: TestColor) -> Bool { [color.r, color.g, color.b].all(part => part > 160) }
+
 // Wallpaper is pale, and shows as a dot. Her leotard shows as `@`, and anything else as `#`.
 // Each square is read off its middle, to miss pale details such as the pages of a book.
 fn read_back(tab: BrowserTab, canvas: Str) -> Text {
@@ -23,8 +25,7 @@ fn read_back(tab: BrowserTab, canvas: Str) -> Text {
   for y in reverse 0..7 {
     for x in 0..7 {
       color = color_in(tab, canvas, F64(x) + 0.13, F64(y) - 0.25)
-      is_pale = [color.r, color.g, color.b].all(part => part > 160)
-      picture.add(if is_leotard(color) { "@" } else if is_pale { "." } else { "#" })
+      picture.add(if is_leotard(color) { "@" } else if is_pale(color) { "." } else { "#" })
     }
 
     if y > 0 { picture.add(" ") }
@@ -127,4 +128,23 @@ test "she isn't left on the dark page when the room swings away from her square"
   }
 
   expect at_b1.any(color => color.a == 0) and is_leotard(at_b1[at_b1.size - 1])
+}
+
+test "the maker shows a piece where it would go, then falling, and then where it has landed" {
+  set_time_limit(120s)
+  tab = open_game(has_motion: true)
+  make_room(tab, "7 squares wide")
+  tab.click("Drum")
+  tab.hover("F7")
+  expect read_back(tab, css("#room")) == ".....#. ....... ....... ....... ....... ....... @......"
+  tab.click("F7")
+  wait(200ms)
+  expect not is_pale(color_in(tab, css("#room"), 5.0, 5.6))
+  expect is_pale(color_in(tab, css("#room"), 5.0, 0.0))
+  place(tab, "sofa_right B5")
+  wait(1s)
+  expect read_back(tab, css("#room")) == "....... ....... ....... ....... ....... ...#... @###.#."
+  tab.hover("F1")
+  wait(200ms)
+  expect is_alarm(color_in(tab, css("#room"), 5.0, 0.5))
 }

@@ -1,7 +1,8 @@
 // Spreads a run out in time, as beats that play one after another. The run is already decided, so
 // nothing here can change the game.
 import math { pi }
-import ./frame { Figure, Frame, fallen_in, time_to_fall }
+import ./changes { Change }
+import ./frame { Figure, Frame, time_to_fall }
 import ./run { Run }
 
 // Cartwheels and quarters are counted from 1.
@@ -65,6 +66,18 @@ pub fn stills(run: Run) -> List<Frame> {
   frames
 }
 
+// A change in the maker, this long after it was made.
+pub fn frame_after(change: Change, seconds: F64) -> Frame {
+  var frame = Frame.during(change.fall, Figure.at(change.child, :ready), seconds)
+  frame.bring_her_down(change.child.y - change.end.child.y)
+  frame
+}
+
+pub fn seconds_after(change: Change) -> F64 {
+  settling = frame_after(change, 0.0).time_to_settle()
+  settling + time_to_fall(change.child.y - change.end.child.y) + rest_seconds
+}
+
 fn cartwheeling(run: Run, number: Int, progress: F64) -> Frame {
   Frame {
     room: run.landing().room,
@@ -92,11 +105,9 @@ fn turning(run: Run, number: Int, amount: F64) -> Frame {
   frame
 }
 
-// As in the rules, she keeps her square until all the furniture has landed.
 fn falling(run: Run, number: Int, seconds: F64) -> Frame {
   var frame = Frame.falling(run.quarters[number - 1], run.move.way.room_spin, seconds)
-  since_settling = max(seconds - frame.time_to_settle(), 0.0)
-  frame.child.y -= min(fallen_in(since_settling), F64(her_fall(run, number)))
+  frame.bring_her_down(her_fall(run, number))
   frame.dizziness = F64(run.move.count - number)
   frame
 }

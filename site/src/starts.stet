@@ -37,7 +37,7 @@ pub view Starts(on.begin) {
 
 view Start(label: Str, design: Design, is_first: Bool = false, on.choose: Design) {
   <button class="plain" autofocus={is_first} on.click={on.choose(design)}>
-    <Snapshot decor={design.decor()} frame={Frame.still(design.start())}/>
+    <Snapshot decor={design.decor()} frame={Frame.still(design.layout.start())}/>
     <span class="name">{label}</span>
   </button>
 }

@@ -1,6 +1,7 @@
 // The maker's panel, where the player chooses what to place.
 import browser
 import icons { Icon }
+import widgets/shortcuts { KeyCaps }
 import ./art/samples { draw_sample }
 import ./blueprint { Shape }
 import ./changes { Tool }
@@ -16,10 +17,18 @@ pub view Toolbox() {
       <h3>{wording.name_tool(making.tool)}</h3>
       <p class="wide-only">{wording.advise_tool(making.tool)}</p>
     </div>
-    <div class="choices pieces" role="radiogroup" aria-label="What to place">
+    <div class="choices pieces" role="radiogroup" aria-label="What to place" on.keydown={keep_arrows(event)}>
       for index, tool in tools key index { <ToolChoice tool={tool}/> }
     </div>
+    <p class="keys for-mouse wide-only">
+      <KeyCaps keys="tab"/> " and the arrows to choose, " <KeyCaps keys="enter"/> " to place"
+    </p>
   </section>
+}
+
+// Among the choices, the arrows choose. Anywhere else, they go to the room.
+fn keep_arrows(event: KeyEvent) {
+  if event.key.starts_with("Arrow") { event.stop_propagation() }
 }
 
 view ToolChoice(tool: Tool) {

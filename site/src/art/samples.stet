@@ -1,9 +1,11 @@
-// What the maker offers, each drawn by itself.
+// What the maker offers, in its panel and under the pointer.
 import browser
 import ../changes { Tool }
 import ../grid { Cell }
 import ../levels { Toy }
+import ../room { Room }
 import ./child { draw_child }
+import ./effects { draw_warning }
 import ./picture { draw_upright }
 import ./shapes { Pen, placed }
 
@@ -14,6 +16,18 @@ pub fn draw_sample(pen: Pen, tool: Tool, toy: Toy) {
   fit(pen, F64(max(right, top)) + 1.45)
   pen.translate(-F64(right) / 2.0, F64(top) / 2.0)
   draw_placed(pen, tool, Cell { x: 0, y: 0 }, toy, 0)
+}
+
+// Shows what the tool would do at a square, over the picture of the room.
+pub fn draw_aim(pen: Pen, room: Room, tool: Tool, square: Cell, toy: Toy, is_allowed: Bool) {
+  pen.global_alpha = 0.6
+  draw_placed(pen, tool, square, toy, room.pieces.size)
+  pen.global_alpha = 1.0
+  if tool == :take_out {
+    draw_warning(pen, room.pieces.first_where(piece => piece.cells.has(square))?.cells else [])
+  } else if not is_allowed {
+    draw_warning(pen, tool.squares_from(square))
+  }
 }
 
 fn draw_placed(pen: Pen, tool: Tool, square: Cell, toy: Toy, variety: Int) {
