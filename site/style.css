@@ -56,7 +56,7 @@ h1 em {
 .brief { grid-area: brief; display: grid; grid-template-columns: 1fr auto; gap: 0.3rem 1rem }
 .brief hgroup { display: block }
 
-.brief :is(hgroup p, dt) {
+.brief :is(hgroup p, dt, .naming span) {
   color: var(--mist);
   font-size: 0.72rem;
   letter-spacing: 0.08em;
@@ -259,6 +259,21 @@ h1 em {
 .making .brief { grid-template-columns: 100% }
 .making .stage { --wall: calc(3.1cqw + 0.2rem); container-type: inline-size; padding-bottom: 1rem }
 
+.naming { display: grid; gap: 0.1rem }
+
+.naming input {
+  box-sizing: border-box;
+  width: 100%;
+  max-width: none;
+  border: 2px solid var(--haze);
+  background: var(--night);
+  color: var(--cream);
+  font-size: 1.15rem;
+  font-weight: 700;
+}
+
+.problem { color: var(--coral); font-size: 0.875rem; overflow-wrap: anywhere }
+
 .verdict {
   display: flex;
   align-items: center;
@@ -303,6 +318,8 @@ h1 em {
 
 .choices { display: grid; gap: 0.4rem }
 .choices.pieces { grid-template-columns: repeat(5, 1fr) }
+.choices.toys { grid-template-columns: repeat(6, 1fr) }
+.making .panel h3 { font-size: 1.05rem }
 
 .choices label {
   position: relative;
@@ -379,7 +396,7 @@ dialog.picker {
   .panel { padding: 0.75rem }
   .panel .forecast { --across: 3; width: 100% }
   .choices { gap: 0.2rem }
-  .choices.pieces { grid-template-columns: repeat(8, 1fr) }
+  .choices:is(.pieces, .toys) { grid-template-columns: repeat(8, 1fr) }
   .choices label { border-radius: 8px }
 }
 
@@ -432,4 +449,6 @@ dialog.picker {
   .making .stage { width: clamp(16rem, 100svh - 22.5rem, 100%); padding-bottom: 0.6rem }
   .making .panel { gap: 0.3rem; padding: 0.4rem }
   .making .panel h3 { font-size: 0.95rem }
+  .naming { grid-template-columns: auto 1fr; align-items: center; gap: 0.6rem }
+  .naming span { margin: 0 }
 }

@@ -2,6 +2,7 @@
 import icons { Icon }
 import widgets/shortcuts { Command }
 import ./board { Board }
+import ./design { Name, longest_name }
 import ./making
 import ./toolbox { Toolbox }
 import ./wording
@@ -29,15 +30,32 @@ pub fn press_key(event: KeyEvent) {
 
 pub view Maker() {
   <section class="brief">
-    <hgroup>
-      <p>"Making a room"</p>
-      <h2>{making.design.name}</h2>
-    </hgroup>
+    <NameField/>
     <Verdict/>
   </section>
   <Board/>
   <Toolbox/>
   <Tools/>
+}
+
+view NameField() {
+  is_refused = Name.of(making.typed_name) is none
+
+  <label class="naming">
+    <span>"Room's name"</span>
+    <input
+      autocomplete="off"
+      aria-invalid={is_refused}
+      value={making.typed_name}
+      on.input={making.type_name(value)}
+      on.blur={making.finish_typing()}
+    />
+  </label>
+  if is_refused {
+    <p class="problem" role="alert">
+      "A name has 1 to {longest_name} characters, so it's still “{making.design.name}”."
+    </p>
+  }
 }
 
 view Verdict() {

@@ -1,7 +1,8 @@
 import test_tabs { BrowserTab, css, role }
 import ./helpers { step_of, tangle }
 import ./page_helpers {
-  choose_room, copy_room, go, her_square, make_room, open_game, place, room_of, score, verdict_of,
+  choose_room, copy_room, go, her_square, make_room, open_game, place, rename, room_of, score,
+  verdict_of,
 }
 import ./wording { name_square, name_tool }
 
@@ -160,4 +161,36 @@ test "the game's keys leave its try alone while the maker is open" {
   for key in ["z", "r", "h", "right", "enter"] { tab.press(key) }
   choose_room(tab, 1)
   expect her_square(tab) == "B1" and score(tab) == ["1", "1"]
+}
+
+test "Undo takes back a new toy, and a whole spell of typing" {
+  set_time_limit(120s)
+  tab = open_game()
+  copy_room(tab, 2)
+  field = css(".naming input")
+  expect tab.value(field) == "My room" and tab.is_checked("Duck")
+  tab.click("Rocket")
+  for name in ["Z", "Zo", "Zoë"] { rename(tab, name) }
+  tab.press("z")
+  expect tab.value(field) == "Zoëz" and tab.is_checked("Rocket")
+  place(tab, "out F4")
+  tab.click("Undo")
+  expect tab.value(field) == "Zoëz" and verdict_of(tab) == "Par 2"
+  tab.click("Undo")
+  expect tab.value(field) == "My room" and tab.is_checked("Rocket")
+  tab.click("Undo")
+  expect tab.is_checked("Duck") and tab.is_disabled("Undo")
+}
+
+test "a name that's empty or too long is refused, and the room keeps the one that it had" {
+  set_time_limit(120s)
+  tab = open_game()
+  copy_room(tab, 2)
+  for refused in ["", " ", "x".repeat(31)] {
+    rename(tab, "🧸".repeat(30))
+    expect tab.count(css(".problem")) == 0 and tab.is_enabled("Undo")
+    rename(tab, refused)
+    expect tab.texts(css(".problem")) == ["A name has 1 to 30 characters, so it's still “My room”."]
+    expect tab.is_disabled("Undo")
+  }
 }

@@ -2,9 +2,10 @@
 import extra/undo
 import ./blueprint { Blueprint, narrowest }
 import ./changes { Change, Objection, Tool, is_allowed, make_change }
-import ./design { Design }
+import ./design { Design, Name }
 import ./frame { Frame }
 import ./grid { Cell }
+import ./levels { Toy }
 import ./play
 import ./show
 import ./sound
@@ -14,6 +15,10 @@ import ./verdict { judge }
 pub var is_open = false
 pub var design = Design(Blueprint.empty(narrowest), :teddy)
 var history = undo.History<Design>.new(max_steps: Size.max_items())
+
+// What's in the name's field, which may not be a name, and the design from before this typing.
+pub var typed_name = ""
+var before_typing: Design? = none
 
 pub var tool: Tool = :place(:toy_shelf)
 
@@ -32,16 +37,17 @@ pub var objection: Objection? = none
 live layout = @design.layout
 pub live scene = @layout.start()
 pub live verdict = judge(@scene)
-pub live can_undo = @history.can_undo()
+pub live can_undo = @history.can_undo() or (@before_typing is some(before) and before != @design)
 
 pub live would_allow = is_allowed(@scene, @tool, @cursor)
 
 pub fn begin(first: Design) {
   play.clear_stage()
+  clear_board()
   @history.clear()
   @design = first
+  @typed_name = first.name
   @cursor = Cell { x: 0, y: 0 }
-  clear_board()
   @is_open = true
   Window.scroll("html", 0, 0)
 }
@@ -79,6 +85,21 @@ pub fn use_tool(used: Tool, square: Cell) {
   if play.wants_motion() { play_out(change) }
 }
 
+pub fn choose_toy(toy: Toy) { revise(Design { ..@design, toy }) }
+
+// Each key is kept at once, but it all makes one step for Undo.
+pub fn type_name(text: Str) {
+  before = @before_typing else @design
+  @before_typing = before
+  @typed_name = text
+  @design.name = Name.of(text) else before.name
+}
+
+pub fn finish_typing() {
+  before = @before_typing.take() else return
+  if before != @design { @history.record(before) }
+}
+
 fn revise(next: Design) {
   clear_board()
   if next.is_same_as(@design) { return }
@@ -91,9 +112,11 @@ pub fn undo_change() {
   var earlier = copy @design
   @history.undo(edit earlier)
   @design = earlier
+  @typed_name = @design.name
 }
 
 fn clear_board() {
+  finish_typing()
   play_out.stop()
   @falling = none
   @is_aiming = false

@@ -70,3 +70,5 @@ pub fn verdict_of(tab: BrowserTab) -> Text { tab.texts(css(".verdict"))[0] }
 
 // Where she and each piece are, as the picture's label gives it.
 pub fn room_of(tab: BrowserTab) -> Text { tab.name_of(css("#room")).replace("A playroom. ", "") }
+
+pub fn rename(tab: BrowserTab, name: Str) { tab.type(css(".naming input"), name) }

@@ -1,10 +1,11 @@
-// The maker's panel, where the player chooses what to place.
+// The maker's panel, where the player chooses what to place, and the toy.
 import browser
 import icons { Icon }
 import widgets/shortcuts { KeyCaps }
-import ./art/samples { draw_sample }
+import ./art/samples { draw_sample, draw_toy_sample }
 import ./blueprint { Shape }
 import ./changes { Tool }
+import ./levels { Toy }
 import ./making
 import ./wording
 
@@ -20,6 +21,10 @@ pub view Toolbox() {
     <div class="choices pieces" role="radiogroup" aria-label="What to place" on.keydown={keep_arrows(event)}>
       for index, tool in tools key index { <ToolChoice tool={tool}/> }
     </div>
+    <h3>"The toy: {making.design.toy.name}"</h3>
+    <div class="choices toys" role="radiogroup" aria-label="The toy" on.keydown={keep_arrows(event)}>
+      for toy in Toy.all { <ToyChoice toy={toy}/> }
+    </div>
     <p class="keys for-mouse wide-only">
       <KeyCaps keys="tab"/> " and the arrows to choose, " <KeyCaps keys="enter"/> " to place"
     </p>
@@ -32,30 +37,56 @@ fn keep_arrows(event: KeyEvent) {
 }
 
 view ToolChoice(tool: Tool) {
-  var canvas: HTMLCanvasElement? = none
-  live toy = making.design.toy
-
-  task paint {
-    run while @canvas is not none
-    restart on @toy
-
-    pen = @canvas?.get_context("2d") else return
-    draw_sample(pen, tool, @toy)
-  }
-
-  <label>
-    <input
-      type="radio"
-      name="tool"
-      aria-label={wording.name_tool(tool)}
-      data-tip={wording.name_tool(tool)}
-      checked={making.tool == tool}
-      on.change={making.choose(tool)}
-    />
+  <Choice
+    group="tool"
+    label={wording.name_tool(tool)}
+    is_chosen={making.tool == tool}
+    on.choose={making.choose(tool)}
+  >
     if tool == :take_out {
       <Icon name={icons.eraser}/>
     } else {
-      <canvas width="160" height="160" aria-hidden="true" on.mount={@canvas = element}></canvas>
+      <Sample tool={tool} toy={making.design.toy}/>
     }
+  </Choice>
+}
+
+view ToyChoice(toy: Toy) {
+  <Choice
+    group="toy"
+    label={wording.name_toy(toy)}
+    is_chosen={making.design.toy == toy}
+    on.choose={making.choose_toy(toy)}
+  >
+    <Sample tool={none} toy={toy}/>
+  </Choice>
+}
+
+view Choice(group: Literal, label: Str, is_chosen: Bool, on.choose, children: view()) {
+  <label>
+    <input
+      type="radio"
+      name={group}
+      aria-label={label}
+      data-tip={label}
+      checked={is_chosen}
+      on.change={on.choose()}
+    />
+    children()
   </label>
+}
+
+// A picture of what the tool places, or with no tool, of the toy.
+view Sample(tool: Tool?, toy: Toy) {
+  var canvas: HTMLCanvasElement? = none
+
+  task paint {
+    run while @canvas is not none
+    restart on tool, toy
+
+    pen = @canvas?.get_context("2d") else return
+    if tool is some(shown) { draw_sample(pen, shown, toy) } else { draw_toy_sample(pen, toy) }
+  }
+
+  <canvas width="160" height="160" aria-hidden="true" on.mount={@canvas = element}></canvas>
 }

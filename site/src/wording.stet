@@ -58,6 +58,8 @@ pub fn name_tool(tool: Tool) -> Text {
   }
 }
 
+pub fn name_toy(toy: Toy) -> Text { "{toy.name[..1].upper_ascii()}{toy.name[1..]}" }
+
 pub fn advise_tool(tool: Tool) -> Text {
   match tool {
     :place_her => "Pick the square where she starts."

@@ -8,6 +8,7 @@ import ./child { draw_child }
 import ./effects { draw_warning }
 import ./picture { draw_upright }
 import ./shapes { Pen, placed }
+import ./toys { draw_toy }
 
 // Fills a square canvas with what the tool places.
 pub fn draw_sample(pen: Pen, tool: Tool, toy: Toy) {
@@ -16,6 +17,11 @@ pub fn draw_sample(pen: Pen, tool: Tool, toy: Toy) {
   fit(pen, F64(max(right, top)) + 1.45)
   pen.translate(-F64(right) / 2.0, F64(top) / 2.0)
   draw_placed(pen, tool, Cell { x: 0, y: 0 }, toy, 0)
+}
+
+pub fn draw_toy_sample(pen: Pen, toy: Toy) {
+  fit(pen, 1.0)
+  draw_toy(pen, toy)
 }
 
 // Shows what the tool would do at a square, over the picture of the room.
