@@ -351,11 +351,23 @@ dialog.picker {
 
 .picker header { display: flex; align-items: center; gap: 1rem }
 .picker header p { color: var(--gold) }
-.picker h3 { margin-bottom: 0.4rem; color: var(--mist); font-size: 1rem }
-.picker .make { justify-self: start; align-self: start; min-height: 2.75rem; font-weight: 700 }
-.rooms { display: grid; grid-template-columns: repeat(auto-fill, minmax(9rem, 1fr)); gap: 0.4rem }
+.picker h3 { margin-block: 0.4rem; color: var(--mist); font-size: 1rem }
+.picker .heading { display: flex; align-items: center; justify-content: space-between; margin-bottom: 0.4rem }
+.picker .heading button { min-height: 2.75rem; font-weight: 700 }
+.picker .none { margin-bottom: 1rem; color: var(--mist) }
 
-.rooms button {
+.rooms, .my-rooms {
+  display: grid;
+  grid-template-columns: repeat(auto-fill, minmax(9rem, 1fr));
+  gap: 0.4rem;
+}
+
+.my-rooms { margin: 0 0 1rem; padding: 0; list-style: none }
+.my-rooms li { display: grid; grid-template: 1fr auto / 1fr 1fr; gap: 0.2rem; min-width: 0; margin: 0 }
+.my-rooms .plain { grid-column: 1 / -1 }
+.my-rooms .small { min-width: 0; padding-inline: 0.25rem }
+
+.picker .plain {
   position: relative;
   display: grid;
   grid-template-columns: 100%;
@@ -366,10 +378,10 @@ dialog.picker {
   text-align: center;
 }
 
-.rooms button:is(:hover, .current) { background: var(--night) }
-.rooms .name { font-size: 0.8rem; white-space: normal }
+.picker .plain:is(:hover, .current) { background: var(--night) }
+.picker .name { font-size: 0.8rem; white-space: pre-wrap; overflow-wrap: anywhere }
 
-.rooms .try {
+.picker :is(.try, .draft) {
   position: absolute;
   top: 0.2rem;
   right: 0.2rem;
@@ -380,6 +392,11 @@ dialog.picker {
   font-size: 0.8rem;
   font-weight: 700;
 }
+
+.picker .draft { background: var(--coral) }
+
+dialog.confirm { background: var(--dusk); color: var(--cream); overflow-wrap: anywhere }
+dialog.confirm button.danger { background: var(--coral); color: var(--night) }
 
 /* On a phone, everything is in one column, and the room still fits in the window. */
 @media (max-width: 46rem), (orientation: portrait) and (max-width: 64rem) {

@@ -1,4 +1,5 @@
 // A puzzle in which each cartwheel stores a quarter turn of dizziness, and the room then spins.
+import widgets/dialog
 import widgets/tooltips
 import ./controls { Tools, press_key }
 import ./game { Game }
@@ -43,6 +44,7 @@ view Page() {
         <Tools/>
       }
     }
+    <dialog.ConfirmDialog/>
     <tooltips.Tooltips/>
   </main>
 }

@@ -109,6 +109,11 @@ pub fn Blueprint.build(self) -> Scene fails Flaw {
   scene
 }
 
+pub fn Blueprint.can_be_built(self) -> Bool {
+  _ = @build() catch _ { return false }
+  true
+}
+
 // This is for a blueprint that the maker made, or that has been built before.
 pub fn Blueprint.start(self) -> Scene {
   @build() catch _ { panic("a room that can't be built is never listed or opened") }

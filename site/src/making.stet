@@ -7,12 +7,14 @@ import ./frame { Frame }
 import ./grid { Cell }
 import ./levels { Toy }
 import ./play
+import ./saved
 import ./show
 import ./sound
 import ./tunes
 import ./verdict { judge }
 
 pub var is_open = false
+var id = ""
 pub var design = Design(Blueprint.empty(narrowest), :teddy)
 var history = undo.History<Design>.new(max_steps: Size.max_items())
 
@@ -42,15 +44,23 @@ pub live can_undo = @history.can_undo() or (@before_typing is some(before) and b
 pub live would_allow = is_allowed(@scene, @tool, @cursor)
 
 pub fn begin(first: Design) {
+  open(saved.new_room_id(), first)
+  keep()
+}
+
+pub fn open(room_id: Str, first: Design) {
   play.clear_stage()
   clear_board()
   @history.clear()
+  @id = room_id
   @design = first
   @typed_name = first.name
   @cursor = Cell { x: 0, y: 0 }
   @is_open = true
   Window.scroll("html", 0, 0)
 }
+
+pub fn is_editing(room_id: Str) -> Bool { @is_open and @id == room_id }
 
 pub fn leave() { @is_open = false }
 
@@ -93,6 +103,7 @@ pub fn type_name(text: Str) {
   @before_typing = before
   @typed_name = text
   @design.name = Name.of(text) else before.name
+  keep()
 }
 
 pub fn finish_typing() {
@@ -105,14 +116,19 @@ fn revise(next: Design) {
   if next.is_same_as(@design) { return }
   @history.record(@design)
   @design = next
+  keep()
 }
 
+fn keep() { saved.keep_room(@id, @design, @verdict.to_par()) }
+
 pub fn undo_change() {
+  if not @can_undo { return }
   clear_board()
   var earlier = copy @design
   @history.undo(edit earlier)
   @design = earlier
   @typed_name = @design.name
+  keep()
 }
 
 fn clear_board() {

@@ -72,3 +72,20 @@ pub fn verdict_of(tab: BrowserTab) -> Text { tab.texts(css(".verdict"))[0] }
 pub fn room_of(tab: BrowserTab) -> Text { tab.name_of(css("#room")).replace("A playroom. ", "") }
 
 pub fn rename(tab: BrowserTab, name: Str) { tab.type(css(".naming input"), name) }
+
+// The name of each of My rooms, with its mark if it has one.
+pub fn my_rooms(tab: BrowserTab) -> List<Text> {
+  tab.click("Rooms")
+  texts = tab.texts(css(".my-rooms :is(.name, .draft, .try)"))
+  tab.click("Close")
+  texts
+}
+
+pub fn choose_my_room(tab: BrowserTab, name: Str) {
+  tab.click("Rooms")
+  tab.click(css(".my-rooms .name", text: name))
+}
+
+pub fn delete_room(tab: BrowserTab, name: Str) {
+  for button in ["Rooms", "Delete {name}", css(".confirm .danger"), "Close"] { tab.click(button) }
+}

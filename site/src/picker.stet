@@ -4,6 +4,7 @@ import widgets/dialog
 import ./frame { Frame }
 import ./levels { levels }
 import ./making
+import ./my_rooms { MyRooms }
 import ./play
 import ./saved
 import ./scores { most_stars }
@@ -47,9 +48,8 @@ pub view Picker() {
       if @is_starting {
         <Starts on.begin={close()}/>
       } else {
-        <button class="primary make" on.click={@is_starting = true}>
-          <Icon name={icons.plus}/>"Make a room"
-        </button>
+        <MyRooms on.make={@is_starting = true} on.choose={close()}/>
+        <h3>"The {levels.size} playrooms"</h3>
         <div class="rooms">
           for index in 0..levels.size { <Tile index={index} on.choose={choose(index)}/> }
         </div>
@@ -61,11 +61,12 @@ pub view Picker() {
 view Tile(index: Int, on.choose) {
   live runs = saved.game_in(levels[index]).runs
   level = levels[index]
+  is_current = index == play.level_index and not making.is_open
 
   <button
     class="plain"
-    class.current={index == play.level_index}
-    autofocus={index == play.level_index}
+    class.current={is_current}
+    autofocus={is_current}
     on.click={on.choose()}
   >
     <Snapshot decor={level.decor()} frame={Frame.still(level.start)}/>

@@ -1,6 +1,8 @@
 // What the browser remembers between visits.
 import json { Json }
+import page
 import storage
+import ./design { Design }
 import ./game { Game }
 import ./levels { Level, levels }
 import ./run { Move }
@@ -9,6 +11,13 @@ import ./scores { Scores }
 // Only the moves are kept, so the rules always have the last word on where they lead.
 data Try { moves: List<Move> }
 Try is Json
+
+// The par only marks the room in the list, which would be slow if it checked them all. A room is
+// checked again whenever it's opened.
+data KeptRoom { design: Design, par: Int? }
+KeptRoom is Json
+
+pub data MyRoom { key id: Text, design: Design, par: Int? }
 
 // This area outlasts a browser that's killed.
 live scores_slot = storage.slot("wins", Scores {}, area: :unsent)
@@ -22,7 +31,15 @@ live room_slot = storage.slot("room", "")
 // reach from one room's try to the next.
 live tries = storage.records<Try>("tries")
 
-pub live is_loading = @tries.is_loading
+live rooms = storage.records<KeptRoom>("rooms")
+
+// The oldest comes first, and any that can't be read or built is left out.
+pub live my_rooms = @rooms.all
+  .map((id, kept) => MyRoom { id, design: kept.design, par: kept.par })
+  .filter(room => room.design.layout.can_be_built())
+  .sorted_by(room => room.id[..])
+
+pub live is_loading = @tries.is_loading or @rooms.is_loading
 pub live best = @scores_slot.value.merged(@earlier_scores_slot.value)
 pub live total_stars = levels.sum(level => @best.stars(level))
 
@@ -51,3 +68,10 @@ pub fn game_in(level: Level) -> Game {
   kept = @tries.all.get(level.name) else return Game(start)
   Game.resume(start, kept.moves) else Game(start)
 }
+
+// Ids sort by age, and no other tab will pick the same one.
+pub fn new_room_id() -> Text { "{Clock.now().ms().zero_pad(15)}-{page.uuid()}" }
+
+pub fn keep_room(id: Str, design: Design, par: Int?) { @rooms.set(id, KeptRoom { design, par }) }
+
+pub fn forget_room(id: Str) { @rooms.remove(id) }

@@ -4,6 +4,7 @@ import ./design { Design }
 import ./frame { Frame }
 import ./levels { levels }
 import ./making
+import ./saved
 import ./snapshot { Snapshot }
 
 pub view Starts(on.begin) {
@@ -25,6 +26,13 @@ pub view Starts(on.begin) {
   </div>
   <h3>"Or copy a room"</h3>
   <div class="rooms">
+    for room in saved.my_rooms {
+      <Start
+        label="Copy {room.design.name}"
+        design={Design(room.design.layout, room.design.toy)}
+        on.choose={begin(value)}
+      />
+    }
     for index, level in levels key index {
       <Start
         label="Copy {index + 1}. {level.name}"
