@@ -64,8 +64,13 @@ h1 em {
 }
 
 .brief :is(h2, dd) { font-size: 1.3rem; font-weight: 700; line-height: 1.3 }
+.brief h2 { white-space: pre-wrap; overflow-wrap: anywhere }
 .score { display: flex; gap: 1rem; text-align: center }
 .tip { grid-column: 1 / -1; min-height: 2lh; color: var(--mist) }
+
+.made-tools { display: flex; gap: 0.5rem }
+.made-tools button { flex: 1 }
+.tip .made-tools button { min-height: 2.6rem }
 
 /* The stage */
 

@@ -4,7 +4,7 @@ import widgets/tooltips
 import ./controls { Tools, press_key }
 import ./game { Game }
 import ./levels { levels }
-import ./maker { Maker }
+import ./maker { MadeTools, Maker }
 import ./making
 import ./panel { Panel }
 import ./picker { Picker }
@@ -52,13 +52,18 @@ view Page() {
 view Brief() {
   <section class="brief">
     <hgroup>
-      <p>"Room {play.level_index + 1} of {levels.size}"</p>
+      <p>if play.made is none { "Room {play.level_index + 1} of {levels.size}" } else { "My rooms" }</p>
       <h2>{play.level.name}</h2>
     </hgroup>
     <dl class="score">
       <div><dt>"Runs"</dt><dd>"{play.game.runs}"</dd></div>
       <div><dt>"Par"</dt><dd>"{play.level.par}"</dd></div>
     </dl>
-    <p class="tip">{play.level.tip}</p>
+    if play.made is some(made) {
+      // After a win, these are in the panel.
+      <div class="tip">if not play.is_won { <MadeTools made={made}/> }</div>
+    } else {
+      <p class="tip">{play.level.tip}</p>
+    }
   </section>
 }

@@ -43,7 +43,7 @@ pub type Playable { pub readonly design: Design, pub readonly level: Level }
   claim @design.layout.shows(@level.start) and is_par(@level.start, @level.par)
   claim @level.name == @design.name and @level.toy == @design.toy
   // Its try and stars can't be taken for those of one of the 18.
-  claim @level.layout_key is not none
+  claim @level.is_made()
 
 pub type Unplayable = flawed(Flaw) | draft(Verdict)
 

@@ -21,6 +21,8 @@ pub data Level {
   layout_key: Text? = none,
 }
 
+pub fn Level.is_made(self) -> Bool { @layout_key is not none }
+
 // What its try and its stars are kept under.
 pub fn Level.key(self) -> Text { @layout_key else @name }
 

@@ -4,6 +4,7 @@ import widgets/shortcuts { Command }
 import ./board { Board }
 import ./design { Name, longest_name }
 import ./making
+import ./play { MadeRoom }
 import ./toolbox { Toolbox }
 import ./wording
 
@@ -59,10 +60,8 @@ view NameField() {
 }
 
 view Verdict() {
-  has_par = making.verdict is :par(_)
-
-  <p class="verdict" class.ready={has_par} role="status">
-    <Icon name={if has_par { icons.circle_check } else { icons.construction }}/>
+  <p class="verdict" class.ready={not making.is_draft} role="status">
+    <Icon name={if making.is_draft { icons.construction } else { icons.circle_check }}/>
     {wording.announce(making.verdict)}
   </p>
 }
@@ -76,6 +75,18 @@ view Tools() {
       on.click={making.undo_change()}
     >
       <Icon name={icons.undo_2}/>"Undo"
+    </button>
+    <button class.primary={not making.is_draft} disabled={making.is_draft} on.click={making.play_room()}>
+      <Icon name={icons.play}/>"Play"
+    </button>
+  </div>
+}
+
+// What can be done with a made room while it's being played.
+pub view MadeTools(made: MadeRoom) {
+  <div class="made-tools">
+    <button class.primary={play.is_won} autofocus={play.is_won} on.click={making.edit_room(made)}>
+      <Icon name={icons.pencil}/>"Edit"
     </button>
   </div>
 }

@@ -70,9 +70,12 @@ test "a room with too many scenes is too tangled to check" {
   tab = open_game()
   make_room(tab, "9 squares wide")
   place(tab, tangle)
-  expect verdict_of(tab) == "Too tangled to check"
+  expect verdict_of(tab) == "Too tangled to check" and tab.is_disabled("Play")
   place(tab, "out A1")
   expect verdict_of(tab) == "Par 5"
+  tab.click("Play")
+  go(tab, "2 left, 1 right, 1 left, 1 left, 1 left")
+  expect tab.name_of(css(".stars")) == "3 stars"
 }
 
 // What the maker says along the way, as `use` takes each step.

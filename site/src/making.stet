@@ -2,7 +2,7 @@
 import extra/undo
 import ./blueprint { Blueprint, narrowest }
 import ./changes { Change, Objection, Tool, is_allowed, make_change }
-import ./design { Design, Name }
+import ./design { Design, Name, Playable }
 import ./frame { Frame }
 import ./grid { Cell }
 import ./levels { Toy }
@@ -39,6 +39,7 @@ pub var objection: Objection? = none
 live layout = @design.layout
 pub live scene = @layout.start()
 pub live verdict = judge(@scene)
+pub live is_draft = @verdict is not :par(_)
 pub live can_undo = @history.can_undo() or (@before_typing is some(before) and before != @design)
 
 pub live would_allow = is_allowed(@scene, @tool, @cursor)
@@ -63,6 +64,17 @@ pub fn open(room_id: Str, first: Design) {
 pub fn is_editing(room_id: Str) -> Bool { @is_open and @id == room_id }
 
 pub fn leave() { @is_open = false }
+
+pub fn play_room() {
+  room = Playable(@design) catch _ { return }
+  leave()
+  play.open_made(@id, room)
+}
+
+// Another tab may have changed the room since it was opened to play.
+pub fn edit_room(made: play.MadeRoom) {
+  open(made.id, saved.design_of(made.id) else made.room.design)
+}
 
 pub fn choose(chosen: Tool) {
   @tool = chosen

@@ -1,8 +1,11 @@
 // The rooms that the player has made or been sent, in the list of rooms.
 import icons { Icon }
 import widgets/dialog
+import ./design { Playable }
 import ./frame { Frame }
 import ./making
+import ./picker { Progress }
+import ./play
 import ./saved { MyRoom }
 import ./snapshot { Snapshot }
 
@@ -25,19 +28,35 @@ view MyTile(room: MyRoom, on.choose) {
     on.choose()
   }
 
-  name = room.design.name
-  is_current = making.is_editing(room.id)
+  fn open_to_play() {
+    playable = Playable(room.design) catch _ { return open_in_maker() }
+    making.leave()
+
+    // As with the 18, the open room is left alone.
+    if play.made != play.MadeRoom { id: room.id, room: playable } or not play.is_as_kept() {
+      play.open_made(room.id, playable)
+    }
+
+    on.choose()
+  }
+
+  (name, start) = (room.design.name, room.design.layout.start())
+  is_current = if making.is_open { making.is_editing(room.id) } else { play.made?.id == room.id }
 
   <li>
     <button
       class="plain"
       class.current={is_current}
       autofocus={is_current}
-      on.click={open_in_maker()}
+      on.click={open_to_play()}
     >
-      <Snapshot decor={room.design.decor()} frame={Frame.still(room.design.layout.start())}/>
+      <Snapshot decor={room.design.decor()} frame={Frame.still(start)}/>
       <span class="name">{name}</span>
-      if room.par is none { <span class="draft">"Draft"</span> }
+      if room.par is some(par) {
+        <Progress level={room.design.to_level(start, par)}/>
+      } else {
+        <span class="draft">"Draft"</span>
+      }
     </button>
     <button class="small" aria-label="Edit {name}" on.click={open_in_maker()}>"Edit"</button>
     <button class="small" aria-label="Delete {name}" on.click={ask_to_delete(room)}>
@@ -60,5 +79,9 @@ action ask_to_delete(room: MyRoom) {
   }
 
   saved.forget_room(room.id)
-  if making.is_editing(room.id) { making.leave() }
+  was_editing = making.is_editing(room.id)
+  if was_editing { making.leave() }
+
+  // Behind the maker, the room in play may have been edited since it was opened.
+  if play.made is some(made) and (made.id == room.id or was_editing) { play.open_as_kept(made.id) }
 }

@@ -89,3 +89,12 @@ pub fn choose_my_room(tab: BrowserTab, name: Str) {
 pub fn delete_room(tab: BrowserTab, name: Str) {
   for button in ["Rooms", "Delete {name}", css(".confirm .danger"), "Close"] { tab.click(button) }
 }
+
+pub fn standing(tab: BrowserTab) -> Text { "{her_square(tab)} after {score(tab)[0]}" }
+
+pub fn stars_in_all(tab: BrowserTab) -> Text {
+  tab.click("Rooms")
+  stars = tab.texts(css(".picker header p"))[0]
+  tab.click("Close")
+  stars
+}

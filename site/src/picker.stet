@@ -2,7 +2,7 @@
 import icons { Icon }
 import widgets/dialog
 import ./frame { Frame }
-import ./levels { levels }
+import ./levels { Level, levels }
 import ./making
 import ./my_rooms { MyRooms }
 import ./play
@@ -26,9 +26,7 @@ pub view Picker() {
     making.leave()
 
     // The open room is left alone, unless it's won or another tab has changed its try.
-    if index != play.level_index or play.game != saved.game_in(play.level) {
-      play.open_level(index)
-    }
+    if not is_in_play(index) or not play.is_as_kept() { play.open_level(index) }
   }
 
   <button class="icon" aria-label="Rooms" data-tip="Choose a room" on.click={@is_open = true}>
@@ -58,22 +56,24 @@ pub view Picker() {
   }
 }
 
-view Tile(index: Int, on.choose) {
-  live runs = saved.game_in(levels[index]).runs
-  level = levels[index]
-  is_current = index == play.level_index and not making.is_open
+fn is_in_play(index: Int) -> Bool { index == play.level_index and play.made is none }
 
-  <button
-    class="plain"
-    class.current={is_current}
-    autofocus={is_current}
-    on.click={on.choose()}
-  >
+view Tile(index: Int, on.choose) {
+  level = levels[index]
+  is_current = is_in_play(index) and not making.is_open
+
+  <button class="plain" class.current={is_current} autofocus={is_current} on.click={on.choose()}>
     <Snapshot decor={level.decor()} frame={Frame.still(level.start)}/>
     <span class="name">"{index + 1}. {level.name}"</span>
-    <Stars count={saved.best.stars(level)}/>
-    if @runs > 0 {
-      <span class="try">"{@runs.with_noun("run", "runs")} so far"</span>
-    }
+    <Progress level={level}/>
   </button>
+}
+
+pub view Progress(level: Level) {
+  live runs = saved.game_in(level).runs
+
+  <Stars count={saved.stars(level)}/>
+  if @runs > 0 {
+    <span class="try">"{@runs.with_noun("run", "runs")} so far"</span>
+  }
 }

@@ -1,5 +1,6 @@
 // The state of the game in hand, and the things that a player can do to it.
 import extra/undo
+import ./design { Playable }
 import ./frame { Frame }
 import ./game { Game }
 import ./levels { levels }
@@ -13,7 +14,11 @@ import ./tunes
 pub type Remark = hinted | refused
 pub data Replay { run: Run, beat: Beat }
 
+pub data MadeRoom { id: Text, room: Playable }
+
+// The one of the 18 that was last opened, which is in play unless a made room is.
 pub var level_index = saved.last_level_index()
+pub var made: MadeRoom? = none
 pub var game = Game(levels[@level_index].start)
 
 // The kept tries take a moment to read, and a run taken before then would replace this room's.
@@ -32,7 +37,7 @@ pub var remark: Remark? = none
 pub var replay: Replay? = none
 var beat_progress = 0.0
 
-pub live level = levels[@level_index]
+pub live level = @made?.room.level else levels[@level_index]
 
 pub live runs = runs_from(@game.scene)
 pub live aimed_run = if @aim is some(column) { @runs[column] } else { none }
@@ -50,7 +55,7 @@ tested claim if @replay is some(playing) { playing.run.end() == @game.scene and 
 task resume_last_room {
   run while not @is_ready and not saved.is_loading
 
-  @game = saved.game_in(@level)
+  if saved.last_made_id() is some(id) { open_as_kept(id) } else { @game = saved.game_in(@level) }
   @is_ready = true
 }
 
@@ -166,11 +171,32 @@ fn keep_change() {
 }
 
 pub fn open_level(index: Int) {
+  @level_index = index
+  @made = none
+  saved.remember_level(@level)
+  enter_room()
+}
+
+pub fn open_made(id: Str, room: Playable) {
+  @made = MadeRoom { id, room }
+  saved.remember_made(id)
+  enter_room()
+}
+
+// If the made room has been deleted, or has become a draft, this opens one of the 18.
+pub fn open_as_kept(id: Str) {
+  design = saved.design_of(id) else return open_level(@level_index)
+  room = Playable(design) catch _ { return open_level(@level_index) }
+  open_made(id, room)
+}
+
+// This is false if the room is won, or another tab has changed its try.
+pub fn is_as_kept() -> Bool { @game == saved.game_in(@level) }
+
+fn enter_room() {
   clear_stage()
   @abandoned.clear()
-  @level_index = index
   @game = saved.game_in(@level)
-  saved.remember_level(@level)
   Window.scroll("html", 0, 0)
 }
 

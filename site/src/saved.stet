@@ -31,6 +31,10 @@ live room_slot = storage.slot("room", "")
 // reach from one room's try to the next.
 live tries = storage.records<Try>("tries")
 
+// Made rooms have their own stars and tries, by layout, which can't reach those of the 18.
+live made_scores_slot = storage.slot("made-wins", Scores {}, area: :unsent)
+live made_tries = storage.records<Try>("made-tries")
+live made_room_slot = storage.slot<Text?>("made-room", none)
 live rooms = storage.records<KeptRoom>("rooms")
 
 // The oldest comes first, and any that can't be read or built is left out.
@@ -39,35 +43,56 @@ pub live my_rooms = @rooms.all
   .filter(room => room.design.layout.can_be_built())
   .sorted_by(room => room.id[..])
 
-pub live is_loading = @tries.is_loading or @rooms.is_loading
+pub live is_loading = @tries.is_loading or @made_tries.is_loading or @rooms.is_loading
 pub live best = @scores_slot.value.merged(@earlier_scores_slot.value)
 pub live total_stars = levels.sum(level => @best.stars(level))
 
-pub fn record_win(level: Level, runs: Int) {
-  @scores_slot.change(it => it.record(level.name, runs))
+pub fn stars(level: Level) -> Int {
+  if level.is_made() { @made_scores_slot.value.stars(level) } else { @best.stars(level) }
 }
 
+pub fn record_win(level: Level, runs: Int) {
+  if level.is_made() {
+    @made_scores_slot.change(it => it.record(level.key(), runs))
+  } else {
+    @scores_slot.change(it => it.record(level.key(), runs))
+  }
+}
+
+// Of the 18, the one that was last played.
 pub fn last_level_index() -> Int {
   levels.find_where(level => level.name == @room_slot.value) else 0
 }
 
-pub fn remember_level(level: Level) { @room_slot.set(level.name) }
+// The made room that has been played since then, if one has.
+pub fn last_made_id() -> Text? { @made_room_slot.value }
+
+pub fn remember_level(level: Level) {
+  @room_slot.set(level.name)
+  @made_room_slot.set(none)
+}
+
+pub fn remember_made(id: Str) { @made_room_slot.set(id) }
 
 // A room that's won, or hasn't been started, has no try to keep.
 pub fn keep_try(level: Level, game: Game) {
-  if game.has_toy or game.runs == 0 {
-    @tries.remove(level.name)
-  } else {
-    @tries.set(level.name, Try { moves: game.moves })
+  has_try = game.runs > 0 and not game.has_toy
+  match (level.is_made(), has_try) {
+    (false, true) => @tries.set(level.key(), Try { moves: game.moves })
+    (false, false) => @tries.remove(level.key())
+    (true, true) => @made_tries.set(level.key(), Try { moves: game.moves })
+    (true, false) => @made_tries.remove(level.key())
   }
 }
 
 // The room as it was left, or afresh if it has no try that can be resumed.
 pub fn game_in(level: Level) -> Game {
-  start = level.start
-  kept = @tries.all.get(level.name) else return Game(start)
-  Game.resume(start, kept.moves) else Game(start)
+  found = if level.is_made() { @made_tries.all.get(level.key()) } else { @tries.all.get(level.key()) }
+  kept = found else return Game(level.start)
+  Game.resume(level.start, kept.moves) else Game(level.start)
 }
+
+pub fn design_of(id: Str) -> Design? { @my_rooms.first_where(room => room.id == id)?.design }
 
 // Ids sort by age, and no other tab will pick the same one.
 pub fn new_room_id() -> Text { "{Clock.now().ms().zero_pad(15)}-{page.uuid()}" }

@@ -1,15 +1,8 @@
 import test_tabs { BrowserTab, css, role, wait }
 import ./helpers { moves_of }
-import ./page_helpers { choose_room, follow_hints, go, her_square, message, open_game, score }
+import ./page_helpers { choose_room, follow_hints, go, message, open_game, standing, stars_in_all }
 
 with test_tabs
-
-fn stars_in_all(tab: BrowserTab) -> Text {
-  tab.click("Rooms")
-  stars = tab.texts(css(".picker header p"))[0]
-  tab.click("Close")
-  stars
-}
 
 // These are the texts that the page saved before it kept tries.
 fn open_earlier_save(scores: Str, room: Str) -> BrowserTab {
@@ -37,8 +30,6 @@ test "a slower win doesn't spoil a score that an earlier version saved" {
   tab.reload()
   expect stars_in_all(tab) == "3 of 54 stars"
 }
-
-fn standing(tab: BrowserTab) -> Text { "{her_square(tab)} after {score(tab)[0]}" }
 
 // Each room that the list marks as having a try, with what the mark says.
 fn marks(tab: BrowserTab) -> Text {

@@ -1,6 +1,7 @@
 // What the panel shows once she has the toy.
 import icons { Icon }
 import ./levels { levels }
+import ./maker { MadeTools }
 import ./play
 import ./saved
 import ./scores { most_stars, stars_for }
@@ -17,16 +18,20 @@ pub view Victory() {
 
   <div class="victory">
     <Stars count={stars_for(play.game.runs, play.level.par)}/>
-    if @next_unsolved is none { <h3>"That's every toy in the house!"</h3> }
-    <p>"You have {saved.total_stars} of {levels.size * most_stars} stars."</p>
-    if @next_unsolved is some(index) {
-      <Onward index={index} label="Next room"/>
-    } else if @next_to_better is some(index) {
-      <Onward index={index} label="Try for more stars"/>
-    } else {
-      <Onward index={@coming_up[0]} label="Keep cartwheeling"/>
-    }
+    if play.made is some(made) { <MadeTools made={made}/> } else { <WayOn/> }
   </div>
+}
+
+view WayOn() {
+  if @next_unsolved is none { <h3>"That's every toy in the house!"</h3> }
+  <p>"You have {saved.total_stars} of {levels.size * most_stars} stars."</p>
+  if @next_unsolved is some(index) {
+    <Onward index={index} label="Next room"/>
+  } else if @next_to_better is some(index) {
+    <Onward index={index} label="Try for more stars"/>
+  } else {
+    <Onward index={@coming_up[0]} label="Keep cartwheeling"/>
+  }
 }
 
 view Onward(index: Int, label: Str) {
