@@ -400,8 +400,17 @@ dialog.picker {
 
 .picker .draft { background: var(--coral) }
 
-dialog.confirm { background: var(--dusk); color: var(--cream); overflow-wrap: anywhere }
+dialog:is(.confirm, .share) { background: var(--dusk); color: var(--cream); overflow-wrap: anywhere }
 dialog.confirm button.danger { background: var(--coral); color: var(--night) }
+
+/* Sharing */
+
+dialog.share[open] { display: grid; grid-template-columns: 100%; gap: 0.75rem }
+.share header { display: flex; flex-wrap: nowrap; align-items: center; justify-content: space-between; gap: 1rem; margin: 0 }
+.share p { min-height: 1lh; margin: 0; color: var(--mist) }
+.share input { width: 100%; max-width: none; margin: 0; border-color: var(--haze); background: var(--night); color: var(--cream) }
+.share .primary { min-height: 2.75rem; margin: 0; font-weight: 700 }
+.toast[data-kind=error] { border: 2px solid var(--coral); background: var(--night); color: var(--cream) }
 
 /* On a phone, everything is in one column, and the room still fits in the window. */
 @media (max-width: 46rem), (orientation: portrait) and (max-width: 64rem) {
@@ -471,6 +480,7 @@ dialog.confirm button.danger { background: var(--coral); color: var(--night) }
   .making .stage { width: clamp(16rem, 100svh - 22.5rem, 100%); padding-bottom: 0.6rem }
   .making .panel { gap: 0.3rem; padding: 0.4rem }
   .making .panel h3 { font-size: 0.95rem }
-  .naming { grid-template-columns: auto 1fr; align-items: center; gap: 0.6rem }
-  .naming span { margin: 0 }
+  .naming { display: flex; flex-direction: row; align-items: center; gap: 0.6rem }
+  .naming span { flex: none; margin: 0 }
+  .naming input { min-width: 0 }
 }

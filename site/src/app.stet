@@ -1,5 +1,7 @@
 // A puzzle in which each cartwheel stores a quarter turn of dizziness, and the room then spins.
+import router
 import widgets/dialog
+import widgets/toasts
 import widgets/tooltips
 import ./controls { Tools, press_key }
 import ./game { Game }
@@ -11,6 +13,7 @@ import ./picker { Picker }
 import ./play
 import ./saved
 import ./scores { Scores }
+import ./sharing
 import ./sound
 import ./stage { Stage }
 
@@ -27,8 +30,21 @@ claim before Scores.record(_, _, runs) {
   any Game.play(game, _) returned some(_) { game.has_toy and game.runs == runs }
 }
 
+// A link may come as the page opens, or be pasted over its address later.
+task open_room {
+  run while not saved.is_loading
+  restart on router.fragment()
+
+  sharing.open_link(router.fragment())
+  if not play.is_ready { play.resume_last_room() }
+}
+
 view Page() {
-  <main class="dark" class.making={making.is_open} on.keydown={if making.is_open { maker.press_key(event) } else { press_key(event) }}>
+  <main
+    class="dark"
+    class.making={making.is_open}
+    on.keydown={if making.is_open { maker.press_key(event) } else { press_key(event) }}
+  >
     if play.is_ready {
       <header>
         <h1><em>"Dizzy"</em> " After Cartwheels"</h1>
@@ -44,7 +60,9 @@ view Page() {
         <Tools/>
       }
     }
+    <sharing.ShareDialog/>
     <dialog.ConfirmDialog/>
+    <toasts.ToastList/>
     <tooltips.Tooltips/>
   </main>
 }
@@ -52,7 +70,9 @@ view Page() {
 view Brief() {
   <section class="brief">
     <hgroup>
-      <p>if play.made is none { "Room {play.level_index + 1} of {levels.size}" } else { "My rooms" }</p>
+      <p>
+        if play.made is none { "Room {play.level_index + 1} of {levels.size}" } else { "My rooms" }
+      </p>
       <h2>{play.level.name}</h2>
     </hgroup>
     <dl class="score">
@@ -61,7 +81,9 @@ view Brief() {
     </dl>
     if play.made is some(made) {
       // After a win, these are in the panel.
-      <div class="tip">if not play.is_won { <MadeTools made={made}/> }</div>
+      <div class="tip">
+        if not play.is_won { <MadeTools made={made}/> }
+      </div>
     } else {
       <p class="tip">{play.level.tip}</p>
     }

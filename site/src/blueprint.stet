@@ -116,7 +116,9 @@ pub fn Blueprint.can_be_built(self) -> Bool {
 
 // This is for a blueprint that the maker made, or that has been built before.
 pub fn Blueprint.start(self) -> Scene {
-  @build() catch _ { panic("a room that can't be built is never listed or opened") }
+  @build() catch _ {
+    panic("a room that can't be built is never listed or opened")
+  }
 }
 
 // Two rooms have the same key if they have the same layout, in whatever order it was placed.

@@ -56,7 +56,9 @@ fn animate(canvas: HTMLCanvasElement) {
     clock = if play.wants_motion() { now / 1000.0 } else { 0.0 }
     draw_picture(pen, making.design.decor(), making.frame(), clock: clock)
     if making.is_aiming {
-      draw_aim(pen, making.scene.room, making.tool, making.cursor, making.design.toy, making.would_allow)
+      draw_aim(
+        pen, making.scene.room, making.tool, making.cursor, making.design.toy, making.would_allow,
+      )
     }
   }
 }

@@ -5,6 +5,7 @@ import ./board { Board }
 import ./design { Name, longest_name }
 import ./making
 import ./play { MadeRoom }
+import ./sharing
 import ./toolbox { Toolbox }
 import ./wording
 
@@ -76,7 +77,14 @@ view Tools() {
     >
       <Icon name={icons.undo_2}/>"Undo"
     </button>
-    <button class.primary={not making.is_draft} disabled={making.is_draft} on.click={making.play_room()}>
+    <button disabled={making.is_draft} on.click={sharing.share(making.design)}>
+      <Icon name={icons.share_2}/>"Share"
+    </button>
+    <button
+      class.primary={not making.is_draft}
+      disabled={making.is_draft}
+      on.click={making.play_room()}
+    >
       <Icon name={icons.play}/>"Play"
     </button>
   </div>
@@ -88,5 +96,6 @@ pub view MadeTools(made: MadeRoom) {
     <button class.primary={play.is_won} autofocus={play.is_won} on.click={making.edit_room(made)}>
       <Icon name={icons.pencil}/>"Edit"
     </button>
+    <button on.click={sharing.share(made.room.design)}><Icon name={icons.share_2}/>"Share"</button>
   </div>
 }

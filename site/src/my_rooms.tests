@@ -27,7 +27,10 @@ test "each change is kept at once, a draft is marked, and the room that was copi
   expect my_rooms(tab) == ["No sofa", "Draft"]
   choose_my_room(tab, "No sofa")
   expect room_of(tab) == draft and verdict_of(tab) == "The toy can't be reached"
-  expect tab.is_checked("Boat") and tab.is_disabled("Undo") and tab.is_disabled("Play")
+  expect tab.is_checked("Boat")
+    and tab.is_disabled("Undo")
+    and tab.is_disabled("Play")
+    and tab.is_disabled("Share")
 }
 
 test "a made room can be copied, and is deleted only after asking" {
@@ -117,7 +120,8 @@ test "a made room's stars are its own, and don't count toward the 54" {
   place(tab, "sofa_left C5, cushion B7, cushion D7, books D7, toy_shelf E4")
   tab.click("Play")
   go(tab, "3 right")
-  expect tab.name_of(css(".stars")) == "3 stars" and tab.texts(css(".victory button")) == ["Edit"]
+  expect tab.name_of(css(".stars")) == "3 stars"
+    and tab.texts(css(".victory button")) == ["Edit", "Share"]
   tab.reload()
   expect tab.texts(css(".brief h2")) == ["My room"] and standing(tab) == "A1 after 0"
   tab.click("Rooms")

@@ -4,11 +4,16 @@ import ./levels { levels }
 import ./wording { name_move, name_square, name_tool }
 
 // Without motion, a run is over as soon as it's made.
-pub fn open_game(has_touch: Bool = false, has_motion: Bool = false) -> BrowserTab {
-  tab = open_blank_tab()
+pub fn open_game(
+  has_touch: Bool = false,
+  has_motion: Bool = false,
+  address: Str = "/",
+  browser: Str = "tab",
+) -> BrowserTab {
+  tab = open_blank_tab(browser: browser)
   if has_touch { tab.add_touch_screen() }
   tab.set_reduced_motion(not has_motion)
-  tab.visit("/")
+  tab.visit(address)
   tab.set_frame_rate(10)
   tab
 }

@@ -52,10 +52,9 @@ pub live runs_to_undo = if @is_stuck { @advice.runs_to_undo } else { none }
 tested claim if @aim is some(column) { @can_move and 0 <= column < @game.scene.room.size }
 tested claim if @replay is some(playing) { playing.run.end() == @game.scene and not @is_won }
 
-task resume_last_room {
-  run while not @is_ready and not saved.is_loading
-
-  if saved.last_made_id() is some(id) { open_as_kept(id) } else { @game = saved.game_in(@level) }
+pub fn resume_last_room() {
+  if saved.last_made_id() is some(id) { return open_as_kept(id) }
+  @game = saved.game_in(@level)
   @is_ready = true
 }
 
@@ -197,6 +196,7 @@ fn enter_room() {
   clear_stage()
   @abandoned.clear()
   @game = saved.game_in(@level)
+  @is_ready = true
   Window.scroll("html", 0, 0)
 }
 

@@ -87,7 +87,12 @@ pub fn keep_try(level: Level, game: Game) {
 
 // The room as it was left, or afresh if it has no try that can be resumed.
 pub fn game_in(level: Level) -> Game {
-  found = if level.is_made() { @made_tries.all.get(level.key()) } else { @tries.all.get(level.key()) }
+  found = if level.is_made() {
+    @made_tries.all.get(level.key())
+  } else {
+    @tries.all.get(level.key())
+  }
+
   kept = found else return Game(level.start)
   Game.resume(level.start, kept.moves) else Game(level.start)
 }

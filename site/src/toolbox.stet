@@ -18,11 +18,21 @@ pub view Toolbox() {
       <h3>{wording.name_tool(making.tool)}</h3>
       <p class="wide-only">{wording.advise_tool(making.tool)}</p>
     </div>
-    <div class="choices pieces" role="radiogroup" aria-label="What to place" on.keydown={keep_arrows(event)}>
+    <div
+      class="choices pieces"
+      role="radiogroup"
+      aria-label="What to place"
+      on.keydown={keep_arrows(event)}
+    >
       for index, tool in tools key index { <ToolChoice tool={tool}/> }
     </div>
     <h3>"The toy: {making.design.toy.name}"</h3>
-    <div class="choices toys" role="radiogroup" aria-label="The toy" on.keydown={keep_arrows(event)}>
+    <div
+      class="choices toys"
+      role="radiogroup"
+      aria-label="The toy"
+      on.keydown={keep_arrows(event)}
+    >
       for toy in Toy.all { <ToyChoice toy={toy}/> }
     </div>
     <p class="keys for-mouse wide-only">

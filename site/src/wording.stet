@@ -1,7 +1,9 @@
 // How the page puts things into words.
+import ./blueprint { narrowest, widest }
 import ./changes { Objection, Tool }
 import ./grid { Cell }
 import ./levels { Toy }
+import ./link { BadLink }
 import ./run { Move, Refusal, Run }
 import ./scene { Scene }
 import ./show { Beat }
@@ -88,6 +90,21 @@ pub fn announce(verdict: Verdict) -> Text {
     :out_of_reach => "The toy can't be reached"
     :par(runs) => "Par {runs}"
   }
+}
+
+pub fn refuse_link(reason: BadLink) -> Text {
+  why = match reason {
+    :cut_short => "It's been cut short."
+    :unreadable => "It can't be read."
+    :unplayable(:flawed(:wrong_size)) => "Its room isn't {narrowest} to {widest} squares wide."
+    :unplayable(:flawed(:two_shelves)) => "Its room has more than one toy's shelf."
+    :unplayable(:flawed(:bad_fit)) => "Something in its room overlaps, or sticks out."
+    :unplayable(:flawed(:not_at_rest)) => "Something in its room is in mid-air."
+    :unplayable(:draft(:no_shelf)) => "Its room has no toy's shelf."
+    :unplayable(:draft(verdict)) => "Its room is only a draft: {announce(verdict)}."
+  }
+
+  "That link can't be opened. {why}"
 }
 
 // What the picture shows, for someone who can't see it.

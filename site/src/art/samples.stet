@@ -38,9 +38,8 @@ pub fn draw_aim(pen: Pen, room: Room, tool: Tool, square: Cell, toy: Toy, is_all
 
 fn draw_placed(pen: Pen, tool: Tool, square: Cell, toy: Toy, variety: Int) {
   match tool {
-    :place_her => placed(pen, F64(square.x), -F64(square.y), 0.0, () => {
-      draw_child(pen, :ready, none, 0.0)
-    })
+    :place_her =>
+      placed(pen, F64(square.x), -F64(square.y), 0.0, () => { draw_child(pen, :ready, none, 0.0) })
     :place(shape) => draw_upright(pen, shape.at(square), toy, variety)
     :take_out => {}
   }
