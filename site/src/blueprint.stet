@@ -125,3 +125,13 @@ pub fn Blueprint.start(self) -> Scene {
 pub fn Blueprint.key(self) -> Text {
   json.encode(Blueprint { ..self, pieces: @pieces.sorted_by(((_, x, y)) => (x, y)) })
 }
+
+// So one layout can't be given another's try or stars.
+pub proof fn a_key_has_one_layout(a: Blueprint, b: Blueprint) {
+  claim if a.key() == b.key() {
+    json.try_decode<Blueprint>(a.key()) is not none
+      and a.size == b.size
+      and a.child == b.child
+      and is_permutation(a.pieces, b.pieces)
+  }
+}

@@ -3,7 +3,7 @@ import ./blueprint { Shape }
 import ./furniture { Kind, Piece }
 import ./grid { Cell }
 import ./room { Room }
-import ./scene { Fall, Scene }
+import ./scene { Fall, Scene, passes_through }
 
 // Each of these is used on a square.
 pub type Tool = place_her | place(Shape) | take_out
@@ -24,8 +24,39 @@ pub type Objection =
 // A change that's allowed. `child` is where she is until the fall is over.
 pub data Change { fall: Fall, child: Cell, end: Scene }
 
+spec fn pieces_after(pieces: [Piece], tool: Tool, square: Cell) -> [Piece] {
+  match tool {
+    :place_her => pieces
+    :place(shape) => {
+      pieces.filter(other => shape.kind != :toy_shelf or other.kind != :toy_shelf)
+        + [shape.at(square)]
+    }
+    :take_out => pieces.filter(piece => not piece.cells.has(square))
+  }
+}
+
 pub fn make_change(scene: Scene, tool: Tool, square: Cell) -> Change fails Objection {
   require square.is_inside(scene.room.size)
+
+  // Only what was asked for is put in or taken out, and then things only fall.
+  claim if succeeds {
+    result.fall.loose.size == scene.room.size
+      and result.fall.loose.pieces == pieces_after(scene.room.pieces, tool, square)
+      and result.end.room.fell_from(result.fall.loose)
+  }
+
+  claim if succeeds {
+    result.child == (if tool == :place_her { square } else { scene.child })
+      and result.end.child.x == result.child.x
+      and result.end.has_dropped_from(result.child.y)
+  }
+
+  // Nothing is put on her, or falls on her.
+  claim if succeeds {
+    every i, piece in result.fall.loose.pieces {
+      not passes_through(piece, result.end.room.pieces[i], result.child)
+    }
+  }
 
   child = if tool == :place_her { square } else { scene.child }
   pieces = match tool {

@@ -42,8 +42,8 @@ pub fn Design.to_level(self, start: Scene, par: Int) -> Level {
 pub type Playable { pub readonly design: Design, pub readonly level: Level }
   claim @design.layout.shows(@level.start) and is_par(@level.start, @level.par)
   claim @level.name == @design.name and @level.toy == @design.toy
-  // Its try and stars can't be taken for those of one of the 18.
-  claim @level.is_made()
+  // Its try and stars go by its layout, and can't be taken for those of one of the 18.
+  claim @level.layout_key == @design.layout.key()
 
 pub type Unplayable = flawed(Flaw) | draft(Verdict)
 

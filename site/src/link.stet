@@ -36,6 +36,8 @@ fn design_in(fragment: Str) -> Design fails BadLink {
 }
 
 pub fn room_in(fragment: Str) -> Playable fails BadLink {
+  claim if succeeds { result.design == design_in(fragment) }
+
   design = design_in(fragment)
   Playable(design) catch reason { fail :unplayable(reason) }
 }
