@@ -1,8 +1,7 @@
 // Finds the fewest runs that get her to the toy, for hints and for checking each room's par.
-import ./furniture { Piece }
-import ./grid { Cell }
 import ./run { Move, Run, accepted_run, move_to, plan, runs_alike, runs_from }
 import ./scene { Scene }
+import ./scene_set { SceneSet, has_all_alike }
 
 part proofs/solver
 
@@ -46,15 +45,15 @@ pub fn shortest_solution(start: Scene) -> List<Move>? {
 }
 
 // It remembers the scenes that a failed search went through, so that the next one can skip them.
-pub type Solver { dead_ends: Set<Position> }
+pub type Solver { dead_ends: SceneSet }
   claim Search { seen: @dead_ends }.has_lost_nothing()
 
-pub fn Solver.new() -> Solver { Solver { dead_ends: Set() } }
+pub fn Solver.new() -> Solver { Solver { dead_ends: SceneSet() } }
 
 pub fn Solver.solve(edit self, start: Scene) -> List<Move>? {
   claim is_best(start, result)
 
-  var search = Search { seen: replace(edit @dead_ends, Set()) }
+  var search = Search { seen: replace(edit @dead_ends, SceneSet()) }
   solution = search.run(start, Int.max_value())
   if solution is none { @dead_ends = search.seen }
   solution
@@ -80,18 +79,8 @@ pub fn survey(start: Scene, limit: Int) -> Survey {
   Survey { scenes: search.seen.size, solution }
 }
 
-// Scenes with the same position play the same, even if two cushions have swapped places.
-data Position { size: Int, child: Cell, pieces: List<Piece> }
-
-fn position_of(scene: Scene) -> Position {
-  claim every other: Scene { result.shows(other) == other.is_like(scene) }
-
-  pieces = scene.room.pieces.sorted_by(piece => (piece.cells[0].x, piece.cells[0].y))
-  Position { size: scene.room.size, child: scene.child, pieces }
-}
-
 data Route { scene: Scene, moves: List<Move> }
-data Search { seen: Set<Position> = Set(), waiting: List<Route> = [] }
+data Search { seen: SceneSet = SceneSet(), waiting: List<Route> = [] }
 
 // Searches breadth first, until it finds the toy or has seen more than `limit` scenes. Once it has
 // found the toy, what it has yet to explore is left waiting.
@@ -129,13 +118,10 @@ fn Search.run(edit self, start: Scene, limit: Int) -> List<Move>? {
 }
 
 fn Search.add(edit self, take route: Route) {
-  claim @grew_from(old self) and has_seen(@seen, route.scene)
+  claim @grew_from(old self) and @seen.has(route.scene)
   claim every other in @waiting { other == route or (old @waiting).has(other) }
 
-  position = position_of(route.scene)
-  if @seen.has(position) { return }
-  @seen.add(position)
-  @waiting.push(route)
+  if @seen.add(route.scene) { @waiting.push(route) }
 }
 
 // Tries each move from the end of a route. Returns the whole way to the toy, if one gets it.

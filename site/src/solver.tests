@@ -93,10 +93,9 @@ test "the model agrees in generated rooms too" {
 // levels.tests limits each room's pictures, and this ties the search's work to that.
 test "the search tells no more scenes apart than there are pictures" {
   level = levels[each(0..levels.size)]
-  var waiting: List<Scene> = [level.start], seen = Set<Position>()
+  var waiting: List<Scene> = [level.start], seen = SceneSet()
   while waiting.pop() is some(scene) {
-    if seen.has(position_of(scene)) { continue }
-    seen.add(position_of(scene))
+    if not seen.add(scene) { continue }
     for column in 0..scene.room.size {
       tried = plan(scene, move_to(scene, column) else continue)
       if tried.refusal is none and not tried.gets_toy() { waiting.push(tried.end()) }

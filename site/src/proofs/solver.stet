@@ -1,19 +1,6 @@
 // Why the search misses no way to the toy.
 part of solver
 
-spec fn Position.shows(self, scene: Scene) -> Bool {
-  opaque
-
-  @size == scene.room.size
-    and @child == scene.child
-    and (every piece in @pieces { scene.room.pieces.has(piece) })
-    and every piece in scene.room.pieces { @pieces.has(piece) }
-}
-
-spec fn has_seen(seen: Set<Position>, scene: Scene) -> Bool {
-  any position: Position { seen.has(position) and position.shows(scene) }
-}
-
 spec fn is_waiting(routes: [Route], scene: Scene) -> Bool {
   any route in routes { scene.is_like(route.scene) }
 }
@@ -25,16 +12,16 @@ spec fn all_lead_from(start: Scene, routes: [Route], depth: Int) -> Bool {
 }
 
 // The move is refused, or else leads without the toy to a scene that has been seen.
-spec fn is_no_news(seen: Set<Position>, scene: Scene, move: Move) -> Bool {
+spec fn is_no_news(seen: SceneSet, scene: Scene, move: Move) -> Bool {
   if accepted_run(scene, move) is some(taken) {
-    not taken.gets_toy() and has_seen(seen, taken.end())
+    not taken.gets_toy() and seen.has(taken.end())
   } else {
     true
   }
 }
 
 // That's true of every move, in each scene that's like this one.
-spec fn are_explored(seen: Set<Position>, sample: Scene) -> Bool {
+spec fn are_explored(seen: SceneSet, sample: Scene) -> Bool {
   every scene: Scene {
     every move: Move {
       if scene.is_like(sample) { is_no_news(seen, scene, move) }
@@ -42,7 +29,7 @@ spec fn are_explored(seen: Set<Position>, sample: Scene) -> Bool {
   }
 }
 
-spec fn are_explored_up_to(seen: Set<Position>, sample: Scene, column: Int) -> Bool {
+spec fn are_explored_up_to(seen: SceneSet, sample: Scene, column: Int) -> Bool {
   every scene: Scene {
     every move: Move {
       if scene.is_like(sample) and 0 <= sample.child.x + move.count * move.way.step < column {
@@ -54,12 +41,12 @@ spec fn are_explored_up_to(seen: Set<Position>, sample: Scene, column: Int) -> B
 
 // It has forgotten nothing, and all that it has seen since is waiting.
 spec fn Search.grew_from(self, before: Search) -> Bool {
-  (every position: Position {
-    if before.seen.has(position) { @seen.has(position) }
+  (every scene: Scene {
+    if before.seen.has(scene) { @seen.has(scene) }
   })
     and (every route in before.waiting { @waiting.has(route) })
     and every scene: Scene {
-      if has_seen(@seen, scene) { has_seen(before.seen, scene) or is_waiting(@waiting, scene) }
+      if @seen.has(scene) { before.seen.has(scene) or is_waiting(@waiting, scene) }
     }
 }
 
@@ -67,7 +54,7 @@ spec fn Search.grew_from(self, before: Search) -> Bool {
 spec fn Search.has_lost_nothing(self) -> Bool {
   every scene: Scene {
     every move: Move {
-      if has_seen(@seen, scene) {
+      if @seen.has(scene) {
         is_waiting(@waiting, scene) or is_no_news(@seen, scene, move)
       }
     }
@@ -75,15 +62,15 @@ spec fn Search.has_lost_nothing(self) -> Bool {
 }
 
 // No list of up to `depth` moves wins, or leads to a scene that hasn't been seen.
-spec fn has_searched(seen: Set<Position>, start: Scene, depth: Int) -> Bool {
-  has_seen(seen, start) and every attempt: Attempt {
+spec fn has_searched(seen: SceneSet, start: Scene, depth: Int) -> Bool {
+  seen.has(start) and every attempt: Attempt {
     if attempt.moves.size <= depth { is_covered(seen, start, attempt.moves) }
   }
 }
 
-spec fn is_covered(seen: Set<Position>, start: Scene, moves: [Move]) -> Bool {
+spec fn is_covered(seen: SceneSet, start: Scene, moves: [Move]) -> Bool {
   not wins(start, moves)
-    and if scene_after(start, moves) is some(scene) { has_seen(seen, scene) } else { true }
+    and if scene_after(start, moves) is some(scene) { seen.has(scene) } else { true }
 }
 
 proof fn stands_for_all_alike(sample: Scene, move: Move, tried: Run) {
@@ -100,16 +87,9 @@ proof fn stands_for_all_alike(sample: Scene, move: Move, tried: Run) {
   }
 }
 
-proof fn seen_alike(seen: Set<Position>, sample: Scene) {
-  require has_seen(seen, sample)
-  claim every scene: Scene {
-    if scene.is_like(sample) { has_seen(seen, scene) }
-  }
-}
-
 proof fn one_more_column(
-  before: Set<Position>,
-  after: Set<Position>,
+  before: SceneSet,
+  after: SceneSet,
   sample: Scene,
   move: Move,
   tried: Run,
@@ -117,15 +97,15 @@ proof fn one_more_column(
 ) {
   require plan(sample, move) returns _ and plan(sample, move) == tried and not tried.gets_toy()
   require column == sample.child.x + move.count * move.way.step
-  require are_explored_up_to(before, sample, column) and has_seen(after, tried.end())
-  require every position: Position {
-    if before.has(position) { after.has(position) }
+  require are_explored_up_to(before, sample, column) and after.has(tried.end())
+  require every scene: Scene {
+    if before.has(scene) { after.has(scene) }
   }
 
   claim are_explored_up_to(after, sample, column + 1)
 
   stands_for_all_alike(sample, move, tried)
-  seen_alike(after, tried.end())
+  has_all_alike(after, tried.end())
 }
 
 proof fn lands_inside(scene: Scene, move: Move) {
@@ -134,7 +114,7 @@ proof fn lands_inside(scene: Scene, move: Move) {
   }
 }
 
-proof fn every_move_has_a_column(seen: Set<Position>, sample: Scene) {
+proof fn every_move_has_a_column(seen: SceneSet, sample: Scene) {
   require are_explored_up_to(seen, sample, sample.room.size)
   claim are_explored(seen, sample)
 
@@ -155,21 +135,21 @@ proof fn one_run_deeper(before: Search, after: Search, start: Scene, depth: Int)
 
   prove every scene: Scene {
     every move: Move {
-      if has_seen(before.seen, scene) { is_no_news(after.seen, scene, move) }
+      if before.seen.has(scene) { is_no_news(after.seen, scene, move) }
     }
   }
 }
 
 // Once nothing is waiting, no number of moves can leave the scenes that have been seen.
 proof fn no_way_out(search: Search, start: Scene, moves: [Move]) {
-  require has_seen(search.seen, start) and search.waiting.is_empty() and search.has_lost_nothing()
+  require search.seen.has(start) and search.waiting.is_empty() and search.has_lost_nothing()
   claim is_covered(search.seen, start, moves)
 
   if moves.size > 0 { no_way_out(search, start, moves[..moves.size - 1]) }
 }
 
 proof fn nothing_wins(search: Search, start: Scene) {
-  require has_seen(search.seen, start) and search.waiting.is_empty() and search.has_lost_nothing()
+  require search.seen.has(start) and search.waiting.is_empty() and search.has_lost_nothing()
   claim every attempt: Attempt { not wins(start, attempt.moves) } by {
     no_way_out(search, start, attempt.moves)
   }
