@@ -1,5 +1,5 @@
 #!/usr/bin/env python3
-"""Kills Chromium in mid-game, which a page test can't do, and expects the stars and tries back."""
+"""Kills Chromium in mid-game, which a page test can't do, and expects all that's kept back."""
 import contextlib
 import functools
 import http.server
@@ -102,9 +102,24 @@ def play(profile, url):
         tab.expect(".score dd", "0")
         tab.press("Rooms")
         tab.expect(".picker header p", "6 of 54 stars")
+        tab.click(".heading button")
+        tab.click(".rooms ~ .rooms button:nth-child(2)")
+        tab.press("Take out")
+        tab.press("F4")
+        tab.expect(".verdict", "Par 3")
+        tab.click(".tools .primary")
+        tab.press("1 cartwheel to the left")
+        tab.expect(".score dd", "1")
+
+    with doomed_tab(profile, url) as tab:
+        tab.press("Rooms")
+        tab.expect(".my-rooms .try", "1 run so far")
+        tab.click(".my-rooms .plain")
+        tab.expect(".score div:last-child dd", "3")
 
 
-if __name__ == "__main__":
+def with_site(check):
+    """Calls check with a new profile's folder and the built site's address."""
     if not CHROMIUM:
         with open(os.environ["SKIP_FILE"], "w") as skip:
             skip.write("Chromium wasn't found")
@@ -114,4 +129,8 @@ if __name__ == "__main__":
     server = http.server.ThreadingHTTPServer(("127.0.0.1", 0), handler)
     threading.Thread(target=server.serve_forever, daemon=True).start()
     with tempfile.TemporaryDirectory(ignore_cleanup_errors=True) as profile:
-        play(profile, f"http://127.0.0.1:{server.server_port}")
+        check(profile, f"http://127.0.0.1:{server.server_port}")
+
+
+if __name__ == "__main__":
+    with_site(play)

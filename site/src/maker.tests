@@ -197,3 +197,10 @@ test "a name that's empty or too long is refused, and the room keeps the one tha
     expect tab.is_disabled("Undo")
   }
 }
+
+test "clicking and typing at random in the maker breaks nothing" {
+  set_time_limit(240s)
+  tab = open_game(has_motion: each(false, true))
+  copy_room(tab, 9)
+  tab.run_random_steps(60)
+}
