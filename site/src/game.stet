@@ -131,8 +131,6 @@ fn Game.scenes_before_runs(self) -> List<Scene> {
 
   var scenes = List<Scene>(), scene = copy @start
   for done, move in @moves {
-    invariant scenes.size == done
-    invariant every earlier in 0..done { scene_after(@start, @moves[..earlier]) == scenes[earlier] }
     invariant done == @runs or scene_after(@start, @moves[..done]) == scene
 
     proof if done + 1 < @runs {

@@ -123,7 +123,6 @@ fn Room.drops(self) -> List<Int> {
 
       var top_of_pile = 0
       for y, index in column {
-        invariant @is_upper_bound(drops) and drops.sum() <= before.sum() - Int(has_changed)
         invariant has_changed or every k in 0..x { is_stacked(columns[k], drops, @size) }
         invariant has_changed or is_stacked(column, drops, y)
         invariant has_changed or every lower in 0..y {

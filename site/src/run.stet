@@ -108,6 +108,7 @@ fn Track.new(start: Scene, way: Way) -> Track {
 
   var steps: List<Scene> = [start], falls = List<Fall>(), room = start.room
   while steps[falls.size].cartwheel(way) is some(next) {
+    // It's a whole track so far, and `room` is where its last quarter settled.
     invariant is_track(way, steps, falls) and steps[0] == start
     invariant room == if falls.last() is some(last) { last.settled } else { start.room }
 

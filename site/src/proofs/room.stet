@@ -16,6 +16,8 @@ proof fn nothing_falls_further(room: Room, drops: [Int], fallen: [Piece], group:
 
   longer = range_list(0, drops.size).map(i => drops[i] + Int(group[i]))
   prove room.allows(longer)
+
+  // But no drop can be longer, so the group is empty.
   prove every i in 0..drops.size { longer[i] <= drops[i] }
 }
 
