@@ -1,11 +1,11 @@
 # Dizzy After Cartwheels
 
-A puzzle on a 2D canvas. A child cartwheels across a playroom to reach a toy on a high shelf. Each cartwheel stores a quarter turn of dizziness, and when she stops, the room spins by that much and the furniture falls. Choose distances that tumble it into steps. There are 18 rooms, which take from one run to seven.
+A puzzle on a 2D canvas. A child cartwheels across a playroom to reach a toy on a high shelf. Each cartwheel stores a quarter turn of dizziness, and when she stops, the room spins by that much and the furniture falls. Choose distances that tumble it into steps. There are 18 rooms, which take from one run to seven, and players can make their own and share them by link.
 
 It's written in Stet, whose pages are experimental, and has only been tried in Chromium.
 
     stet run --watch    # serves it at http://127.0.0.1:8080, and needs Node 22.15 or later
-    stet test --scripts # the page tests need Chromium, and the script Python too
+    stet test --scripts # the page tests need Chromium, and the scripts Python too
     stet prove
 
 ## How to play
@@ -57,8 +57,10 @@ Where those are silent, this page has decided:
 - A copy has its original's toy, and is called "My room". A new room is kept as soon as it's begun.
 - Undo takes back a new toy or name too, and one spell of typing is one change. Playing the room leaves the maker, and so ends what can be undone.
 - A name is kept as it's typed, and its characters are Unicode code points. One that's too long or all spaces is refused, and the room keeps the name that it had before that typing.
+- The wallpaper's color goes with the toy.
 - Choosing a draft from the list opens it in the maker.
 - A reload leaves the maker, and opens the room last played. If that has been deleted or has become a draft, it opens the one of the 18 that was last played.
+- A link has a checksum, so one with a wrong character is refused too. It's taken out of the address once it has been read.
 - Deleting a room leaves its layout's try and stars, which come back with that layout.
 - Two tabs that have the same made room open each go on with their own, and the later change is the one kept, even if the room was deleted in between.
 
@@ -91,6 +93,14 @@ For every room, with pieces of any shape, and every move:
 - **Dead ends.** When she's stuck, undoing the number of runs that's worked out does bring the toy back in reach, and no fewer would.
 - **Scores.** Recording a win keeps the better score, and changes no other room's. Merging in an earlier version's scores gives each room the better of the two, and none if it has neither. A score earns the stars that are given above.
 
+For every made room:
+
+- **Changes.** A change that's allowed puts in or takes out just what was asked for, and after that the pieces only fall, until they're at rest. Nothing is in her square or falls through it, and she comes down on the first thing under her. That the right changes are refused, and for the right reason, is only tested.
+- **Verdicts.** "Add the toy's shelf" is given exactly when there's no shelf, and "She can already reach the toy" exactly when she can. "The toy can't be reached" is only given if no runs would get it, and a par only if that many runs win and no fewer do. Counting the scenes, and so when a room is too tangled, is only tested.
+- **Playing.** However a room arrived, it can only be played if it's at rest with nothing overlapping, and then it has the layout, name and toy of its design, and a par that's the fewest runs that win it. That a good room isn't turned away, and which squares each shape covers, are only tested.
+- **Links.** Reading the text that's written for a room gives back exactly its layout, name and toy. Getting that text into an address and out again, and refusing a damaged one, are only tested.
+- **Layouts.** Two different layouts never have the same key for their tries and stars. That the order of placing doesn't change the key, and that these are saved apart from the 18 rooms', are only tested.
+
 For every handler on the page:
 
 - A run is only taken after asking whether one is playing out, and being told no. That the answer is right is only tested.
@@ -104,12 +114,16 @@ Several tests use a plain model of the rules, in model.tests, which shares no co
 
 - Which kinds of furniture are loose, and the words of a refusal: its piece, its quarter, and whether it's a fall or a swing. These are compared with the model, along with the whole scene and the toy, in generated rooms from 4 to 9 squares wide.
 - That each room is read from its picture, has pieces of the shapes that are drawn, can be solved, and has the par that's written for it. The solver and the model's own search both find that par. They also agree on how far off the toy is in every scene that a player can reach in the 18 rooms.
-- That the solver is quick. No room has more than 300 scenes for it to search.
+- That the solver is quick. None of the 18 has more than 300 scenes for it to search. test/crowded_rooms.py checks, opens and plays the slowest made rooms that a search could find, with about 50 pieces and 2,000 scenes, and fails at a pause of a second. The longest has been under half that, on a modest server. No phone has been timed.
+- The maker's changes, and the count of scenes, which are compared with the model in generated rooms. Rooms of just 2,000 and 2,001 scenes are tried too.
+- The maker by mouse, keys and finger, with the room, its verdict and the pieces in sight at 390 by 700. Also Undo, names, My rooms, damaged rooms, two tabs, and that made rooms leave the 18 alone.
+- Links that are cut short at any point, have any one character changed, or hold a draft or an impossible room, and that a link from the first version still opens.
 - The animation: nothing jumps, nothing overlaps in mid-fall, she stays within the walls in a turn, she keeps her square while anything else moves unless a wall pushes her, and she's seen with the toy at the right moment. That's along the best solution of each room, and in generated rooms.
 - That no column is aimed at while she can't move, and that a run which is playing out ends in the game's scene. These are checked after each event of every page test.
 - That each key and click does what it says, that each try comes back after a reload or another room, and that the saved scores are right. These are compared with the model after each step of two random sessions, in the first three rooms.
-- What's kept: damaged tries, two tabs, full storage, an earlier version's stars, a try of 2,001 runs, and the marks in the list of rooms. test/killed_browser.py kills Chromium two seconds after a run, and finds the stars and the try again.
+- What's kept: damaged tries, two tabs, full storage, an earlier version's stars, a try of 2,001 runs, and the marks in the list of rooms. test/killed_browser.py kills Chromium two seconds after a run, and finds the stars, the try and a made room again.
 - That on a touch screen of 390 by 700, a first tap has the room, its numbers and the run's last picture in sight, and doesn't move the numbers. That's for each first run of each room.
+- That a touch screen 320 wide has all three buttons in sight.
 - That a refusal's reason, a dead end, a win and a new room's tip are in sight, in eight windows from 300 pixels wide and 320 high.
 - The page: its controls, words and saved stars, how it shows the solver's answer as a hint or as the warning that she's stuck, and some of its pictures, which are read back from the canvas.
 
@@ -117,18 +131,20 @@ Nobody has listened to the sound. Tests only run its code, and check that the sw
 
 ## The code
 
-It's all in site/src, apart from that script.
+It's all in site/src, apart from those scripts.
 
 | Part | Files |
 |-|-|
 | The rules, each built on the last | grid, furniture, room, scene, run, game |
-| The puzzles | levels, layout, solver, scores |
+| The puzzles | levels, layout, solver, scene_set, scores |
+| The rules of made rooms | blueprint, changes, verdict, design, link |
 | A run as frames, words and notes | frame, show, wording, tunes |
-| The state | play, saved |
+| The state | play, making, saved |
 | The views | app, stage, panel, forecast, snapshot, victory, picker, controls, sound |
+| The views of made rooms | maker, board, toolbox, starts, my_rooms, sharing |
 | The drawing | art/ |
 | The lemmas that the claims rest on | proofs/ |
 
 To add a room, draw it in letters in levels.stet. The tests then check its par.
 
-Of Stet's own parts, it uses the look, icons, dialog, tooltips, shortcuts and undo. The last is only for Start over, since a kept try has to take back its own runs. It leaves out toasts, since a refusal has to stay over the room for as long as that run is aimed at, and a toast goes by the clock. It also leaves out the shortcuts' palette and help sheet, since its few keys are shown where they're used.
+Of Stet's own parts, it uses the look, icons, dialog, toasts, tooltips, shortcuts and undo. The last is for the maker and Start over, since a kept try has to take back its own runs. A toast only tells of a bad link, since a refused run or change has to stay over the room for as long as it's aimed at. It leaves out the shortcuts' palette and help sheet, since its few keys are shown where they're used. The maker leaves out menus, since its choices should all be in sight and radio buttons do that, and list_keys, which moves along one axis and not over a grid.
