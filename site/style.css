@@ -342,7 +342,17 @@ h1 em {
 .choices label:hover { filter: brightness(1.15) }
 .choices label:has(:checked) { background: var(--night); box-shadow: inset 0 0 0 3px var(--gold) }
 .choices label:has(:focus-visible) { outline: 2px solid var(--cream); outline-offset: 2px }
-.choices input { position: absolute; inset: 0; width: 100%; height: 100%; margin: 0; opacity: 0; cursor: pointer }
+
+.choices input {
+  position: absolute;
+  inset: 0;
+  width: 100%;
+  height: 100%;
+  margin: 0;
+  opacity: 0;
+  cursor: pointer;
+}
+
 .choices svg { width: 55%; height: 55%; color: var(--coral); pointer-events: none }
 
 /* The list of rooms */
@@ -357,7 +367,14 @@ dialog.picker {
 .picker header { display: flex; align-items: center; gap: 1rem }
 .picker header p { color: var(--gold) }
 .picker h3 { margin-block: 0.4rem; color: var(--mist); font-size: 1rem }
-.picker .heading { display: flex; align-items: center; justify-content: space-between; margin-bottom: 0.4rem }
+
+.picker .heading {
+  display: flex;
+  align-items: center;
+  justify-content: space-between;
+  margin-bottom: 0.4rem;
+}
+
 .picker .heading button { min-height: 2.75rem; font-weight: 700 }
 .picker .none { margin-bottom: 1rem; color: var(--mist) }
 
@@ -406,11 +423,34 @@ dialog.confirm button.danger { background: var(--coral); color: var(--night) }
 /* Sharing */
 
 dialog.share[open] { display: grid; grid-template-columns: 100%; gap: 0.75rem }
-.share header { display: flex; flex-wrap: nowrap; align-items: center; justify-content: space-between; gap: 1rem; margin: 0 }
+
+.share header {
+  display: flex;
+  flex-wrap: nowrap;
+  align-items: center;
+  justify-content: space-between;
+  gap: 1rem;
+  margin: 0;
+}
+
 .share p { min-height: 1lh; margin: 0; color: var(--mist) }
-.share input { width: 100%; max-width: none; margin: 0; border-color: var(--haze); background: var(--night); color: var(--cream) }
+
+.share input {
+  width: 100%;
+  max-width: none;
+  margin: 0;
+  border-color: var(--haze);
+  background: var(--night);
+  color: var(--cream);
+}
+
 .share .primary { min-height: 2.75rem; margin: 0; font-weight: 700 }
-.toast[data-kind=error] { border: 2px solid var(--coral); background: var(--night); color: var(--cream) }
+
+.toast[data-kind=error] {
+  border: 2px solid var(--coral);
+  background: var(--night);
+  color: var(--cream);
+}
 
 /* On a phone, everything is in one column, and the room still fits in the window. */
 @media (max-width: 46rem), (orientation: portrait) and (max-width: 64rem) {

@@ -28,7 +28,8 @@ WATCH = """window.pauses = []; new PerformanceObserver(list =>
 
 
 def fragment(picture):
-    squares = [(letter, x, 8 - row) for row, line in enumerate(picture.split()) for x, letter in enumerate(line)]
+    rows = reversed(picture.split())
+    squares = [(letter, x, y) for y, row in enumerate(rows) for x, letter in enumerate(row)]
     [child] = [[x, y] for letter, x, y in squares if letter == "@"]
     pieces = [[SHAPES[letter], x, y] for letter, x, y in squares if letter in SHAPES]
     design = {"name": "Crowded", "toy": "duck", "layout": {"size": 9, "child": child, "pieces": pieces}}

@@ -1,9 +1,10 @@
-// The scenes that a search has seen. Scenes that are alike count once, since they play the same even
-// if two cushions have swapped places.
+// The scenes that a search has seen. Scenes that are alike count once, since they play the same
+// even if two cushions have swapped places.
 import ./furniture { Piece }
 import ./scene { Scene }
 
-// A Set would need a sorted copy of each scene's pieces, and in a page that's most of a search's time.
+// A Set would need a sorted copy of each scene's pieces, and in a page that's most of a search's
+// time.
 pub type SceneSet { by_fingerprint: Map<u32, List<Scene>>, pub readonly size: Int }
 
 pub fn SceneSet.new() -> SceneSet {
@@ -22,7 +23,10 @@ pub spec fn SceneSet.has(self, scene: Scene) -> Bool {
 
 // Returns false if it had a scene like this one already.
 pub fn SceneSet.add(edit self, scene: Scene) -> Bool {
-  claim every other: Scene { @has(other) == ((old self).has(other) or other.is_like(scene)) }
+  claim every other: Scene {
+    @has(other) == ((old self).has(other) or other.is_like(scene))
+  }
+
   claim if result { @size == old @size + 1 } else { (old self).has(scene) and @size == old @size }
 
   key = fingerprint(scene)
