@@ -481,6 +481,9 @@ dialog.share[open] { display: grid; grid-template-columns: 100%; gap: 0.75rem }
     padding-top: 0.25rem;
   }
 
+  /* A made room's name may take two lines, which mustn't push the last picture out of sight. */
+  .brief h2.long { font-size: 0.85rem; line-height: 1.1 }
+
   .tip, .banner, .message p { font-size: 0.875rem }
   .panel { align-self: start }
 

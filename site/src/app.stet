@@ -73,7 +73,7 @@ view Brief() {
       <p>
         if play.made is none { "Room {play.level_index + 1} of {levels.size}" } else { "My rooms" }
       </p>
-      <h2>{play.level.name}</h2>
+      <h2 class.long={play.level.name.char_count() > 18}>{play.level.name}</h2>
     </hgroup>
     <dl class="score">
       <div><dt>"Runs"</dt><dd>"{play.game.runs}"</dd></div>

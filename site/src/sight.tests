@@ -1,6 +1,6 @@
 // What the player is told has to be in the window, and not just somewhere on the page.
 import test_tabs { BrowserTab, css }
-import ./page_helpers { choose_room, her_square, open_game, score }
+import ./page_helpers { choose_room, copy_room, her_square, open_game, rename, score }
 
 with test_tabs
 
@@ -160,4 +160,14 @@ test "on a touch screen 320 wide, all three buttons are in sight" {
   expect buttons.size == 3 and buttons.all(box => box.x >= 0.0 and box.x + box.width <= 320.0)
   expect not tab.overflows_horizontally(css("html"))
   expect not tab.overflows_horizontally(css(".tools"))
+}
+
+test "on an upright phone, a made room with a long name still has a run's last picture in sight" {
+  set_time_limit(120s)
+  tab = open_phone()
+  copy_room(tab, 18)
+  rename(tab, "Grandma's Wonderful Music Room")
+  tab.tap("Play")
+  look_at(tab, 2)
+  expect is_in_sight(tab, ".forecast li:last-child", 700) and is_in_sight(tab, ".brief", 700)
 }
