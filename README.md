@@ -64,6 +64,22 @@ Where those are silent, this page has decided:
 - Deleting a room leaves its layout's try and stars, which come back with that layout.
 - Two tabs that have the same made room open each go on with their own, and the later change is the one kept, even if the room was deleted in between.
 
+## Where the shelf could go
+
+From the owner:
+
+- While the toy's shelf is the chosen piece, each square where it would give the room a par shows that par, and a screen reader hears it with the square's name. A square has no number if putting the shelf there would be refused, or would leave a draft.
+- A square's number is always the par that the room gets when the shelf is put there. None is ever left over from before a change or an Undo, or from another room.
+- If no square gives a par, the maker says "No square gives a par. Change the furniture, or move her."
+- The numbers and that message go when another piece, she or "Take out" is chosen. They're never shown in play, or in the list of rooms.
+- Seeing the numbers changes nothing in the room, its Undo or what's kept.
+
+Where those are silent, this page has decided:
+
+- Trying every square of a tangled room takes seconds, so it's done in the background, and each number appears as it's found. Until the last, the panel says "Trying each square…", and the shelf can be placed meanwhile.
+- Choosing a toy or typing a name leaves the shelf chosen, so the numbers stay.
+- While the shelf is chosen, the reason for a refusal is at the foot of the room, where it hides no number.
+
 ## What's kept
 
 - Each room keeps its own try. A try that you come back to is exactly what your runs make of the room's start, with every run counted. Nothing plays out again, and Undo goes back through those runs.
