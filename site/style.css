@@ -321,6 +321,32 @@ h1 em {
 .squares .file { top: calc(100% + var(--wall)); inset-inline: 0; text-align: center }
 .squares .rank { top: 50%; right: calc(100% + var(--wall)); translate: 0 -50% }
 
+/* It has its own background, to be read over anything, and keeps to a corner, to leave the toy seen. */
+.squares .par {
+  position: absolute;
+  top: 2px;
+  right: 2px;
+  box-sizing: border-box;
+  min-width: 1.35em;
+  padding-inline: 0.2em;
+  border-radius: 1em;
+  background: var(--night);
+  box-shadow: 0 0 0 1px var(--cream);
+  color: var(--cream);
+  font-size: clamp(12px, 4cqw, 20px);
+  font-weight: 700;
+  line-height: 1.35;
+  text-align: center;
+}
+
+/* This comes and goes by itself, so it takes no space. Most rooms are done before it's seen. */
+.making .message { position: relative }
+.trying { position: absolute; top: 0; right: 0; color: var(--mist); animation: appear 0.4s step-end }
+
+@keyframes appear {
+  from { opacity: 0 }
+}
+
 .choices { display: grid; gap: 0.4rem }
 .choices.pieces { grid-template-columns: repeat(5, 1fr) }
 .choices.toys { grid-template-columns: repeat(6, 1fr) }

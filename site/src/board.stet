@@ -5,6 +5,7 @@ import ./art/samples { draw_aim }
 import ./grid { Cell }
 import ./making
 import ./play
+import ./scouting
 import ./stage { match_screen }
 import ./wording
 
@@ -32,12 +33,14 @@ pub view Board() {
 }
 
 view Square(square: Cell) {
+  live par = scouting.par_on(square)
+
   name = wording.name_square(square)
 
   <button
     id="square-{square.x}-{square.y}"
     class="plain"
-    aria-label={name}
+    aria-label={if @par is some(par) { "{name}, par {par}" } else { name }}
     tabindex={if square == making.cursor { 0 } else { -1 }}
     on.pointermove={if not event.touch { making.aim_at(square) }}
     on.keydown={if event.key is "Delete" | "Backspace" { making.use_tool(:take_out, square) }}
@@ -45,6 +48,7 @@ view Square(square: Cell) {
   >
     if square.y == 0 { <small class="file">{name[..1]}</small> }
     if square.x == 0 { <small class="rank">{name[1..]}</small> }
+    if @par is some(par) { <span class="par">"{par}"</span> }
   </button>
 }
 

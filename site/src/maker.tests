@@ -1,10 +1,10 @@
 import test_tabs { BrowserTab, css, role }
 import ./helpers { step_of, tangle }
 import ./page_helpers {
-  choose_room, copy_room, go, her_square, make_room, open_game, place, rename, room_of, score,
-  verdict_of,
+  button_on, choose_room, copy_room, go, her_square, make_room, open_game, place, rename, room_of,
+  score, verdict_of,
 }
-import ./wording { name_square, name_tool }
+import ./wording { name_tool }
 
 with test_tabs
 
@@ -144,7 +144,7 @@ test "a room can be made by finger, with it, its verdict and the pieces all in s
   build_a_loft(tab, step => {
     (tool, square) = step_of(step)
     tab.tap(name_tool(tool))
-    tab.tap(name_square(square))
+    tab.tap(button_on(square))
     for box in tab.bounding_boxes(css("h1, .verdict, #room, .tools, .pieces")) {
       expect box.y > -1.0 and box.y + box.height <= 700.0
     }

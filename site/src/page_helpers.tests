@@ -1,7 +1,8 @@
 import test_tabs { BrowserTab, css, open_blank_tab }
+import ./grid { Cell }
 import ./helpers { moves_of, step_of }
 import ./levels { levels }
-import ./wording { name_move, name_square, name_tool }
+import ./wording { name_move, name_tool }
 
 // Without motion, a run is over as soon as it's made.
 pub fn open_game(
@@ -62,12 +63,15 @@ pub fn copy_room(tab: BrowserTab, number: Int) {
   make_room(tab, "Copy {number}. {levels[number - 1].name}")
 }
 
+// A square's name may have a par after it, so this goes by its id.
+pub fn button_on(square: Cell) -> Text { css("#square-{square.x}-{square.y}") }
+
 // Takes steps such as "sofa_left C5, her F1, out A1".
 pub fn place(tab: BrowserTab, steps: Str) {
   for step in steps.split_text(", ") {
     (tool, square) = step_of(step)
     tab.click(name_tool(tool))
-    tab.click(name_square(square))
+    tab.click(button_on(square))
   }
 }
 

@@ -7,6 +7,7 @@ import ./blueprint { Shape }
 import ./changes { Tool }
 import ./levels { Toy }
 import ./making
+import ./scouting
 import ./wording
 
 const tools: List<Tool> =
@@ -16,6 +17,7 @@ pub view Toolbox() {
   <section class="panel" aria-label="What's in the room">
     <div class="message">
       <h3>{wording.name_tool(making.tool)}</h3>
+      if scouting.is_busy { <small class="trying">"Trying each square…"</small> }
       <p class="wide-only">{wording.advise_tool(making.tool)}</p>
     </div>
     <div
