@@ -137,7 +137,7 @@ h1 em {
 .landings .refused.aimed .count { background: var(--coral); box-shadow: none; color: var(--night) }
 .landings :focus-visible span { outline: 2px solid var(--cream); outline-offset: 2px }
 
-.banner {
+.banner, .no-square {
   position: absolute;
   inset: 9% 9% auto;
   width: fit-content;
@@ -339,6 +339,18 @@ h1 em {
   text-align: center;
 }
 
+/* This is just under the squares, where it hides no number, unless that's out of the window. */
+.scouting .objection { position: absolute; inset: 0 0 auto; z-index: 1; pointer-events: none }
+.scouting .objection::before { content: ""; display: block; height: 94cqw }
+
+.scouting .banner {
+  position: sticky;
+  inset: auto auto 2px;
+  padding: 0.25rem 0.8rem;
+  box-shadow: 0 0 0 2px var(--coral);
+  line-height: 1.15;
+}
+
 /* This comes and goes by itself, so it takes no space. Most rooms are done before it's seen. */
 .making .message { position: relative }
 .trying { position: absolute; top: 0; right: 0; color: var(--mist); animation: appear 0.4s step-end }
@@ -510,7 +522,7 @@ dialog.share[open] { display: grid; grid-template-columns: 100%; gap: 0.75rem }
   /* A made room's name may take two lines, which mustn't push the last picture out of sight. */
   .brief h2.long { font-size: 0.85rem; line-height: 1.1 }
 
-  .tip, .banner, .message p { font-size: 0.875rem }
+  .tip, .banner, .no-square, .message p { font-size: 0.875rem }
   .panel { align-self: start }
 
   .panel:has(.forecast li) {

@@ -12,7 +12,7 @@ import ./wording
 pub view Board() {
   size = making.scene.room.size
 
-  <div class="stage" class.refusing={making.objection is not none}>
+  <div class="stage" class.refusing={making.objection is not none} class.scouting={scouting.is_on}>
     <canvas
       id="room"
       role="img"
@@ -26,8 +26,13 @@ pub view Board() {
         </div>
       }
     </div>
+    <div role="status">
+      if scouting.has_no_square {
+        <p class="no-square">"No square gives a par. Change the furniture, or move her."</p>
+      }
+    </div>
     if making.objection is some(objection) {
-      <p class="banner" role="alert">{wording.object(objection)}</p>
+      <div class="objection"><p class="banner" role="alert">{wording.object(objection)}</p></div>
     }
   </div>
 }

@@ -10,6 +10,7 @@ var found = ShelfPars(making.scene)
 pub live is_on = making.is_open and making.tool == :place(:toy_shelf)
 live known = @found.about(making.scene)
 pub live is_busy = @is_on and not @known.untried().is_empty()
+pub live has_no_square = @is_on and @known.rules_out_every_square()
 
 pub fn par_on(square: Cell) -> Int? {
   if @is_on { @known.par_on(square) } else { none }

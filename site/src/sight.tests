@@ -53,6 +53,19 @@ test "in any window, skipping to the end of a run leaves its warning in sight" {
   }
 }
 
+test "in any window, the reason that the shelf is refused is in sight" {
+  set_time_limit(120s)
+  tab = open_game()
+  copy_room(tab, 6)
+  for (width, height) in windows {
+    tab.resize(width, height)
+    for square in ["C6", "G1"] {
+      tab.click(square)
+      expect is_in_sight(tab, ".banner", height)
+    }
+  }
+}
+
 test "in any window, a win ends with the way on in sight" {
   set_time_limit(120s)
   has_motion = each(false, true)
