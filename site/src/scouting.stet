@@ -1,8 +1,8 @@
 // Tries the toy's shelf on each square of the maker's room, while the shelf is the chosen piece.
-// Only making.stet can change the room or its Undo, so nothing here does.
 import worker
 import ./grid { Cell }
 import ./making
+import ./scene { Scene }
 import ./shelf_pars { ShelfPars, Trial }
 
 var found = ShelfPars(making.scene)
@@ -21,7 +21,13 @@ task try_squares {
   run while @is_on
   restart on making.scene
 
-  scene = making.scene
+  await try_untried(making.scene)
+}
+
+fn try_untried(scene: Scene) {
+  // It keeps nothing. So it makes no change or Undo either, since each of those is kept.
+  claim never uses Storage
+
   _ = await all_of(@known.untried(), square => {
     if await worker.run(() => Trial(scene, square)) is some(trial) { @found.add(trial) }
   })

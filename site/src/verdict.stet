@@ -33,5 +33,7 @@ pub fn judge(start: Scene) -> Verdict {
 }
 
 pub fn Verdict.to_par(self) -> Int? {
+  claim every runs: Int { (result == runs) == (self == :par(runs)) }
+
   if self is :par(runs) { runs } else { none }
 }
