@@ -109,6 +109,58 @@ pub fn Model.let_go(edit self) -> Bool {
   true
 }
 
+pub data Exits { can_win: Bool = false, pictures: List<Text> = [] }
+
+// Every picture that the model can get to without winning, and where one run leads from each.
+pub fn explore(start: Model) -> Map<Text, Exits> {
+  var found = Map<Text, Exits>(), waiting: List<Model> = [start]
+  while waiting.pop() is some(model) {
+    if found.has(model.picture()) { continue }
+    var exits = Exits {}
+    for is_right in [false, true] {
+      for count in 1..=model.side() {
+        var next = copy model
+        outcome = next.play(is_right, count)
+        if outcome == :gets_toy { exits.can_win = true }
+        if outcome != :goes_on { continue }
+        exits.pictures.push(next.picture())
+        waiting.push(next)
+      }
+    }
+
+    found[model.picture()] = exits
+  }
+
+  found
+}
+
+// Unlike the solver, this works backward from the toy. It leaves out the dead ends.
+pub fn runs_to_toy(found: Map<Text, Exits>) -> Map<Text, Int> {
+  var runs = Map<Text, Int>()
+  for away in 1..=found.size {
+    nearer = copy runs
+    for picture, exits in found {
+      is_in_reach = exits.can_win or exits.pictures.any(next => nearer.has(next))
+      if is_in_reach and not nearer.has(picture) { runs[picture] = away }
+    }
+
+    if runs.size == nearer.size { break }
+  }
+
+  runs
+}
+
+// The par that the room would have with its shelf moved here, if that's allowed and leaves no draft.
+pub fn Model.par_with_shelf_at(self, row: Int, column: Int) -> Int? {
+  var model = Model { ..self, rows: @rows.map(line => line.replace("*", ".")) }
+  if model.at(row, column) != '.' or (row, column) == (@row, @column) { return none }
+  model.rows[row][column] = '*'
+  if not model.let_go() or model.is_by_toy() { return none }
+  found = explore(model)
+  if found.size > 2000 { return none }
+  runs_to_toy(found).get(model.picture())
+}
+
 // No playroom has these first two, which each have something inside them.
 const shapes: List<Text> = [
   "DDD DbD DDD",

@@ -1,6 +1,7 @@
 import ./blueprint { Blueprint }
 import ./helpers { changed, made, scene_of, square_of }
 import ./levels { levels }
+import ./model { Model, scattered }
 import ./solver { shortest_solution }
 import ./wording { name_square }
 
@@ -62,4 +63,39 @@ test "answers for two rooms are never mixed, in whatever order they come" {
   expect numbers_in(found.about(second)) == "F6=6" and numbers_in(found.about(first)) == ""
   found.add(Trial(first, square_of("E4")))
   expect numbers_in(found.about(first)) == "E4=1" and numbers_in(found.about(second)) == ""
+}
+
+test "the model agrees with every square's number, in generated rooms" {
+  set_time_limit(120s)
+  var pars = Set<Int>(), rooms_without = 0
+  for seed in 0..60 {
+    model = scattered(6 + seed % 4, u32(seed))
+    scene = scene_of(model.picture())
+    found = all_tried(scene)
+    var has_a_par = false
+    for square in ShelfPars(scene).untried() {
+      par = model.par_with_shelf_at(model.side() - 1 - square.y, square.x)
+      expect found.par_on(square) == par
+      pars.add(par else continue)
+      has_a_par = true
+    }
+
+    expect found.rules_out_every_square() == not has_a_par
+    if not has_a_par { rooms_without += 1 }
+  }
+
+  expect pars.has(1) and pars.has(4) and rooms_without > 0
+}
+
+// test/crowded_rooms.py expects the same numbers from the built page.
+test "the model agrees with every square's number, in a room that's nearly too tangled" {
+  set_time_limit(120s)
+  picture =
+    "#..d#.... .##c####. .cb#..d#. .#cc.dd#. c#c##bb#. d###.d#.. c#.#.d#.. ##.#####. @.....*.."
+  (model, found) = (Model.read(picture), all_tried(scene_of(picture)))
+  for square in ShelfPars(found.scene).untried() {
+    expect found.par_on(square) == model.par_with_shelf_at(8 - square.y, square.x)
+  }
+
+  expect numbers_in(found) == "A7=1 C1=1 E1=1 F1=2 G1=12 H9=2 I2=2 I3=1 I5=1 I6=2 I7=11"
 }

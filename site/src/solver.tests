@@ -2,7 +2,7 @@ import random
 import ./game { Game }
 import ./helpers { moves_of, picture_of, scene_of }
 import ./levels { levels }
-import ./model { Model, Side, scattered }
+import ./model { Model, Side, explore, runs_to_toy, scattered }
 
 test "it climbs stairs that are already there" {
   scene = scene_of("....... ....... ....... ....*.. ...b... ..Sc... @cSSS..")
@@ -16,47 +16,6 @@ test "it goes the wrong way first, if that builds the stairs" {
 
 test "it says when there's nothing to climb" {
   expect shortest_solution(scene_of("..... ..... ..*.. ..... @....")) is none
-}
-
-data Exits { can_win: Bool = false, pictures: List<Text> = [] }
-
-// Every picture that the model can get to without winning, and where one run leads from each.
-fn explore(start: Model) -> Map<Text, Exits> {
-  var found = Map<Text, Exits>(), waiting: List<Model> = [start]
-  while waiting.pop() is some(model) {
-    if found.has(model.picture()) { continue }
-    var exits = Exits {}
-    for is_right in [false, true] {
-      for count in 1..=model.side() {
-        var next = copy model
-        outcome = next.play(is_right, count)
-        if outcome == :gets_toy { exits.can_win = true }
-        if outcome != :goes_on { continue }
-        exits.pictures.push(next.picture())
-        waiting.push(next)
-      }
-    }
-
-    found[model.picture()] = exits
-  }
-
-  found
-}
-
-// Unlike the solver, this works backward from the toy. It leaves out the dead ends.
-fn runs_to_toy(found: Map<Text, Exits>) -> Map<Text, Int> {
-  var runs = Map<Text, Int>()
-  for away in 1..=found.size {
-    nearer = copy runs
-    for picture, exits in found {
-      is_in_reach = exits.can_win or exits.pictures.any(next => nearer.has(next))
-      if is_in_reach and not nearer.has(picture) { runs[picture] = away }
-    }
-
-    if runs.size == nearer.size { break }
-  }
-
-  runs
 }
 
 // Asks the solver in every scene that a player could be in. Returns the model's par.
