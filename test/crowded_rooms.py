@@ -22,6 +22,9 @@ TANGLED = "..#...#.b .##..b#.c #.d.bbdb* ..#cc###. bc#cdbd#c #b.dcbdcc #bbccbc#b
 # Every square is taken, but for hers and the next.
 FULL = "*cbdcbdcb " + "cbdcbdcbd " * 6 + "##bdcbdcb @.cbdcbdc"
 
+# Where the shelf could go in the first of the playable rooms.
+NUMBERS = "A7=1 C1=1 E1=1 F1=2 G1=12 H9=2 I2=2 I3=1 I5=1 I6=2 I7=11"
+
 WATCH = """window.pauses = []; new PerformanceObserver(list =>
   pauses.push(...list.getEntries().map(task => task.duration))
 ).observe({type: "longtask", buffered: true}), true"""
@@ -48,6 +51,38 @@ def expect_no_long_pause(tab, step):
     print(f"{step}: {longest} ms")
     if longest >= 1000:
         raise LongPause(f"{step} held the page up for {longest} ms")
+
+
+def expect_numbers(tab):
+    tab.wait_for("document.querySelector('.scouting') && !document.querySelector('.trying')")
+    result = tab.call("Runtime.evaluate", expression="""[...document.querySelectorAll('.par')]
+      .map(par => par.parentNode.ariaLabel.slice(0, 2) + "=" + par.textContent).sort().join(" ")""")
+    assert result["result"]["value"] == NUMBERS, result
+
+
+def number_squares(profile, url, is_offline):
+    """A page test has no real workers, to be stopped halfway or to fail to load."""
+    with doomed_tab(profile, f"{url}/{fragment(PLAYABLE[0][2])}") as tab:
+        tab.expect(".score div:last-child dd", "12")
+        tab.wait_for(WATCH)
+        expect_no_long_pause(tab, "Opening a link")
+        if is_offline:
+            tab.call("Network.enable")
+            tab.call("Network.setCacheDisabled", cacheDisabled=True)
+            tab.call("Network.emulateNetworkConditions",
+                     offline=True, latency=0, downloadThroughput=-1, uploadThroughput=-1)
+        tab.click(".made-tools button")
+        expect_numbers(tab)
+        has_workers = any(t["type"] == "worker" for t in tab.call("Target.getTargets")["targetInfos"])
+        assert has_workers != is_offline
+
+        # This makes another room, and undoes it as soon as that has a number.
+        for label in ["Take out", "A9", "Toy's shelf"]:
+            tab.press(label)
+        tab.wait_for("document.querySelector('.par') != null")
+        tab.click(".tools button")
+        expect_numbers(tab)
+        expect_no_long_pause(tab, "Numbering the squares" + " offline" * is_offline)
 
 
 def play(profile, url):
@@ -83,6 +118,9 @@ def play(profile, url):
             tab.wait_for(f"document.querySelector('.toast').textContent.includes({verdict!r})")
             tab.wait_for(WATCH)
             expect_no_long_pause(tab, "Refusing a link")
+
+    for is_offline in [False, True]:
+        number_squares(profile, url, is_offline)
 
 
 if __name__ == "__main__":
