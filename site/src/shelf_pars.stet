@@ -69,8 +69,6 @@ pub fn ShelfPars.untried(self) -> List<Cell> {
 
   var squares = List<Cell>()
   for y in 0..@scene.room.size {
-    invariant @are_untried_before(squares, Cell { x: 0, y })
-
     for x in 0..@scene.room.size {
       invariant @are_untried_before(squares, Cell { x, y })
 
