@@ -76,9 +76,9 @@ From the owner:
 
 Where those are silent, this page has decided:
 
-- Trying every square of a tangled room takes seconds, so it's done in the background, and each number appears as it's found. Until the last, the panel says "Trying each square…", and the shelf can be placed meanwhile.
+- Trying every square of a tangled room takes seconds, so it's done in the background, and each number appears as it's found. Until the last, the panel says "Trying each square…", and the shelf can be placed meanwhile. If the page has gone offline before it could start a worker, it tries one square between each two frames instead.
 - Choosing a toy or typing a name leaves the shelf chosen, so the numbers stay.
-- While the shelf is chosen, the reason for a refusal is at the foot of the room, where it hides no number.
+- While the shelf is chosen, the reason for a refusal is at the foot of the room, where it hides no number. If that's out of the window, it's at the foot of the window.
 
 ## What's kept
 
@@ -113,6 +113,7 @@ For every made room:
 
 - **Changes.** A change that's allowed puts in or takes out just what was asked for, and after that the pieces only fall, until they're at rest. Nothing is in her square or falls through it, and she comes down on the first thing under her. That the right changes are refused, and for the right reason, is only tested.
 - **Verdicts.** "Add the toy's shelf" is given exactly when there's no shelf, and "She can already reach the toy" exactly when she can. "The toy can't be reached" is only given if no runs would get it, and a par only if that many runs win and no fewer do. Counting the scenes, and so when a room is too tangled, is only tested.
+- **Where the shelf could go.** The number that's worked out for a square is the par that the verdict gives once the shelf is put there, and so the fewest runs that win. A square that has been tried has no number exactly when that would be refused, or leave a draft. In whatever order the answers come, one room's are never given for another, and it's only concluded that no square gives a par if none does. The search saves nothing. That the page asks about the room that's in the maker, tries every square, shows the answers and leaves Undo alone is only tested.
 - **Playing.** However a room arrived, it can only be played if it's at rest with nothing overlapping, and then it has the layout, name and toy of its design, and a par that's the fewest runs that win it. That a good room isn't turned away, and which squares each shape covers, are only tested.
 - **Links.** Reading the text that's written for a room gives back exactly its layout, name and toy. Getting that text into an address and out again, and refusing a damaged one, are only tested.
 - **Layouts.** Two different layouts never have the same key for their tries and stars. That the order of placing doesn't change the key, and that these are saved apart from the 18 rooms', are only tested.
@@ -133,6 +134,7 @@ Several tests use a plain model of the rules, in model.tests, which shares no co
 - That the solver is quick. None of the 18 has more than 300 scenes for it to search. test/crowded_rooms.py checks, opens and plays the slowest made rooms that a search could find, with about 50 pieces and 2,000 scenes, and fails at a pause of a second. The longest has been under half that, on a modest server. No phone has been timed.
 - The maker's changes, and the count of scenes, which are compared with the model in generated rooms. Rooms of just 2,000 and 2,001 scenes are tried too.
 - The maker by mouse, keys and finger, with the room, its verdict and the pieces in sight at 390 by 700. Also Undo, names, My rooms, damaged rooms, two tabs, and that made rooms leave the 18 alone.
+- The numbers for the shelf, which are compared with the model on every square of generated rooms, and read back from the page by mouse, keys and finger, with what a screen reader is given. test/crowded_rooms.py has the built page number a crowded room with real workers, undo a change halfway through, and do it all again offline. The slowest rooms that were tried took about two seconds to number on four cores, and four offline.
 - Links that are cut short at any point, have any one character changed, or hold a draft or an impossible room, and that a link from the first version still opens.
 - The animation: nothing jumps, nothing overlaps in mid-fall, she stays within the walls in a turn, she keeps her square while anything else moves unless a wall pushes her, and she's seen with the toy at the right moment. That's along the best solution of each room, and in generated rooms.
 - That no column is aimed at while she can't move, and that a run which is playing out ends in the game's scene. These are checked after each event of every page test.
@@ -153,9 +155,9 @@ It's all in site/src, apart from those scripts.
 |-|-|
 | The rules, each built on the last | grid, furniture, room, scene, run, game |
 | The puzzles | levels, layout, solver, scene_set, scores |
-| The rules of made rooms | blueprint, changes, verdict, design, link |
+| The rules of made rooms | blueprint, changes, verdict, shelf_pars, design, link |
 | A run as frames, words and notes | frame, show, wording, tunes |
-| The state | play, making, saved |
+| The state | play, making, scouting, saved |
 | The views | app, stage, panel, forecast, snapshot, victory, picker, controls, sound |
 | The views of made rooms | maker, board, toolbox, starts, my_rooms, sharing |
 | The drawing | art/ |
@@ -163,4 +165,4 @@ It's all in site/src, apart from those scripts.
 
 To add a room, draw it in letters in levels.stet. The tests then check its par.
 
-Of Stet's own parts, it uses the look, icons, dialog, toasts, tooltips, shortcuts and undo. The last is for the maker and Start over, since a kept try has to take back its own runs. A toast only tells of a bad link, since a refused run or change has to stay over the room for as long as it's aimed at. It leaves out the shortcuts' palette and help sheet, since its few keys are shown where they're used. The maker leaves out menus, since its choices should all be in sight and radio buttons do that, and list_keys, which moves along one axis and not over a grid.
+Of Stet's own parts, it uses the look, icons, dialog, toasts, tooltips, shortcuts, worker and undo. The last is for the maker and Start over, since a kept try has to take back its own runs. The shelf's numbers aren't tooltips, since they need no pointing. A toast only tells of a bad link, since a refused run or change has to stay over the room for as long as it's aimed at. It leaves out the shortcuts' palette and help sheet, since its few keys are shown where they're used. The maker leaves out menus, since its choices should all be in sight and radio buttons do that, and list_keys, which moves along one axis and not over a grid.
