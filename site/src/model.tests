@@ -150,7 +150,8 @@ pub fn runs_to_toy(found: Map<Text, Exits>) -> Map<Text, Int> {
   runs
 }
 
-// The par that the room would have with its shelf moved here, if that's allowed and leaves no draft.
+// The par that the room would have with its shelf moved here, if that's allowed and leaves no
+// draft.
 pub fn Model.par_with_shelf_at(self, row: Int, column: Int) -> Int? {
   var model = Model { ..self, rows: @rows.map(line => line.replace("*", ".")) }
   if model.at(row, column) != '.' or (row, column) == (@row, @column) { return none }
