@@ -95,35 +95,41 @@ Where those are silent, this page has decided:
 
 ## What's proved
 
+The proofs are about the rules, and what's worked out from them. Three things that they all rely on are only tested:
+
+- That the page asks about the right room and move, and draws and says the answer that it gets.
+- That tries, stars and made rooms are saved, and come back for the right room.
+- Which kinds of furniture are loose, and which squares each covers.
+
 For every room, with pieces of any shape, and every move:
 
 - **Furniture.** No two pieces ever share a square or leave the room, and none is lost. A piece only moves by turning with the room or, if it's loose, by falling straight down. It never falls through anything, and the falling always ends.
-- **Settling.** Before each quarter, and after the last, nothing can fall any further, alone or together with other pieces. That leaves each piece just one place to end up.
+- **Settling.** Before each quarter, and after the last, nothing can fall any further, alone or together with other pieces. There's only one way for the pieces to land.
 - **Turning.** A run that's accepted moves her one column for each cartwheel, and turns the room one right angle for each, against her spin. Going right is a clockwise spin.
-- **Landing.** A cartwheel takes her up one step if there's headroom, or else across and down to the first thing under her. After a quarter, too, she comes down on the first thing under her.
-- **Safety.** In a run that's accepted, no piece is in her square at the end of a turn, or at any point in its fall.
-- **Refusals.** A run is only refused if one of its cartwheels has nowhere to land, or a piece would reach her. The refusal has the first such cartwheel, or else the first such quarter, the first piece to reach her, and how far it would have fallen. A refused run changes nothing, and isn't counted.
+- **Landing.** If the square ahead is free, a cartwheel takes her across, and down to the first thing under her. If it isn't, she goes up onto it, so long as it's one step high and there's headroom. After a quarter, too, she comes down on the first thing under her.
+- **Safety.** In a run that's accepted, no piece is in her square at the end of a quarter turn, or falls through it.
+- **Refusals.** A run is only refused if one of its cartwheels has nowhere to land, or a piece would reach her. The reason is the first thing that would go wrong: which cartwheel, or else which quarter and which piece. A refused run changes nothing, and isn't counted.
 - **The toy.** She gets it exactly when an accepted run has her beside its shelf or on top of it, as a cartwheel lands or once the room has stopped. A game that's won takes no more runs.
-- **The solver.** The runs that it gives do get the toy, and no fewer would. It only gives up if no runs at all would get it.
-- **Tries.** A try's scene is exactly what its moves make of its start, and its count of runs is the number of those moves. A list of moves is resumed, whole and unwon, exactly when none is refused or gets the toy. Taking back a run leaves just the moves before it. Saving those moves, and reading back the right room's, is only tested.
+- **The solver,** which hints come from. The runs that it gives do get the toy, and no fewer would. It only gives up if no runs at all would get it.
+- **Tries.** In a try, she and the furniture are just where its runs leave them, and every run is counted. A try is resumed whole, unless one of its runs is refused or gets the toy, and then not at all. Taking back a run leaves just the runs before it.
 - **Dead ends.** When she's stuck, undoing the number of runs that's worked out does bring the toy back in reach, and no fewer would.
-- **Scores.** Recording a win keeps the better score, and changes no other room's. Merging in an earlier version's scores gives each room the better of the two, and none if it has neither. A score earns the stars that are given above.
+- **Scores.** Recording a win keeps the better score, and changes no other room's. With scores from an earlier version of the page, each room gets the better of the two, and none if it has neither. A score earns the stars that "How to play" gives.
 
 For every made room:
 
-- **Changes.** A change that's allowed puts in or takes out just what was asked for, and after that the pieces only fall, until they're at rest. Nothing is in her square or falls through it, and she comes down on the first thing under her. That the right changes are refused, and for the right reason, is only tested.
-- **Verdicts.** "Add the toy's shelf" is given exactly when there's no shelf, and "She can already reach the toy" exactly when she can. "The toy can't be reached" is only given if no runs would get it, and a par only if that many runs win and no fewer do. Counting the scenes, and so when a room is too tangled, is only tested.
-- **Where the shelf could go.** The number that's worked out for a square is the par that the verdict gives once the shelf is put there, and so the fewest runs that win. A square that has been tried has no number exactly when that would be refused, or leave a draft. In whatever order the answers come, one room's are never given for another, and it's only concluded that no square gives a par if none does. The search saves nothing. That the page asks about the room that's in the maker, tries every square, shows the answers and leaves Undo alone is only tested.
-- **Playing.** However a room arrived, it can only be played if it's at rest with nothing overlapping, and then it has the layout, name and toy of its design, and a par that's the fewest runs that win it. That a good room isn't turned away, and which squares each shape covers, are only tested.
-- **Links.** Reading the text that's written for a room gives back exactly its layout, name and toy. Getting that text into an address and out again, and refusing a damaged one, are only tested.
-- **Layouts.** Two different layouts never have the same key for their tries and stars. That the order of placing doesn't change the key, and that these are saved apart from the 18 rooms', are only tested.
+- **Changes.** A change that's allowed puts in or takes out just what was asked for, and after that the pieces only fall, until they're at rest. Nothing is in her square or falls through it, and she comes down on the first thing under her. Which changes are refused, their reasons, and the maker's Undo are only tested.
+- **Verdicts.** "Add the toy's shelf" is given exactly when there's no shelf, and "She can already reach the toy" exactly when she can. "The toy can't be reached" is only given if no runs would get it, and a par only if that many runs win and no fewer do. When a room is "Too tangled to check" is only tested.
+- **Where the shelf could go.** A square's number is the par that the verdict gives once the shelf is put there. A square that has been tried has no number exactly when putting the shelf there would be refused, or leave a draft. One room's numbers are never given for another, and "No square gives a par" is only concluded when it's true. Working out the numbers saves nothing. That every square does get tried, that the message then appears when it should, and that Undo is left alone are only tested.
+- **Playing.** However a room arrived, it can only be played if it's at rest with nothing overlapping. It then has the layout, name and toy that it was made with, and its par is the fewest runs that win it. That a good room isn't turned away is only tested.
+- **Links.** Reading a room's link gives back exactly its layout, name and toy. Its trip through the browser's address, refusing a damaged link, and adding the room to My rooms are only tested.
+- **Layouts.** Two different layouts never get the same key, which is what a try and stars are saved under. That the order of placing doesn't change the key, and that made rooms are saved apart from the 18, are only tested.
 
-For every handler on the page:
+For every click, tap and key, assuming that Stet's experimental model of a page is right:
 
-- A run is only taken after asking whether one is playing out, and being told no. That the answer is right is only tested.
-- A win is only recorded after a run that got the toy, and with the number of runs that the game counted. That every win is recorded, under the right room, and that nothing else overwrites the saved scores, is only tested.
+- The page never takes a run without first checking that none is playing out. That the check answers rightly is only tested.
+- A win is only recorded after a run that got the toy, and with the number of runs that the game counted. That every win is recorded, and that nothing else overwrites the saved scores, is only tested.
 
-The proofs say nothing about a call that panics or never ends, and the solver isn't proved to end. The two about handlers also assume Stet's experimental model of a page. No proof covers what's drawn or said.
+The proofs say nothing about code that panics or never ends, and the solver isn't proved to end.
 
 ## What's only tested
 
