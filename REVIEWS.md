@@ -34,3 +34,42 @@ All of it was on the built page in Chromium, with real workers.
 - Links with text after them, bad UTF-8, deep nesting, huge numbers and 20,000 pieces, the same link again, and Back. Names of emoji, markup and invisible characters.
 - Double clicks, a double tap on Delete, keys behind a dialog, 200 rooms in the list, and touch screens of 390 by 700, 320 by 568 and 667 by 340.
 - Wins, edits and deletes in two tabs, storage that won't open, and a browser that's killed a second after a run.
+
+## 2027-01-08, at 0c279ff
+
+A second look at the same code, where the review above didn't go. I found three small bugs in the page, none of which loses anything for good. The two above are still open.
+
+### Bugs
+
+1. **A reload opens the room that any tab last opened, and not the room last played.**
+   - Input: with nothing saved, choose room 9. Open a friend's link in a second tab, and close that tab without playing. In the first tab, go 1 right and 2 right, and reload.
+   - Right: room 9 opens, with her at D1 and 2 runs. README.md and the ticket "Make my own rooms" both say that a reload "opens the room last played".
+   - Seen: the friend's room opens, with 0 runs. Choosing room 9 from the list before the reload doesn't help, and the same happens if the second tab only looked at room 2. Room 9's try is still in the list.
+
+2. **In the maker, Delete and Enter act on another square than the one that's marked.**
+   - Input: copy room 1, choose "Take out", and click D2. The cushion goes, and the books fall to D2. Point at B1, whose cushion is then outlined in red, and press Delete or Enter.
+   - Right: the outlined cushion goes, since nothing else on the page is marked. The arrows go on from the square that's pointed at, and in play Enter takes the run that's shown.
+   - Seen: the books on D2 go, and the cushion stays. Placing is the same: choose the drum, click G5, point at F5 and press Enter, and the second drum lands on G2, though it was shown at F5. Undo takes either back.
+
+3. **With a high-contrast theme, every room shows three stars.**
+   - Input: turn on forced colors, as Windows's contrast themes do. I used Chromium's emulation of `forced-colors: active`, both dark and light. With nothing saved, win room 1, and open Rooms.
+   - Right: room 1 has three stars, and the others have none. README.md says that "only a win gives any".
+   - Seen: all 18 rooms have the same three solid stars, under "3 of 54 stars", so there's no seeing which are solved. What's saved, and what a screen reader is given, are right. In the maker, the chosen piece and toy lose their marks too, though they're still named.
+
+### For the owner to decide
+
+- **Should a bad link's notice go when a good link opens?** I opened a link that was cut short, and then pasted the whole one over it. The room opened, but "That link can't be opened. It's been cut short." was still there 20 s later, and has to be closed by hand. At 390 by 700 it covers half of a run's last picture.
+- **Should one damaged score cost every room's stars?** A damaged try or made room leaves the others alone. But when I won rooms 1 and 2, and spoiled only room 2's saved score by hand, the page showed "0 of 54 stars" with no warning, and the next win counted from there. I found no way to cause that damage by playing.
+
+### What I tried
+
+All of it was on the built page in Chromium, with mouse, key and touch events. Apart from the above, it all held.
+
+- Three random sessions with motion on, 368 steps in all, that mixed playing, making, sharing, deleting and reloading. After each step I compared the open room and its runs with a record of my own, and now and then the tries and stars in My rooms.
+- Two earlier versions of the page, built from 1f9e6e2 and 4f7b70b. Their stars and tries carried over, even with their tabs still in use beside today's.
+- A tab that came back by Back or from being frozen, after another had saved. Site data cleared in mid-game, a reload in mid-save, three killed browsers in a row, and the try and stars of a crowded room.
+- Plain HTTP under a name other than localhost, a worker's script that's answered with HTML, and links that are percent-encoded or follow a query.
+- Caps Lock, an input method, Ctrl+Z in and out of the name, the order of Tab, the Sound switch in mid-run, text at 150%, and that a tapped number stays still on nine more sizes of touch screen.
+- That no search is made from the scene after a win, which the limit of 2,000 doesn't count, and that 60 trips between the maker and play pile up no animations, workers or elements.
+
+Not tried: a real phone, contrast theme or screen reader, or any browser but Chromium.
