@@ -53,6 +53,14 @@ def expect_no_long_pause(tab, step):
         raise LongPause(f"{step} held the page up for {longest} ms")
 
 
+def expect_refusal(tab, verdict):
+    """Times the refusal of a link, and the opening of the room last played, which follows it."""
+    tab.wait_for(f"document.querySelector('.toast').textContent.includes({verdict!r})")
+    tab.wait_for("document.querySelector('.score') != null")
+    tab.wait_for(WATCH)
+    expect_no_long_pause(tab, "Refusing a link")
+
+
 def expect_numbers(tab):
     tab.wait_for("document.querySelector('.scouting') && !document.querySelector('.trying')")
     result = tab.call("Runtime.evaluate", expression="""[...document.querySelectorAll('.par')]
@@ -113,11 +121,16 @@ def play(profile, url):
             tab.expect(".message h3", heading)
             expect_no_long_pause(tab, "Wandering")
 
+            # A killed browser may forget which room was open, so this one stays. The query makes
+            # the page load afresh.
+            tab.call("Page.navigate", url=f"{url}/?again{fragment(TANGLED)}")
+            expect_refusal(tab, "Too tangled to check")
+            tab.expect(".score dd", "23")
+            tab.expect(".message h3", heading)
+
     for picture, verdict in [(TANGLED, "Too tangled to check"), (FULL, "The toy can't be reached")]:
         with doomed_tab(profile, f"{url}/{fragment(picture)}") as tab:
-            tab.wait_for(f"document.querySelector('.toast').textContent.includes({verdict!r})")
-            tab.wait_for(WATCH)
-            expect_no_long_pause(tab, "Refusing a link")
+            expect_refusal(tab, verdict)
 
     for is_offline in [False, True]:
         number_squares(profile, url, is_offline)

@@ -36,7 +36,12 @@ task open_room {
   restart on router.fragment()
 
   sharing.open_link(router.fragment())
-  if not play.is_ready { play.resume_last_room() }
+  if play.is_ready { return }
+
+  // Refusing a link and resuming a room can each take a long search, so the browser gets a turn in
+  // between. It can't depend on the refusal, since taking the link out restarts this task.
+  await sleep(0s)
+  play.resume_last_room()
 }
 
 view Page() {
