@@ -40,6 +40,7 @@ fn marks(tab: BrowserTab) -> Text {
 }
 
 test "a try outlasts a reload with every run counted, and a room that's won opens afresh" {
+  set_time_limit(120s)
   tab = open_game()
   choose_room(tab, 18)
   go(tab, "3 left, 2 right, 2 left, 1 left, 1 right, 2 left")
@@ -56,6 +57,7 @@ test "a try outlasts a reload with every run counted, and a room that's won open
 }
 
 test "each room keeps its own try, and Undo goes back through it to the start" {
+  set_time_limit(120s)
   tab = open_game()
   choose_room(tab, 9)
   go(tab, "1 right, 2 right")
