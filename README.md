@@ -137,7 +137,7 @@ Several tests use a plain model of the rules, in model.tests, which shares no co
 
 - Which kinds of furniture are loose, and the words of a refusal: its piece, its quarter, and whether it's a fall or a swing. These are compared with the model, along with the whole scene and the toy, in generated rooms from 4 to 9 squares wide.
 - That each room is read from its picture, has pieces of the shapes that are drawn, can be solved, and has the par that's written for it. The solver and the model's own search both find that par. They also agree on how far off the toy is in every scene that a player can reach in the 18 rooms.
-- That the solver is quick. None of the 18 has more than 300 scenes for it to search. test/crowded_rooms.py checks, opens and plays the slowest made rooms that a search could find, with about 50 pieces and 2,000 scenes, and fails at a pause of a second. The longest has been under half that, on a modest server. No phone has been timed.
+- That the solver is quick. None of the 18 has more than 300 scenes for it to search. test/crowded_rooms.py checks, opens and plays the slowest made rooms that a search could find, with about 50 pieces and 2,000 scenes, and fails at a pause of a second. On modest servers, the longest has been from half to three quarters of that. No phone has been timed.
 - The maker's changes, and the count of scenes, which are compared with the model in generated rooms. Rooms of just 2,000 and 2,001 scenes are tried too.
 - The maker by mouse, keys and finger, with the room, its verdict and the pieces in sight at 390 by 700. Also Undo, names, My rooms, damaged rooms, two tabs, and that made rooms leave the 18 alone.
 - The numbers for the shelf, which are compared with the model on every square of generated rooms, and read back from the page by mouse, keys and finger, with what a screen reader is given. test/crowded_rooms.py has the built page number a crowded room with real workers, undo a change halfway through, and do it all again offline. The slowest rooms that were tried took about two seconds to number on four cores, and four offline.

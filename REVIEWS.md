@@ -73,3 +73,7 @@ All of it was on the built page in Chromium, with mouse, key and touch events. A
 - That no search is made from the scene after a win, which the limit of 2,000 doesn't count, and that 60 trips between the maker and play pile up no animations, workers or elements.
 
 Not tried: a real phone, contrast theme or screen reader, or any browser but Chromium.
+
+### Found by the gate, and mended
+
+The gate then ran on a slower machine, where refusing a tangled link paused the page for 1.0 to 1.1 s, since the crowded room last played was opened in the same pause. That's the case that the first review timed at 2.2 s with Chromium slowed. The browser now gets a turn between the two, and the longest pause in that case is about 0.6 s. The question about slow phones stands, and none of the five bugs above has been mended.
