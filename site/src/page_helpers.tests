@@ -95,6 +95,14 @@ pub fn choose_my_room(tab: BrowserTab, name: Str) {
   tab.click(css(".my-rooms .name", text: name))
 }
 
+pub fn edit_my_room(tab: BrowserTab, name: Str) {
+  for button in ["Rooms", "Edit {name}"] { tab.click(button) }
+}
+
+pub fn says_changed_elsewhere(tab: BrowserTab) -> Bool {
+  tab.is_visible("This room was changed in another tab.")
+}
+
 pub fn delete_room(tab: BrowserTab, name: Str) {
   for button in ["Rooms", "Delete {name}", css(".confirm .danger"), "Close"] { tab.click(button) }
 }

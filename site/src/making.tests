@@ -1,0 +1,54 @@
+// What the maker keeps, and what it can undo, as other tabs and the list of rooms are used.
+import test_tabs { BrowserTab, becomes_true, css }
+import ./page_helpers {
+  copy_room, edit_my_room, go, my_rooms, open_game, place, rename, room_of, says_changed_elsewhere,
+  score, verdict_of,
+}
+
+with test_tabs
+
+fn has_cupboard(tab: BrowserTab) -> Bool { room_of(tab).contains("A cupboard: F4.") }
+
+test "a maker takes up another tab's change, says so, and begins its Undo afresh" {
+  set_time_limit(120s)
+  first = open_game()
+  copy_room(first, 2)
+  expect has_cupboard(first) and verdict_of(first) == "Par 2"
+  expect becomes_true(10s, () => first.is_visible("D5, par 2"))
+  second = open_game()
+  edit_my_room(second, "My room")
+  place(second, "out F4")
+  expect not has_cupboard(first) and verdict_of(first) == "Par 3"
+  expect becomes_true(10s, () => first.is_visible("D5, par 3"))
+  expect says_changed_elsewhere(first)
+  expect not says_changed_elsewhere(second) and second.is_enabled("Undo")
+
+  first.click("Rocket")
+  expect not says_changed_elsewhere(first)
+  expect second.is_checked("Rocket") and says_changed_elsewhere(second)
+  expect second.is_disabled("Undo")
+  first.click("Undo")
+  expect first.is_checked("Duck") and not has_cupboard(first) and first.is_disabled("Undo")
+
+  first.reload()
+  expect my_rooms(first) == ["My room"]
+  edit_my_room(first, "My room")
+  expect first.is_checked("Duck") and not has_cupboard(first)
+  first.click("Play")
+  expect score(first) == ["0", "3"]
+}
+
+test "what another tab does with another room leaves the maker alone" {
+  set_time_limit(120s)
+  first = open_game()
+  copy_room(first, 1)
+  place(first, "out C1")
+  second = open_game()
+  copy_room(second, 2)
+  rename(second, "Gift")
+  second.click("Play")
+  go(second, "1 left, 2 right")
+  expect second.is_visible(css(".victory")) and not says_changed_elsewhere(first)
+  first.click("Undo")
+  expect room_of(first).contains("The sofa") and verdict_of(first) == "Par 1"
+}
