@@ -44,6 +44,9 @@ pub live can_undo = @history.can_undo() or (@before_typing is some(before) and b
 
 pub live would_allow = is_allowed(@scene, @tool, @cursor)
 
+// Each change keeps the whole design, so a maker that showed any other would write over changes.
+tested claim if @is_open and saved.design_of(@id) is some(kept) { kept == @design }
+
 pub fn begin(first: Design) {
   open(saved.new_room_id(), first)
   keep()
