@@ -46,6 +46,7 @@ From the owner:
 - Pieces go in upright, with their bottom left on the chosen square. Placing her or the shelf again moves it.
 - After each change, what's loose falls, and then she comes down. A change that would overlap her or a piece, stick out of the room, or drop something on her is refused with the reason, and changes nothing.
 - The maker shows the first of these that applies: "Add the toy's shelf", "She can already reach the toy", "Too tangled to check" if play could reach more than 2,000 scenes, "The toy can't be reached", or the par. Only a room with a par can be played or shared. The rest are drafts.
+- When another tab changes the room that's in the maker, the maker takes up that layout, name and toy within a moment, with their verdict and numbers. It says "This room was changed in another tab." until the room is changed here or left, and its Undo begins afresh. So a tab that was left open never overwrites changes that it hasn't shown.
 - No check or hint holds the page up for a second.
 - Every room that can be played starts at rest with nothing overlapping, and its par is the fewest runs that win it.
 - Among made rooms, a try and stars belong to the layout, whatever the name, the toy or the order of placing. They don't count toward the 54, and nothing that's made, edited, deleted or opened changes the 18 rooms, or their stars and tries.
@@ -62,7 +63,8 @@ Where those are silent, this page has decided:
 - A reload leaves the maker, and opens the room last played. If that has been deleted or has become a draft, it opens the one of the 18 that was last played.
 - A link has a checksum, so one with a wrong character is refused too. It's taken out of the address once it has been read.
 - Deleting a room leaves its layout's try and stars, which come back with that layout.
-- Two tabs that have the same made room open each go on with their own, and the later change is the one kept, even if the room was deleted in between.
+- A change that's refused, or that leaves the room as it was, doesn't take away the message about another tab.
+- A room that's being played goes on as it was opened, whatever another tab does to it. One that another tab has deleted can still be edited, and its next change keeps it again.
 
 ## Where the shelf could go
 
@@ -92,6 +94,12 @@ Where those are silent, this page has decided:
 - Stars and tries are on disk a moment after they change, and then outlast a browser that's killed. Which room was open may not, if it was opened in the last minute.
 - Each change to a made room is kept as a try is, and two tabs that make different rooms keep both. A saved room that can't be read is left out, and the others stay.
 - The stars and the room that earlier versions of the page saved carry over.
+
+## Limits
+
+The owner has accepted these:
+
+- If two tabs change a made room in the same moment, the later may win. Both then show the one that's kept.
 
 ## What's proved
 
@@ -140,6 +148,7 @@ Several tests use a plain model of the rules, in model.tests, which shares no co
 - That the solver is quick. None of the 18 has more than 300 scenes for it to search. test/crowded_rooms.py checks, opens and plays the slowest made rooms that a search could find, with about 50 pieces and 2,000 scenes, and fails at a pause of a second. On modest servers, the longest has been from half to three quarters of that. No phone has been timed.
 - The maker's changes, and the count of scenes, which are compared with the model in generated rooms. Rooms of just 2,000 and 2,001 scenes are tried too.
 - The maker by mouse, keys and finger, with the room, its verdict and the pieces in sight at 390 by 700. Also Undo, names, My rooms, damaged rooms, two tabs, and that made rooms leave the 18 alone.
+- That the maker shows its room as it's kept, which is checked after each event of every page test. A random session edits two rooms from two tabs, and compares each maker, its message and its Undo with a plain record. test/two_tabs.py has real tabs that are frozen, come back by Back, or change a room at once.
 - The numbers for the shelf, which are compared with the model on every square of generated rooms, and read back from the page by mouse, keys and finger, with what a screen reader is given. test/crowded_rooms.py has the built page number a crowded room with real workers, undo a change halfway through, and do it all again offline. The slowest rooms that were tried took about two seconds to number on four cores, and four offline.
 - Links that are cut short at any point, have any one character changed, or hold a draft or an impossible room, and that a link from the first version still opens.
 - The animation: nothing jumps, nothing overlaps in mid-fall, she stays within the walls in a turn, she keeps her square while anything else moves unless a wall pushes her, and she's seen with the toy at the right moment. That's along the best solution of each room, and in generated rooms.
@@ -171,4 +180,4 @@ It's all in site/src, apart from those scripts.
 
 To add a room, draw it in letters in levels.stet. The tests then check its par.
 
-Of Stet's own parts, it uses the look, icons, dialog, toasts, tooltips, shortcuts, worker and undo. The last is for the maker and Start over, since a kept try has to take back its own runs. The shelf's numbers aren't tooltips, since they need no pointing. A toast only tells of a bad link, since a refused run or change has to stay over the room for as long as it's aimed at. It leaves out the shortcuts' palette and help sheet, since its few keys are shown where they're used. The maker leaves out menus, since its choices should all be in sight and radio buttons do that, and list_keys, which moves along one axis and not over a grid.
+Of Stet's own parts, it uses the look, icons, dialog, toasts, tooltips, shortcuts, worker and undo. The last is for the maker and Start over, since a kept try has to take back its own runs. The shelf's numbers aren't tooltips, since they need no pointing. A toast only tells of a bad link, since a refused run or change has to stay over the room for as long as it's aimed at, and the message about another tab until the room is changed or left. It leaves out the shortcuts' palette and help sheet, since its few keys are shown where they're used. The maker leaves out menus, since its choices should all be in sight and radio buttons do that, and list_keys, which moves along one axis and not over a grid.

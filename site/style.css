@@ -291,6 +291,7 @@ h1 em {
 }
 
 .verdict.ready { color: var(--gold) }
+.elsewhere { display: contents; color: var(--gold); font-size: 0.875rem }
 
 /* Like the landings, these cover the 88% of the canvas that's inside the room. */
 .squares { position: absolute; top: 0; left: 0; display: grid; width: 88%; margin: 6%; aspect-ratio: 1 }

@@ -41,9 +41,12 @@ class Tab:
             if reply.get("id") == self.calls:
                 return reply.get("result", {})
 
+    def value(self, expression):
+        return self.call("Runtime.evaluate", expression=expression).get("result", {}).get("value")
+
     def wait_for(self, expression):
         deadline = time.monotonic() + 60
-        while not self.call("Runtime.evaluate", expression=expression).get("result", {}).get("value"):
+        while not self.value(expression):
             assert time.monotonic() < deadline, f"this never came true: {expression}"
             time.sleep(0.1)
 

@@ -34,6 +34,9 @@ pub view Maker() {
   <section class="brief">
     <NameField/>
     <Verdict/>
+    <div class="elsewhere" role="status">
+      if making.is_changed_elsewhere { <p>"This room was changed in another tab."</p> }
+    </div>
   </section>
   <Board/>
   <Toolbox/>

@@ -18,6 +18,9 @@ var id = ""
 pub var design = Design(Blueprint.empty(narrowest), :teddy)
 var history = undo.History<Design>.new(max_steps: Size.max_items())
 
+// Whether the latest change was another tab's.
+pub var is_changed_elsewhere = false
+
 // What's in the name's field, which may not be a name, and the design from before this typing.
 pub var typed_name = ""
 var before_typing: Design? = none
@@ -47,21 +50,38 @@ pub live would_allow = is_allowed(@scene, @tool, @cursor)
 // Each change keeps the whole design, so a maker that showed any other would write over changes.
 tested claim if @is_open and saved.design_of(@id) is some(kept) { kept == @design }
 
+// This tab's own changes are kept as they're made, so any other design is another tab's.
+task follow_other_tabs {
+  run while @is_open
+  restart on saved.design_of(@id)
+
+  kept = saved.design_of(@id) else return
+  if kept == @design { return }
+  take_up(kept)
+  @is_changed_elsewhere = true
+}
+
 pub fn begin(first: Design) {
   open(saved.new_room_id(), first)
-  keep()
+  keep(first)
 }
 
 pub fn open(room_id: Str, first: Design) {
   play.clear_stage()
-  clear_board()
-  @history.clear()
+  take_up(first)
   @id = room_id
-  @design = first
-  @typed_name = first.name
+  @is_changed_elsewhere = false
   @cursor = Cell { x: 0, y: 0 }
   @is_open = true
   Window.scroll("html", 0, 0)
+}
+
+// Nothing from before is left for Undo, or a refused name, to bring back.
+fn take_up(next: Design) {
+  clear_board()
+  @history.clear()
+  @design = next
+  @typed_name = next.name
 }
 
 pub fn is_editing(room_id: Str) -> Bool { @is_open and @id == room_id }
@@ -117,8 +137,7 @@ pub fn type_name(text: Str) {
   before = @before_typing else @design
   @before_typing = before
   @typed_name = text
-  @design.name = Name.of(text) else before.name
-  keep()
+  keep(Design { ..@design, name: Name.of(text) else before.name })
 }
 
 pub fn finish_typing() {
@@ -130,20 +149,22 @@ fn revise(next: Design) {
   clear_board()
   if next.is_same_as(@design) { return }
   @history.record(@design)
-  @design = next
-  keep()
+  keep(next)
 }
 
-fn keep() { saved.keep_room(@id, @design, @verdict.to_par()) }
+fn keep(next: Design) {
+  if next != @design { @is_changed_elsewhere = false }
+  @design = next
+  saved.keep_room(@id, @design, @verdict.to_par())
+}
 
 pub fn undo_change() {
   if not @can_undo { return }
   clear_board()
   var earlier = copy @design
   @history.undo(edit earlier)
-  @design = earlier
-  @typed_name = @design.name
-  keep()
+  @typed_name = earlier.name
+  keep(earlier)
 }
 
 fn clear_board() {

@@ -1,8 +1,8 @@
 // What the maker keeps, and what it can undo, as other tabs and the list of rooms are used.
 import test_tabs { BrowserTab, becomes_true, css }
 import ./page_helpers {
-  copy_room, edit_my_room, go, my_rooms, open_game, place, rename, room_of, says_changed_elsewhere,
-  score, verdict_of,
+  copy_room, delete_room, edit_my_room, go, my_rooms, open_game, place, rename, room_of,
+  says_changed_elsewhere, score, verdict_of,
 }
 
 with test_tabs
@@ -51,4 +51,32 @@ test "what another tab does with another room leaves the maker alone" {
   expect second.is_visible(css(".victory")) and not says_changed_elsewhere(first)
   first.click("Undo")
   expect room_of(first).contains("The sofa") and verdict_of(first) == "Par 1"
+}
+
+test "a room that another tab has deleted can still be edited, and its next change keeps it" {
+  set_time_limit(120s)
+  first = open_game()
+  copy_room(first, 2)
+  place(first, "out F4")
+  second = open_game()
+  delete_room(second, "My room")
+  expect verdict_of(first) == "Par 3" and not says_changed_elsewhere(first)
+  first.click("Undo")
+  expect verdict_of(first) == "Par 2" and my_rooms(second) == ["My room"]
+}
+
+test "a hidden tab takes up a change too, and a phone has the message and the pieces in sight" {
+  set_time_limit(120s)
+  first = open_game(has_touch: true)
+  first.resize(390, 700)
+  copy_room(first, 2)
+  first.hide()
+  second = open_game()
+  edit_my_room(second, "My room")
+  place(second, "out F4")
+  first.show()
+  expect verdict_of(first) == "Par 3" and says_changed_elsewhere(first)
+  for box in first.bounding_boxes(css(".verdict, .elsewhere p, #room, .tools, .pieces")) {
+    expect box.y > -1.0 and box.y + box.height <= 700.0
+  }
 }

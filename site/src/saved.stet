@@ -97,7 +97,11 @@ pub fn game_in(level: Level) -> Game {
   Game.resume(level.start, kept.moves) else Game(level.start)
 }
 
-pub fn design_of(id: Str) -> Design? { @my_rooms.first_where(room => room.id == id)?.design }
+// The maker asks after every change, so this doesn't build every room, as `my_rooms` does.
+pub fn design_of(id: Str) -> Design? {
+  kept = try @rooms.all.get(id)
+  if kept.design.layout.can_be_built() { kept.design } else { none }
+}
 
 // Ids sort by age, and no other tab will pick the same one.
 pub fn new_room_id() -> Text { "{Clock.now().ms().zero_pad(15)}-{page.uuid()}" }
