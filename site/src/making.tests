@@ -1,8 +1,8 @@
 // What the maker keeps, and what it can undo, as other tabs and the list of rooms are used.
 import test_tabs { BrowserTab, becomes_true, css }
 import ./page_helpers {
-  copy_room, delete_room, edit_my_room, go, my_rooms, open_game, place, rename, room_of,
-  says_changed_elsewhere, score, verdict_of,
+  choose_my_room, copy_room, delete_room, edit_my_room, go, my_rooms, open_game, place, rename,
+  room_of, says_changed_elsewhere, score, verdict_of,
 }
 
 with test_tabs
@@ -79,4 +79,25 @@ test "a hidden tab takes up a change too, and a phone has the message and the pi
   for box in first.bounding_boxes(css(".verdict, .elsewhere p, #room, .tools, .pieces")) {
     expect box.y > -1.0 and box.y + box.height <= 700.0
   }
+}
+
+test "choosing the draft that's in the maker, or its Edit, leaves the maker as it was" {
+  set_time_limit(120s)
+  tab = open_game()
+  copy_room(tab, 1)
+  place(tab, "out C1")
+  expect verdict_of(tab) == "The toy can't be reached"
+  choose_my_room(tab, "My room")
+  expect tab.count(css(".picker")) == 0 and tab.is_enabled("Undo")
+  edit_my_room(tab, "My room")
+  expect tab.count(css(".picker")) == 0 and tab.is_checked("Take out")
+  tab.click("Undo")
+  expect room_of(tab).contains("The sofa") and verdict_of(tab) == "Par 1"
+
+  // With a par, its tile opens it to play.
+  tab.click("Rocket")
+  choose_my_room(tab, "My room")
+  expect score(tab) == ["0", "1"]
+  tab.click("Edit")
+  expect tab.is_disabled("Undo")
 }
