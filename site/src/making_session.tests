@@ -1,6 +1,6 @@
 // Edits two rooms at random from two tabs, beside a plain record of what each maker should show.
 import random
-import test_tabs { BrowserTab, css }
+import test_tabs { BrowserTab, css, wait }
 import ./page_helpers {
   copy_room, open_game, place, rename, room_of, says_changed_elsewhere, verdict_of,
 }
@@ -34,7 +34,9 @@ table Step     | weight: Int {
   blank_name   | 2
   refused      | 1
   undo         | 4
-  edit_another | 1
+  edit         | 2
+  tile         | 2
+  look_at_list | 1
   play         | 1
   reload       | 1
 }
@@ -50,10 +52,12 @@ fn Session.change(edit self, who: Int, room: Int, next: Copy2) {
   }
 }
 
-fn open_by_edit(tab: BrowserTab, room: Int) {
+fn click_in_list(tab: BrowserTab, room: Int, button: Str) {
   tab.click("Rooms")
-  tab.click(css(".my-rooms li:nth-child({room + 1}) [aria-label^=Edit]"))
+  tab.click(css(".my-rooms li:nth-child({room + 1}) {button}"))
 }
+
+fn open_by_edit(tab: BrowserTab, room: Int) { click_in_list(tab, room, "[aria-label^=Edit]") }
 
 fn Session.do(edit self, who: Int, tab: BrowserTab, step: Step, choice: Int) {
   var maker = copy @makers[who] else {
@@ -97,11 +101,20 @@ fn Session.do(edit self, who: Int, tab: BrowserTab, step: Step, choice: Int) {
       next = before
       maker.is_name_blank = false
     }
-    :edit_another => {
-      open_by_edit(tab, 1 - maker.room)
-      @makers[who] = Maker { room: 1 - maker.room }
+    :edit | :tile => {
+      room = if choice % 3 == 0 { 1 - maker.room } else { maker.room }
+      if step == :edit { open_by_edit(tab, room) } else { click_in_list(tab, room, ".plain") }
+
+      // Only playing a room, or opening another, ends what can be undone.
+      if step == :tile and @rooms[room].has_shelf {
+        @makers[who] = none
+      } else {
+        @makers[who] = if room == maker.room { maker } else { Maker { room } }
+      }
+
       return
     }
+    :look_at_list => for button in ["Rooms", "Make a room", "Close"] { tab.click(button) }
     :play | :reload => {
       if step == :play and now.has_shelf { tab.click("Play") } else { tab.reload() }
       @makers[who] = none
@@ -115,6 +128,7 @@ fn Session.do(edit self, who: Int, tab: BrowserTab, step: Step, choice: Int) {
 }
 
 fn Session.check(self, who: Int, tab: BrowserTab) {
+  expect tab.count(css(".picker")) == 0
   expect tab.is_visible(css(".verdict")) == (@makers[who] is not none)
   expect says_changed_elsewhere(tab) == (@makers[who]?.is_told else false)
   maker = @makers[who] else return
@@ -133,7 +147,7 @@ test "every maker shows its room as it was last changed, and can undo just its o
   tabs = [open_game(), open_game()]
   for _ in 0..2 {
     copy_room(tabs[0], 2)
-    test_tabs.wait(100ms)
+    wait(100ms)  // The list has them in order of age.
   }
 
   var session = Session { rooms: [Copy2 {}, Copy2 {}], makers: [Maker { room: 1 }, none] }
