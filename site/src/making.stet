@@ -67,6 +67,7 @@ pub fn begin(first: Design) {
 }
 
 pub fn open(room_id: Str, first: Design) {
+  if is_editing(room_id) { return }
   play.clear_stage()
   take_up(first)
   @id = room_id
