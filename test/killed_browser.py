@@ -42,7 +42,8 @@ class Tab:
                 return reply.get("result", {})
 
     def value(self, expression):
-        return self.call("Runtime.evaluate", expression=expression).get("result", {}).get("value")
+        reply = self.call("Runtime.evaluate", expression=expression, returnByValue=True)
+        return reply.get("result", {}).get("value")
 
     def wait_for(self, expression):
         deadline = time.monotonic() + 60
