@@ -48,6 +48,7 @@ From the owner:
 - The maker shows the first of these that applies: "Add the toy's shelf", "She can already reach the toy", "Too tangled to check" if play could reach more than 2,000 scenes, "The toy can't be reached", or the par. Only a room with a par can be played or shared. The rest are drafts.
 - When another tab changes the room that's in the maker, the maker takes up that layout, name and toy within a moment, with their verdict and numbers. It says "This room was changed in another tab." until the room is changed here or left, and its Undo begins afresh. So a tab that was left open never overwrites changes that it hasn't shown.
 - Choosing the draft that's in the maker from the list, or the Edit of the room that's there, closes the list and leaves the maker as it was. Playing the room, or opening another, ends what can be undone.
+- While the focus is in the room, Enter, Space, Delete and Backspace act on the marked square, whether the pointer or the arrows marked it, and never on another. Two squares are never marked at once. With none marked, they act on the one that has the focus. Pointing never takes the keys from the name's field.
 - No check or hint holds the page up for a second.
 - Every room that can be played starts at rest with nothing overlapping, and its par is the fewest runs that win it.
 - Among made rooms, a try and stars belong to the layout, whatever the name, the toy or the order of placing. They don't count toward the 54, and nothing that's made, edited, deleted or opened changes the 18 rooms, or their stars and tries.
@@ -59,6 +60,7 @@ Where those are silent, this page has decided:
 - A copy has its original's toy, and is called "My room". A new room is kept as soon as it's begun.
 - Undo takes back a new toy or name too, and one spell of typing is one change.
 - A name is kept as it's typed, and its characters are Unicode code points. One that's too long or all spaces is refused, and the room keeps the name that it had before that typing.
+- The square that's pointed at counts as marked even if there's nothing on it to take out. Pointing doesn't move the focus, but a key takes it to the square that it acts on. A change or an Undo ends the mark, and so does the pointer's leaving the room.
 - The wallpaper's color goes with the toy.
 - Choosing a draft from the list opens it in the maker.
 - A reload leaves the maker, and opens the room last played. If that has been deleted or has become a draft, it opens the one of the 18 that was last played.
@@ -149,6 +151,7 @@ Several tests use a plain model of the rules, in model.tests, which shares no co
 - That the solver is quick. None of the 18 has more than 300 scenes for it to search. test/crowded_rooms.py checks, opens and plays the slowest made rooms that a search could find, with about 50 pieces and 2,000 scenes, and fails at a pause of a second. On modest servers, the longest has been from half to three quarters of that. No phone has been timed.
 - The maker's changes, and the count of scenes, which are compared with the model in generated rooms. Rooms of just 2,000 and 2,001 scenes are tried too.
 - The maker by mouse, keys and finger, with the room, its verdict and the pieces in sight at 390 by 700. Also Undo, names, My rooms, damaged rooms, two tabs, and that made rooms leave the 18 alone.
+- Which square the maker's keys act on, in a random session that mixes the pointer, the arrows and the focus. test/marks.py checks that the keys' ring is on that square alone.
 - That the maker shows its room as it's kept, which is checked after each event of every page test. A random session edits two rooms from two tabs, chooses them from the list, and compares each maker, its message and its Undo with a plain record. test/two_tabs.py has real tabs that are frozen, come back by Back, or change a room at once.
 - The numbers for the shelf, which are compared with the model on every square of generated rooms, and read back from the page by mouse, keys and finger, with what a screen reader is given. test/crowded_rooms.py has the built page number a crowded room with real workers, undo a change halfway through, and do it all again offline. The slowest rooms that were tried took about two seconds to number on four cores, and four offline.
 - Links that are cut short at any point, have any one character changed, or hold a draft or an impossible room, and that a link from the first version still opens.

@@ -305,13 +305,16 @@ h1 em {
   height: auto;
   padding: 0;
   border-radius: 4px;
+  outline: none;
   background: none;
+  box-shadow: none;
   cursor: pointer;
   touch-action: manipulation;
   -webkit-tap-highlight-color: transparent;
 }
 
-.squares button:focus-visible {
+/* The ring is on the square that the keys would act on, which may not be the one with the focus. */
+.squares:has(:focus-visible) .cursor {
   z-index: 1;
   outline: 3px solid var(--night);
   outline-offset: 0;

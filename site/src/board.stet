@@ -40,16 +40,28 @@ pub view Board() {
 view Square(square: Cell) {
   live par = scouting.par_on(square)
 
+  // Enter and Space click the square that has the focus, though the pointer may have marked
+  // another.
+  fn press(event: PointerEvent) {
+    is_key = making.focused == square and event.click_count == 0
+    making.use_tool(making.tool, if is_key { making.cursor } else { square })
+  }
+
   name = wording.name_square(square)
 
   <button
     id="square-{square.x}-{square.y}"
     class="plain"
+    class.cursor={square == making.cursor}
     aria-label={if @par is some(par) { "{name}, par {par}" } else { name }}
     tabindex={if square == making.cursor { 0 } else { -1 }}
     on.pointermove={if not event.touch { making.aim_at(square) }}
-    on.keydown={if event.key is "Delete" | "Backspace" { making.use_tool(:take_out, square) }}
-    on.click={making.use_tool(making.tool, square)}
+    on.focus={making.note_focus(square)}
+    on.blur={making.note_focus(none)}
+    on.keydown={
+      if event.key is "Delete" | "Backspace" { making.use_tool(:take_out, making.cursor) }
+    }
+    on.click={press(event)}
   >
     if square.y == 0 { <small class="file">{name[..1]}</small> }
     if square.x == 0 { <small class="rank">{name[1..]}</small> }

@@ -27,9 +27,13 @@ var before_typing: Design? = none
 
 pub var tool: Tool = :place(:toy_shelf)
 
-// The square that the keys go on from, and whether to show what the tool would do there.
+// The square that the keys act on and go on from, and whether to show what the tool would do there.
 pub var cursor = Cell { x: 0, y: 0 }
 pub var is_aiming = false
+
+// The pointer can take the cursor away from the focus, but only for as long as it's aiming.
+pub var focused: Cell? = none
+tested claim if @focused is some(square) and not @is_aiming { @cursor == square }
 
 // The room takes a change all at once, and the page then plays out its fall.
 var falling: Change? = none
@@ -72,6 +76,7 @@ pub fn open(room_id: Str, first: Design) {
   take_up(first)
   @id = room_id
   @is_changed_elsewhere = false
+  @focused = none
   @cursor = Cell { x: 0, y: 0 }
   @is_open = true
   Window.scroll("html", 0, 0)
@@ -106,21 +111,40 @@ pub fn choose(chosen: Tool) {
 }
 
 pub fn aim_at(square: Cell) {
-  if square != @cursor { @objection = none }
-  @cursor = square
+  move_cursor(square)
   @is_aiming = true
 }
 
-pub fn stop_aiming() { @is_aiming = false }
+pub fn stop_aiming() {
+  @is_aiming = false
+  @cursor = @focused else @cursor
+}
+
+pub fn note_focus(square: Cell?) {
+  @focused = square
+  if square is some(gained) { move_cursor(gained) }
+}
+
+fn move_cursor(square: Cell) {
+  if square != @cursor { @objection = none }
+  @cursor = square
+}
+
+fn focus_cursor() {
+  @focused = @cursor
+  Window.focus("square-{@cursor.x}-{@cursor.y}")
+}
 
 pub fn nudge_cursor(right: Int, up: Int) {
   next = Cell { x: @cursor.x + right, y: @cursor.y + up }
   aim_at(if next.is_inside(@scene.room.size) { next } else { @cursor })
-  Window.focus("square-{@cursor.x}-{@cursor.y}")
+  focus_cursor()
 }
 
+// The focus goes along, so the next key is for the same square.
 pub fn use_tool(used: Tool, square: Cell) {
   @cursor = square
+  if @focused != square { focus_cursor() }
   change = make_change(@scene, used, square) catch reason {
     @objection = reason
     sound.play(tunes.refusal)
@@ -172,7 +196,7 @@ fn clear_board() {
   finish_typing()
   play_out.stop()
   @falling = none
-  @is_aiming = false
+  stop_aiming()
   @objection = none
 }
 
