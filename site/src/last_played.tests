@@ -1,10 +1,14 @@
 // Which room a reload opens, when several tabs have been used.
+import random
 import test_tabs { BrowserTab, css }
 import ./blueprint { Blueprint }
 import ./design { Design }
 import ./levels { levels }
 import ./link
-import ./page_helpers { choose_room, copy_room, go, open_game, standing }
+import ./page_helpers {
+  choose_my_room, choose_room, copy_room, delete_room, edit_my_room, go, open_game, rename,
+  standing,
+}
 
 with test_tabs
 
@@ -38,4 +42,120 @@ test "an Undo in a made room makes it the one that a reload opens" {
   first.click("Undo")
   first.reload()
   expect room_in_play(first) == "My room" and standing(first) == "C1 after 0"
+}
+
+test "deleting a room from the maker changes the last played only if a room then comes into play" {
+  set_time_limit(120s)
+  first = open_game(address: link_to("Gift"))
+  copy_room(first, 1)
+  second = open_game()
+  choose_room(second, 9)
+  delete_room(first, "Gift")
+  second.reload()
+  expect room_in_play(first) is none and room_in_play(second) == "Moving Day"
+  choose_room(first, 2)
+  edit_my_room(first, "My room")
+  choose_room(second, 9)
+  delete_room(first, "My room")
+  second.reload()
+  expect room_in_play(first) == "Wrong Way First" and room_in_play(second) == "Wrong Way First"
+}
+
+// Rooms go by their names, and no two are given the same one.
+data Session {
+  last: Text = levels[0].name,
+  last_of_the_18: Text = levels[0].name,
+  mine: List<Text> = [],
+  rooms_made: Int = 0,
+}
+
+table Step     | weight: Int {
+  choose       | 1
+  choose_again | 2
+  choose_mine  | 2
+  open_link    | 1
+  run          | 5
+  undo         | 2
+  start_over   | 2
+  go_on        | 3
+  look         | 1
+  make         | 1
+  delete       | 1
+}
+
+fn Session.new_name(edit self) -> Text {
+  @rooms_made += 1
+  @mine.push("Made {@rooms_made}")
+  "Made {@rooms_made}"
+}
+
+fn click_if_offered(tab: BrowserTab, button: Str) -> Bool {
+  is_offered = tab.is_visible(button) and tab.is_enabled(button)
+  if is_offered { tab.click(button) }
+  is_offered
+}
+
+// Returns whether the step plays the room that the tab has afterward.
+fn Session.do(edit self, tab: BrowserTab, step: Step, choice: Int) -> Bool {
+  before = room_in_play(tab)
+  match step {
+    :choose => choose_room(tab, 1 + choice % 3)
+    :choose_again => {
+      tab.click("Rooms")
+      if click_if_offered(tab, css(".picker .current")) { return true }
+      tab.click("Close")
+      return false
+    }
+    :choose_mine => {
+      if @mine.is_empty() { return false }
+      choose_my_room(tab, @mine[choice % @mine.size])
+    }
+    :open_link => tab.visit(link_to(@new_name()))
+    :run => {
+      if not click_if_offered(tab, "Hint") { return false }
+      tab.press("enter")
+    }
+    :undo => return click_if_offered(tab, "Undo") and before is not none
+    :start_over => return click_if_offered(tab, "Start over")
+    :go_on => return click_if_offered(tab, "Next room") or click_if_offered(tab, "Play")
+    :look => {
+      _ = click_if_offered(tab, "Hint")
+      for button in ["Rooms", "Close"] { tab.click(button) }
+      return false
+    }
+    :make => {
+      copy_room(tab, 2)
+      rename(tab, @new_name())
+
+      // So its name is past undoing.
+      for button in ["Play", "Edit"] { tab.click(button) }
+      @last = @mine[@mine.size - 1]
+      return false
+    }
+    :delete => {
+      if @mine.is_empty() { return false }
+      delete_room(tab, @mine.remove(choice % @mine.size))
+      return room_in_play(tab) != before
+    }
+  }
+
+  true
+}
+
+test "after any step in either tab, a reload opens the room last played" {
+  set_time_limit(600s)
+  (tabs, reloaded) = ([open_game(), open_game()], open_game())
+  var session = Session {}, rng = random.new(1)
+  steps = Step.all.flat_map(step => List.filled(step.weight, step))
+  for turn in 0..80 {
+    tab = tabs[turn % 2]
+    if session.do(tab, steps[rng.below(steps.size)], rng.below(1000)) {
+      session.last = room_in_play(tab) else panic("no room is in play")
+      if levels.any(level => level.name == session.last) { session.last_of_the_18 = session.last }
+    }
+
+    if not session.mine.has(session.last) { session.last = session.last_of_the_18 }
+    reloaded.reload()
+    expect room_in_play(reloaded) == session.last
+  }
 }
