@@ -88,13 +88,14 @@ Where those are silent, this page has decided:
 ## What's kept
 
 - Each room keeps its own try. A try that you come back to is exactly what your runs make of the room's start, with every run counted. Nothing plays out again, and Undo goes back through those runs.
+- A reload opens the room last played. A room becomes that whenever, in any tab, it's opened to play, is chosen from the list to play though it's already open, or has a run, an Undo or a Start over in play. That goes for made rooms too. A room that comes back into play when the open one is deleted counts as opened. A hint or a refused run doesn't count.
 - A run is kept as soon as it's taken, and so is what Undo or Start over leaves. A Start over can be undone until the room is left or reloaded.
 - A room that was left won opens afresh, with its stars.
 - The list of rooms marks each room that has a try, with its number of runs.
 - A kept try that can't be read, can't be played from the room's start, or gets the toy is dropped whole. It earns nothing, and other rooms' tries stay.
 - Two tabs in different rooms keep both tries. In the same room, each tab goes on with its own, and the later change is the one kept. Choosing that room from the list opens the kept one.
 - Stars are never lowered, and only a win gives any.
-- Stars and tries are on disk a moment after they change, and then outlast a browser that's killed. Which room was open may not, if it was opened in the last minute.
+- Stars and tries are on disk a moment after they change, and then outlast a browser that's killed. Which room was last played may not, if that changed in the last minute.
 - Each change to a made room is kept as a try is, and two tabs that make different rooms keep both. A saved room that can't be read is left out, and the others stay.
 - The stars and the room that earlier versions of the page saved carry over.
 
@@ -158,6 +159,7 @@ Several tests use a plain model of the rules, in model.tests, which shares no co
 - The animation: nothing jumps, nothing overlaps in mid-fall, she stays within the walls in a turn, she keeps her square while anything else moves unless a wall pushes her, and she's seen with the toy at the right moment. That's along the best solution of each room, and in generated rooms.
 - That no column is aimed at while she can't move, and that a run which is playing out ends in the game's scene. These are checked after each event of every page test.
 - That each key and click does what it says, that each try comes back after a reload or another room, and that the saved scores are right. These are compared with the model after each step of two random sessions, in the first three rooms.
+- Which room a reload opens, after each step of a random session in two tabs.
 - What's kept: damaged tries, two tabs, full storage, an earlier version's stars, a try of 2,001 runs, and the marks in the list of rooms. test/killed_browser.py kills Chromium two seconds after a run, and finds the stars, the try and a made room again.
 - That on a touch screen of 390 by 700, a first tap has the room, its numbers and the run's last picture in sight, and doesn't move the numbers. That's for each first run of each room.
 - That a touch screen 320 wide has all three buttons in sight.

@@ -44,6 +44,17 @@ test "an Undo in a made room makes it the one that a reload opens" {
   expect room_in_play(first) == "My room" and standing(first) == "C1 after 0"
 }
 
+test "a run counts even in a tab that was frozen while another played" {
+  set_time_limit(120s)
+  tab = open_game()
+  choose_room(tab, 9)
+  tab.store(:local, "room", `"Wrong Way First"`, is_heard: false)
+  tab.store(:local, "made-room", `"gone"`, is_heard: false)
+  go(tab, "1 right")
+  tab.reload()
+  expect room_in_play(tab) == "Moving Day"
+}
+
 test "deleting a room from the maker changes the last played only if a room then comes into play" {
   set_time_limit(120s)
   first = open_game(address: link_to("Gift"))

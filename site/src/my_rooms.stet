@@ -22,6 +22,10 @@ pub view MyRooms(on.make, on.choose) {
   </ul>
 }
 
+fn is_shown(id: Str) -> Bool {
+  if making.is_open { making.is_editing(id) } else { play.made?.id == id }
+}
+
 view MyTile(room: MyRoom, on.choose) {
   fn open_in_maker() {
     making.open(room.id, room.design)
@@ -33,7 +37,9 @@ view MyTile(room: MyRoom, on.choose) {
     making.leave()
 
     // As with the 18, the open room is left alone.
-    if play.made != play.MadeRoom { id: room.id, room: playable } or not play.is_as_kept() {
+    if play.made == play.MadeRoom { id: room.id, room: playable } and play.is_as_kept() {
+      play.remember_room()
+    } else {
       play.open_made(room.id, playable)
     }
 
@@ -41,7 +47,7 @@ view MyTile(room: MyRoom, on.choose) {
   }
 
   (name, start) = (room.design.name, room.design.layout.start())
-  is_current = if making.is_open { making.is_editing(room.id) } else { play.made?.id == room.id }
+  is_current = is_shown(room.id)
 
   <li>
     <button
@@ -79,9 +85,11 @@ action ask_to_delete(room: MyRoom) {
   }
 
   saved.forget_room(room.id)
-  was_editing = making.is_editing(room.id)
-  if was_editing { making.leave() }
 
-  // Behind the maker, the room in play may have been edited since it was opened.
-  if play.made is some(made) and (made.id == room.id or was_editing) { play.open_as_kept(made.id) }
+  // Whichever room then comes into play is the last played, so none is opened behind the maker.
+  if not is_shown(room.id) { return }
+  making.leave()
+
+  // The room that was behind the maker may have been edited or deleted since it was opened.
+  if play.made is some(made) { play.open_as_kept(made.id) } else { play.remember_room() }
 }

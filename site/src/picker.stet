@@ -26,7 +26,11 @@ pub view Picker() {
     making.leave()
 
     // The open room is left alone, unless it's won or another tab has changed its try.
-    if not is_in_play(index) or not play.is_as_kept() { play.open_level(index) }
+    if is_in_play(index) and play.is_as_kept() {
+      play.remember_room()
+    } else {
+      play.open_level(index)
+    }
   }
 
   <button class="icon" aria-label="Rooms" data-tip="Choose a room" on.click={@is_open = true}>

@@ -166,19 +166,23 @@ pub fn start_over() {
 
 fn keep_change() {
   saved.keep_try(@level, @game)
+  remember_room()
   clear_stage()
+}
+
+// Another tab may have played since, so this is for each thing that counts as playing the room.
+pub fn remember_room() {
+  if @made is some(made) { saved.remember_made(made.id) } else { saved.remember_level(@level) }
 }
 
 pub fn open_level(index: Int) {
   @level_index = index
   @made = none
-  saved.remember_level(@level)
   enter_room()
 }
 
 pub fn open_made(id: Str, room: Playable) {
   @made = MadeRoom { id, room }
-  saved.remember_made(id)
   enter_room()
 }
 
@@ -193,6 +197,7 @@ pub fn open_as_kept(id: Str) {
 pub fn is_as_kept() -> Bool { @game == saved.game_in(@level) }
 
 fn enter_room() {
+  remember_room()
   clear_stage()
   @abandoned.clear()
   @game = saved.game_in(@level)

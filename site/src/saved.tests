@@ -169,9 +169,9 @@ test "two tabs in different rooms keep both tries" {
   go(first, "2 right")
   expect marks(second) == "2. Wrong Way First, 1 run so far, 9. Moving Day, 2 runs so far"
   third = open_game()
-  expect standing(third) == "B1 after 1"
-  choose_room(third, 9)
   expect standing(third) == "D1 after 2"
+  choose_room(third, 2)
+  expect standing(third) == "B1 after 1"
 }
 
 test "of two tabs in one room, the later change is kept, and the other tab can come back to it" {
