@@ -42,7 +42,7 @@ class Tab:
                 return reply.get("result", {})
 
     def value(self, expression):
-        reply = self.call("Runtime.evaluate", expression=expression, returnByValue=True)
+        reply = self.call("Runtime.evaluate", expression=expression, returnByValue=True, awaitPromise=True)
         return reply.get("result", {}).get("value")
 
     def wait_for(self, expression):

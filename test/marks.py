@@ -10,6 +10,16 @@ RINGED = """[...document.querySelectorAll('.squares button')].filter(square => {
   return style.outlineStyle != 'none' || style.boxShadow != 'none'
 }).map(square => square.ariaLabel).join(' ')"""
 
+# Turns a screenshot into its pixels. Two colors are far apart if anyone could tell them apart.
+TOOLS = """window.pixelsOf = async png => {
+  const image = await createImageBitmap(new Blob([Uint8Array.from(atob(png), c => c.charCodeAt())]))
+  const pen = new OffscreenCanvas(image.width, image.height).getContext('2d')
+  pen.drawImage(image, 0, 0)
+  return pen.getImageData(0, 0, image.width, image.height)
+}
+window.colorAt = (pixels, at) => pixels.data.slice(4 * at, 4 * at + 3)
+window.areFarApart = (one, other) => one.some((part, i) => Math.abs(part - other[i]) > 100), true"""
+
 
 def point_at(tab, selector):
     box = tab.value(f"document.querySelector({selector!r}).getBoundingClientRect().toJSON()")
@@ -45,10 +55,65 @@ def check_ring(tab):
         tab.wait_for(f"{RINGED} == {ringed!r}")
 
 
+def set_theme(tab, theme):
+    """The theme is "dark" or "light" for forced colors, or None for the ordinary look."""
+    features = {"forced-colors": "active", "prefers-color-scheme": theme} if theme else {}
+    tab.call("Emulation.setEmulatedMedia",
+             features=[{"name": name, "value": value} for name, value in features.items()])
+
+
+def picture(tab):
+    """An expression for the window's pixels as they are now."""
+    tab.wait_for("document.getAnimations().every(motion => motion.playState != 'running')")
+    png = tab.call("Page.captureScreenshot", optimizeForSpeed=True)["data"]
+    return f"await pixelsOf({png!r})"
+
+
+def expect_filled(tab, selector, across, down, expected):
+    """At this point of each match, a # has to stand out from the page's color, and a dot not."""
+    for theme, page in [("dark", [0, 0, 0]), ("light", [255, 255, 255])]:
+        set_theme(tab, theme)
+        seen = tab.value(f"""(async () => {{
+          const pixels = {picture(tab)}
+          return [...document.querySelectorAll({selector!r})].map(element => {{
+            const {{x, y, width, height}} = element.getBoundingClientRect()
+            const row = Math.floor(y + height * {down}), column = Math.floor(x + width * {across})
+            return areFarApart(colorAt(pixels, row * pixels.width + column), {page}) ? '#' : '.'
+          }}).join('') }})()""")
+        assert seen == expected, f"in a {theme} theme, {selector} is {seen}, and not {expected}"
+
+
+def check_forced_colors(tab):
+    tab.press("3 cartwheels to the right")
+    tab.choose_room(2)
+    for run in ["1 cartwheel to the right", "1 cartwheel to the right", "2 cartwheels to the left"]:
+        tab.press(run)
+    tab.expect(".victory p", "You have 5 of 54 stars.")
+    expect_filled(tab, ".victory .stars svg", 0.5, 0.5, "##.")
+    tab.press("Rooms")
+    tab.expect(".picker header p", "5 of 54 stars")
+    expect_filled(tab, ".rooms .stars svg", 0.5, 0.5, "###" + "##." + "..." * 16)
+    tab.press("Close")
+
+    tab.choose_room(9)
+    point_at(tab, "#column-1")
+    tab.expect(".aimed .count", "1")
+    expect_filled(tab, ".count", 0.2, 0.5, "#......")
+
+    copy_room_one(tab)
+    for choice in ["Drum", "Rocket"]:
+        tab.press(choice)
+    expect_filled(tab, ".choices label", 0.5, 0.04, ".....#........." + "..#...")
+
+
 def look(profile, url):
     with doomed_tab(profile, url) as tab:
         tab.call("Emulation.setDeviceMetricsOverride",
-                 width=1280, height=800, deviceScaleFactor=1, mobile=False)
+                 width=1280, height=1000, deviceScaleFactor=1, mobile=False)
+        tab.wait_for("document.querySelector('.score') != null")
+        tab.wait_for(TOOLS)
+        check_forced_colors(tab)
+        set_theme(tab, None)
         check_ring(tab)
 
 
