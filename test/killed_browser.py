@@ -33,7 +33,7 @@ class Tab:
         self.browser.stdin.write(json.dumps(request).encode() + b"\0")
         self.browser.stdin.flush()
         while True:
-            text = b""
+            text = bytearray()
             while (byte := self.browser.stdout.read(1)) != b"\0":
                 assert byte, "Chromium has gone"
                 text += byte

@@ -1,5 +1,7 @@
 #!/usr/bin/env python3
 """Looks at the marks that the style sheet draws, which a page test can't see."""
+import glob
+import re
 import sys
 
 sys.dont_write_bytecode = True
@@ -19,6 +21,12 @@ TOOLS = """window.pixelsOf = async png => {
 }
 window.colorAt = (pixels, at) => pixels.data.slice(4 * at, 4 * at + 3)
 window.areFarApart = (one, other) => one.some((part, i) => Math.abs(part - other[i]) > 100), true"""
+
+# A mark is a class that a view turns on and off, unless it colors words that say the same, or
+# lays out the whole screen.
+MARKS = sorted({name for path in glob.glob("site/src/*.stet")
+                for name in re.findall(r"\bclass\.([\w-]+)=", open(path).read())}
+               - {"primary", "danger", "ready", "making"})
 
 
 def point_at(tab, selector):
@@ -62,10 +70,10 @@ def set_theme(tab, theme):
              features=[{"name": name, "value": value} for name, value in features.items()])
 
 
-def picture(tab):
+def picture(tab, **part):
     """An expression for the window's pixels as they are now."""
     tab.wait_for("document.getAnimations().every(motion => motion.playState != 'running')")
-    png = tab.call("Page.captureScreenshot", optimizeForSpeed=True)["data"]
+    png = tab.call("Page.captureScreenshot", optimizeForSpeed=True, **part)["data"]
     return f"await pixelsOf({png!r})"
 
 
@@ -83,6 +91,64 @@ def expect_filled(tab, selector, across, down, expected):
         assert seen == expected, f"in a {theme} theme, {selector} is {seen}, and not {expected}"
 
 
+def unseen_marks(tab):
+    """Takes off each kind of mark that's on the screen, and gives those that only the ordinary look
+    shows. To be seen, a mark has to change about as many pixels as a line down each side."""
+    kinds = tab.value(f"""(() => {{
+      window.marks = {{}}
+      for (const name of {MARKS}) for (const element of document.getElementsByClassName(name))
+        marks[`.${{element.parentNode.closest('[class]').classList[0]}} .${{name}}`] ??=
+          [element, is_on => element.classList.toggle(name, is_on)]
+      for (const input of document.querySelectorAll(':checked'))
+        marks[`the chosen ${{input.name}}`] = [input, is_on => input.checked = is_on]
+      return Object.keys(marks) }})()""")
+
+    def is_seen(kind, theme):
+        set_theme(tab, theme)
+        box = tab.value(f"marks[{kind!r}][0].getBoundingClientRect().toJSON()")
+        clip = {"x": box["x"] - 4, "y": box["y"] - 4,
+                "width": box["width"] + 8, "height": box["height"] + 8, "scale": 1}
+        pictures = []
+        for is_on in ["false", "true"]:
+            tab.value(f"marks[{kind!r}][1]({is_on})")
+            pictures.append(picture(tab, clip=clip))
+        if not theme:
+            return pictures[0] != pictures[1]
+        changed = tab.value(f"""(async () => {{
+          const [off, on] = [{", ".join(pictures)}]
+          return [...Array(on.width * on.height).keys()]
+            .filter(at => areFarApart(colorAt(off, at), colorAt(on, at))).length }})()""")
+        return changed >= 2 * min(box["width"], box["height"])
+
+    return [f"{kind} in a {theme} theme" for kind in kinds if is_seen(kind, None)
+            for theme in ["dark", "light"] if not is_seen(kind, theme)]
+
+
+def check_every_mark(tab):
+    tab.choose_room(1)
+    point_at(tab, "#column-6")
+    tab.expect(".refused.aimed .count", "6")
+    unseen = unseen_marks(tab)
+    point_at(tab, "#column-2")
+    tab.expect(".aimed .count", "2")
+
+    # This mark only comes with motion, which would spoil the pictures.
+    tab.value("document.querySelector('.forecast li').classList.add('current')")
+    unseen += unseen_marks(tab)
+    point_at(tab, "h1")
+    tab.press("3 cartwheels to the right")
+    tab.wait_for("document.querySelector('.victory') != null")
+    unseen += unseen_marks(tab)
+    copy_room_one(tab)
+    tab.press("Drum")
+    unseen += unseen_marks(tab)
+    tab.press("Rooms")
+    tab.wait_for("document.querySelector('.picker') != null")
+    unseen += unseen_marks(tab)
+    tab.press("Close")
+    assert not unseen, unseen
+
+
 def check_forced_colors(tab):
     tab.press("3 cartwheels to the right")
     tab.choose_room(2)
@@ -98,7 +164,7 @@ def check_forced_colors(tab):
     tab.choose_room(9)
     point_at(tab, "#column-1")
     tab.expect(".aimed .count", "1")
-    expect_filled(tab, ".count", 0.2, 0.5, "#......")
+    expect_filled(tab, ".count", 0.2, 0.5, "#.......")
 
     copy_room_one(tab)
     for choice in ["Drum", "Rocket"]:
@@ -113,6 +179,7 @@ def look(profile, url):
         tab.wait_for("document.querySelector('.score') != null")
         tab.wait_for(TOOLS)
         check_forced_colors(tab)
+        check_every_mark(tab)
         set_theme(tab, None)
         check_ring(tab)
 
