@@ -12,7 +12,7 @@ It's written in Stet, whose pages are experimental, and has only been tried in C
 
 Point at a column to see her trail, and a picture of each quarter that would follow. Click to go. With a finger, tap once to look and again to go. On an upright phone, the run's last picture comes first, and in a window that's at least 640 pixels high, the room is drawn small enough to leave space for it. With keys, ← and → aim, Enter or Space goes, Z undoes, R starts over and H gives a hint. In a small window, the page scrolls to the room for each run, and to the top when a room opens.
 
-Par is the fewest runs that solve a room. It earns three stars, up to two runs more earn two, and any win earns one. Undo and hints cost nothing. When the toy can no longer be reached, the page says that she's stuck, and the fewest runs that must be undone, though runs can still be taken. If your device asks for reduced motion, the room isn't seen to spin.
+Par is the fewest runs that solve a room. It earns three stars, up to two runs more earn two, and any win earns one. Undo and hints cost nothing. When the toy can no longer be reached, the page says that she's stuck, and the fewest runs that must be undone, though runs can still be taken. If your device asks for reduced motion, the room isn't seen to spin. With a high-contrast theme, dark or light, a star that's earned is solid and the others are hollow. The chosen number stays gold, and it, the open room and the maker's chosen piece and toy have a thick border.
 
 ## The rules
 
@@ -164,6 +164,7 @@ Several tests use a plain model of the rules, in model.tests, which shares no co
 - That on a touch screen of 390 by 700, a first tap has the room, its numbers and the run's last picture in sight, and doesn't move the numbers. That's for each first run of each room.
 - That a touch screen 320 wide has all three buttons in sight.
 - That a refusal's reason, a dead end, a win and a new room's tip are in sight, in eight windows from 300 pixels wide and 320 high.
+- That forced colors, dark and light, show the stars that are earned and whatever is chosen. test/marks.py reads them from pictures of the built page. That's Chromium's emulation, and no real contrast theme has been tried.
 - The page: its controls, words and saved stars, how it shows the solver's answer as a hint or as the warning that she's stuck, and some of its pictures, which are read back from the canvas.
 
 Nobody has listened to the sound. Tests only run its code, and check that the switch is remembered.

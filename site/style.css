@@ -569,3 +569,31 @@ dialog.share[open] { display: grid; grid-template-columns: 100%; gap: 0.75rem }
   .naming span { flex: none; margin: 0 }
   .naming input { min-width: 0 }
 }
+
+/* A contrast theme takes away backgrounds, shadows and colors, so each mark needs a shape too. */
+@media (forced-colors: active) {
+  .stars :not(.earned) svg { fill: none }
+
+  .landings .count { box-sizing: border-box; border: 2px solid ButtonText }
+  .landings .refused:not(.aimed) .count { border: none }
+
+  /* The panel calls it the gold number, so it keeps its own colors. */
+  .landings .aimed .count { forced-color-adjust: none; border: 4px solid Highlight }
+
+  /* An outline would be taken for the focus. */
+  .choices label:has(:checked)::after, .picker .current::after {
+    content: "";
+    position: absolute;
+    inset: 0;
+    border: 4px solid Highlight;
+    border-radius: inherit;
+    pointer-events: none;
+  }
+
+  .forecast .current { outline: 3px solid Highlight }
+
+  /* These lie over the picture, which keeps its colors. A theme's would hide the ring, and put a
+     second mark on the square that has the focus. */
+  .squares button { forced-color-adjust: none; border: none }
+  .squares button > * { forced-color-adjust: auto }
+}

@@ -9,7 +9,7 @@ from killed_browser import doomed_tab, with_site
 
 RINGED = """[...document.querySelectorAll('.squares button')].filter(square => {
   const style = getComputedStyle(square)
-  return style.outlineStyle != 'none' || style.boxShadow != 'none'
+  return [style.outlineStyle, style.boxShadow, style.borderStyle].some(line => line != 'none')
 }).map(square => square.ariaLabel).join(' ')"""
 
 # Turns a screenshot into its pixels. Two colors are far apart if anyone could tell them apart.
@@ -61,6 +61,7 @@ def check_ring(tab):
     ]:
         step()
         tab.wait_for(f"{RINGED} == {ringed!r}")
+    tab.value("document.activeElement.blur()")
 
 
 def set_theme(tab, theme):
@@ -180,8 +181,9 @@ def look(profile, url):
         tab.wait_for(TOOLS)
         check_forced_colors(tab)
         check_every_mark(tab)
-        set_theme(tab, None)
-        check_ring(tab)
+        for theme in [None, "dark", "light"]:
+            set_theme(tab, theme)
+            check_ring(tab)
 
 
 if __name__ == "__main__":
