@@ -104,6 +104,12 @@ Where those are silent, this page has decided:
 The owner has accepted these:
 
 - If two tabs change a made room in the same moment, the later may win. Both then show the one that's kept.
+- A link that's opened in two tabs at once may add its room twice.
+- A bad link's notice stays until it's closed.
+- A damaged score may cost other rooms' stars.
+- The shelf's numbers wait for a stalled connection.
+- A name that's too long is refused whole.
+- The one-second limit is for an ordinary computer, and not a slow phone.
 
 ## What's proved
 

@@ -77,3 +77,7 @@ Not tried: a real phone, contrast theme or screen reader, or any browser but Chr
 ### Found by the gate, and mended
 
 The gate then ran on a slower machine, where refusing a tangled link paused the page for 1.0 to 1.1 s, since the crowded room last played was opened in the same pause. That's the case that the first review timed at 2.2 s with Chromium slowed. The browser now gets a turn between the two, and the longest pause in that case is about 0.6 s. The question about slow phones stands, and none of the five bugs above has been mended.
+
+## What became of them
+
+The ticket "Stop losing my edits, and mend three slips in the page" settled every point above. The older tab, the lost Undo and the second review's three bugs are mended. The owner has accepted the rest, which are under "Limits" in README.md.
