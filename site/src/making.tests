@@ -1,5 +1,5 @@
 // What the maker keeps, and what it can undo, as other tabs and the list of rooms are used.
-import test_tabs { BrowserTab, becomes_true, css }
+import test_tabs { BrowserTab, becomes_true, css, role }
 import ./page_helpers {
   choose_my_room, copy_room, delete_room, edit_my_room, go, my_rooms, open_game, place, rename,
   room_of, says_changed_elsewhere, score, verdict_of,
@@ -100,4 +100,23 @@ test "choosing the draft that's in the maker, or its Edit, leaves the maker as i
   expect score(tab) == ["0", "1"]
   tab.click("Edit")
   expect tab.is_disabled("Undo")
+}
+
+test "a change that couldn't be saved gives way to another tab's later one, and only to that" {
+  set_time_limit(120s)
+  first = open_game()
+  copy_room(first, 2)
+  first.set_storage_full(true)
+  first.click("Rocket")
+  expect first.has_text(role(:alert), "Your changes couldn't be saved on this device.")
+  first.set_storage_full(false)
+  second = open_game()
+  copy_room(second, 1)
+  rename(second, "Other")
+  expect first.is_checked("Rocket") and not says_changed_elsewhere(first)
+  edit_my_room(second, "My room")
+  place(second, "out F4")
+  expect verdict_of(first) == "Par 3" and first.is_checked("Duck") and says_changed_elsewhere(first)
+  copy_room(first, 3)
+  expect verdict_of(second) == "Par 3" and not says_changed_elsewhere(second)
 }
