@@ -67,6 +67,7 @@ Where those are silent, this page has decided:
 - A link has a checksum, so one with a wrong character is refused too. It's taken out of the address once it has been read.
 - Deleting a room leaves its layout's try and stars, which come back with that layout.
 - A change that's refused, or that leaves the room as it was, doesn't take away the message about another tab.
+- A change that couldn't be saved, as when storage is full, gives way to a later one that another tab does save.
 - A room that's being played goes on as it was opened, whatever another tab does to it. One that another tab has deleted can still be edited, and its next change keeps it again.
 
 ## Where the shelf could go

@@ -106,6 +106,44 @@ pub fn design_of(id: Str) -> Design? {
 // Ids sort by age, and no other tab will pick the same one.
 pub fn new_room_id() -> Text { "{Clock.now().ms().zero_pad(15)}-{page.uuid()}" }
 
-pub fn keep_room(id: Str, design: Design, par: Int?) { @rooms.set(id, KeptRoom { design, par }) }
+pub fn keep_room(id: Str, design: Design, par: Int?) {
+  if @rooms.is_saved { @last_batch = Set() }
+  @last_batch.add(id)
+  @rooms.set(id, KeptRoom { design, par })
+}
 
 pub fn forget_room(id: Str) { @rooms.remove(id) }
+
+// The rooms that this tab last saved, or is still trying to.
+var last_batch = Set<Text>()
+var outside_changes = 0
+live other_tabs = storage.watch("rooms/", on.outside_change: @outside_changes += 1)
+
+// A room that couldn't be saved hides what another tab has saved of it since, and would replace
+// that at this tab's next save. So until then, the other tab's changes are read from the disk.
+task follow_disk {
+  run while @rooms.has_failed
+
+  var heard = @outside_changes
+  var before = await rooms_on_disk() else return
+  loop {
+    await until @outside_changes != heard
+    heard = @outside_changes
+    now = await rooms_on_disk() else continue
+    for id, kept in now {
+      if @last_batch.has(id) and kept != before.get(id) { @rooms.set(id, kept) }
+    }
+
+    before = now
+  }
+}
+
+fn rooms_on_disk() -> Map<Text, KeptRoom>? {
+  var found = Map<Text, KeptRoom>()
+  for (key, file) in try await Storage.files("rooms/") {
+    text = await Files.read_text(file) else continue
+    found[key["rooms/".size..]] = json.try_decode<KeptRoom>(text) else continue
+  }
+
+  found
+}
