@@ -216,3 +216,23 @@ test "a room that another tab edits or deletes can still be played to its end" {
     expect first.name_of(css(".stars")) == "3 stars" and my_rooms(first).is_empty()
   }
 }
+
+test "a deleted room's try and stars come back with its layout" {
+  set_time_limit(120s)
+  tab = open_game()
+  copy_room(tab, 2)
+  tab.click("Play")
+  go(tab, "1 right, 1 right, 2 left")
+  tab.click("Undo")
+  delete_room(tab, "My room")
+  expect tab.is_visible("Room 1 of 18")
+  tab.reload()
+  copy_room(tab, 2)
+  expect my_rooms(tab) == ["My room", "2 runs so far"]
+  tab.click("Rooms")
+  expect tab.name_of(css(".my-rooms .stars")) == "2 stars" and tab.is_visible("0 of 54 stars")
+  expect tab.name_of(css(".rooms button:nth-child(2) .stars")) == "0 stars"
+  expect tab.count(css(".rooms .try")) == 0
+  for button in ["Close", "Play"] { tab.click(button) }
+  expect standing(tab) == "E1 after 2"
+}

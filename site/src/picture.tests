@@ -1,6 +1,6 @@
 // Reads the canvases back, a square at a time, and compares them with pictures worked out by hand.
 import test_tabs { BrowserTab, TestColor, css, wait }
-import ./page_helpers { choose_room, make_room, open_game, place }
+import ./page_helpers { choose_room, copy_room, go, make_room, open_game, place, standing }
 
 with test_tabs
 
@@ -147,4 +147,30 @@ test "the maker shows a piece where it would go, then falling, and then where it
   tab.hover("F1")
   wait(200ms)
   expect is_alarm(color_in(tab, css("#room"), 5.0, 0.5))
+}
+
+// In rooms 1 and 3, G3 has nothing in front of its wallpaper.
+fn wallpaper(tab: BrowserTab) -> TestColor {
+  wait(200ms)
+  color_in(tab, css("#room"), 6.3, 2.3)
+}
+
+test "the wallpaper goes with the toy, and Ctrl+Z undoes in the maker and in play" {
+  set_time_limit(120s)
+  tab = open_game()
+  room_one = wallpaper(tab)
+  choose_room(tab, 3)
+  room_three = wallpaper(tab)
+  expect room_one != room_three
+  copy_room(tab, 1)
+  expect wallpaper(tab) == room_one
+  tab.click("Rocket")
+  expect wallpaper(tab) == room_three
+  tab.press("ctrl+z")
+  expect wallpaper(tab) == room_one and tab.is_disabled("Undo")
+  tab.click("Play")
+  go(tab, "1 right")
+  expect standing(tab) == "B1 after 1"
+  tab.press("ctrl+z")
+  expect standing(tab) == "A1 after 0"
 }

@@ -1,6 +1,8 @@
-import test_tabs { BrowserTab, css, role, wait }
+import test_tabs { BrowserTab, TabStorageArea, css, role, wait }
 import ./helpers { moves_of }
-import ./page_helpers { choose_room, follow_hints, go, message, open_game, standing, stars_in_all }
+import ./page_helpers {
+  choose_room, copy_room, follow_hints, go, message, my_rooms, open_game, standing, stars_in_all,
+}
 
 with test_tabs
 
@@ -191,4 +193,61 @@ test "with storage full, the player is told, and a try lasts as long as the page
   expect tab.has_text(role(:alert), "Your changes couldn't be saved on this device.")
   for room in [1, 2, 1] { choose_room(tab, room) }
   expect standing(tab) == "B1 after 1"
+}
+
+// What the page has saved, ever since it has had made rooms, after the steps of the next test.
+// Players have such data, so later versions have to open it too.
+const copy_id = "001803891600000-e3936824-a31b-41ac-a650-232ec71f9bdc"
+
+const copy_key = `{"size":6,"child":[2,0],"pieces":[["armchair_left",0,0],["cushion",0,2],`
+  + `["books",0,3],["cushion",3,0],["toy_shelf",3,4],["cupboard",5,3]]}`
+
+const copy_record = `{"design":{"name":"My room","toy":"duck","layout":{"size":6,"child":[2,0],`
+  + `"pieces":[["cupboard",5,3],["toy_shelf",3,4],["armchair_left",0,0],["books",0,3],`
+  + `["cushion",3,0],["cushion",0,2]]}},"par":2}`
+
+fn saved_texts(id: Str) -> List<(TabStorageArea, Text, Text)> {
+  [
+    (:local, "room", `"Moving Day"`),
+    (:local, "made-room", json.encode(id)),
+    (:unsent, "wins", `{"fewest_runs":{"Three Little Steps":1}}`),
+    (:unsent, "made-wins", `{"fewest_runs":{` + json.encode(copy_key) + `:2}}`),
+  ]
+}
+
+fn saved_files(id: Str) -> List<(Text, Text)> {
+  [
+    ("tries/Moving Day", `{"moves":[{"way":"right","count":1}]}`),
+    ("made-tries/{copy_key}", `{"moves":[{"way":"left","count":1}]}`),
+    ("rooms/{id}", copy_record),
+  ]
+}
+
+test "each store has the name and the contents that it has always had" {
+  set_time_limit(120s)
+  tab = open_game()
+  go(tab, "3 right")
+  choose_room(tab, 9)
+  go(tab, "1 right")
+  copy_room(tab, 2)
+  tab.click("Play")
+  go(tab, "1 left, 2 right")
+  tab.click("Undo")
+  wait(2s)
+  id = json.decode<Text>(tab.stored(:local, "made-room") else panic("no room was played"))
+  for (area, key, text) in saved_texts(id) { expect tab.stored(area, key) == text }
+  for (key, text) in saved_files(id) { expect tab.stored_file(key)?.text() == text }
+}
+
+test "the stars, tries and made room that an earlier version saved all carry over" {
+  set_time_limit(120s)
+  tab = open_game()
+  for (area, key, text) in saved_texts(copy_id) { tab.store(area, key, text) }
+  for (key, text) in saved_files(copy_id) { tab.store_file(key, text.bytes) }
+  tab.reload()
+  expect tab.texts(css(".brief h2")) == ["My room"] and standing(tab) == "B1 after 1"
+  expect my_rooms(tab) == ["My room", "1 run so far"]
+  expect marks(tab) == "9. Moving Day, 1 run so far" and stars_in_all(tab) == "3 of 54 stars"
+  tab.click("Rooms")
+  expect tab.name_of(css(".my-rooms .stars")) == "3 stars"
 }

@@ -108,3 +108,30 @@ test "a bad link is refused with its reason, adds nothing, and leaves the page a
   expect stars_in_all(tab) == "3 of 54 stars" and my_rooms(tab).is_empty()
   expect tab.count(css(".toast")) == 0
 }
+
+test "a bad link that's pasted over the maker's address leaves the maker and its Undo alone" {
+  set_time_limit(120s)
+  tab = open_game()
+  copy_room(tab, 1)
+  place(tab, "out C1")
+  empty = Blueprint.empty(6)
+  for (layout, why) in [
+    (empty, "Its room has no toy's shelf."),
+    (
+      Blueprint { ..empty, pieces: [(:toy_shelf, 0, 2), (:toy_shelf, 3, 3)] },
+      "Its room has more than one toy's shelf.",
+    ),
+    (
+      Blueprint { ..empty, pieces: [(:toy_shelf, 0, 2), (:drum, 0, 0)] },
+      "Something in its room overlaps, or sticks out.",
+    ),
+  ] {
+    tab.visit(link_for(layout))
+    expect tab.is_visible("That link can't be opened. {why}")
+    expect verdict_of(tab) == "The toy can't be reached"
+  }
+
+  tab.click("Undo")
+  expect room_of(tab).contains("The sofa") and verdict_of(tab) == "Par 1"
+  expect my_rooms(tab) == ["My room"]
+}
