@@ -8,6 +8,7 @@ import ./game { Game }
 import ./levels { levels }
 import ./maker { MadeTools, Maker }
 import ./making
+import ./opening
 import ./panel { Panel }
 import ./picker { Picker }
 import ./play
@@ -41,7 +42,7 @@ task open_room {
   // Refusing a link and resuming a room can each take a long search, so the browser gets a turn in
   // between. It can't depend on the refusal, since taking the link out restarts this task.
   await sleep(0s)
-  play.resume_last_room()
+  opening.resume()
 }
 
 view Page() {
@@ -76,7 +77,10 @@ view Brief() {
   <section class="brief">
     <hgroup>
       <p>
-        if play.made is none { "Room {play.level_index + 1} of {levels.size}" } else { "My rooms" }
+        match play.room {
+          :built_in(index) => "Room {index + 1} of {levels.size}"
+          :made(_) => "My rooms"
+        }
       </p>
       <h2 class.long={play.level.name.char_count() > 18}>{play.level.name}</h2>
     </hgroup>
@@ -84,7 +88,7 @@ view Brief() {
       <div><dt>"Runs"</dt><dd>"{play.game.runs}"</dd></div>
       <div><dt>"Par"</dt><dd>"{play.level.par}"</dd></div>
     </dl>
-    if play.made is some(made) {
+    if play.room is :made(made) {
       // After a win, these are in the panel.
       <div class="tip">
         if not play.is_won { <MadeTools made={made}/> }

@@ -4,6 +4,7 @@ import widgets/shortcuts { Command }
 import ./board { Board }
 import ./design { Name, longest_name }
 import ./making
+import ./opening
 import ./play { MadeRoom }
 import ./sharing
 import ./toolbox { Toolbox }
@@ -86,7 +87,7 @@ view Tools() {
     <button
       class.primary={not making.is_draft}
       disabled={making.is_draft}
-      on.click={making.play_room()}
+      on.click={opening.play_from_maker()}
     >
       <Icon name={icons.play}/>"Play"
     </button>
@@ -96,7 +97,11 @@ view Tools() {
 // What can be done with a made room while it's being played.
 pub view MadeTools(made: MadeRoom) {
   <div class="made-tools">
-    <button class.primary={play.is_won} autofocus={play.is_won} on.click={making.edit_room(made)}>
+    <button
+      class.primary={play.is_won}
+      autofocus={play.is_won}
+      on.click={opening.edit_from_play(made)}
+    >
       <Icon name={icons.pencil}/>"Edit"
     </button>
     <button on.click={sharing.share(made.room.design)}><Icon name={icons.share_2}/>"Share"</button>

@@ -2,7 +2,7 @@
 import extra/undo
 import ./blueprint { Blueprint, narrowest }
 import ./changes { Change, Objection, Tool, is_allowed, make_change }
-import ./design { Design, Name, Playable }
+import ./design { Design, Name }
 import ./frame { Frame }
 import ./grid { Cell }
 import ./levels { Toy }
@@ -14,7 +14,7 @@ import ./tunes
 import ./verdict { judge }
 
 pub var is_open = false
-var id = ""
+pub var id = ""
 pub var design = Design(Blueprint.empty(narrowest), :teddy)
 var history = undo.History<Design>.new(max_steps: Size.max_items())
 
@@ -65,22 +65,17 @@ task follow_other_tabs {
   @is_changed_elsewhere = true
 }
 
-pub fn begin(first: Design) {
-  open(saved.new_room_id(), first)
-  keep(first)
-}
-
-pub fn open(room_id: Str, first: Design) {
-  if is_editing(room_id) { return }
-  play.clear_stage()
+// opening.stet decides when the maker is entered and left.
+pub fn enter(room_id: Str, first: Design) {
   take_up(first)
   @id = room_id
   @is_changed_elsewhere = false
   @focused = none
   @cursor = Cell { x: 0, y: 0 }
   @is_open = true
-  Window.scroll("html", 0, 0)
 }
+
+pub fn leave() { @is_open = false }
 
 // Nothing from before is left for Undo, or a refused name, to bring back.
 fn take_up(next: Design) {
@@ -88,21 +83,6 @@ fn take_up(next: Design) {
   @history.clear()
   @design = next
   @typed_name = next.name
-}
-
-pub fn is_editing(room_id: Str) -> Bool { @is_open and @id == room_id }
-
-pub fn leave() { @is_open = false }
-
-pub fn play_room() {
-  room = Playable(@design) catch _ { return }
-  leave()
-  play.open_made(@id, room)
-}
-
-// Another tab may have changed the room since it was opened to play.
-pub fn edit_room(made: play.MadeRoom) {
-  open(made.id, saved.design_of(made.id) else made.room.design)
 }
 
 pub fn choose(chosen: Tool) {
@@ -177,7 +157,7 @@ fn revise(next: Design) {
   keep(next)
 }
 
-fn keep(next: Design) {
+pub fn keep(next: Design) {
   if next != @design { @is_changed_elsewhere = false }
   @design = next
   saved.keep_room(@id, @design, @verdict.to_par())

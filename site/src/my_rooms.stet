@@ -1,11 +1,9 @@
 // The rooms that the player has made or been sent, in the list of rooms.
 import icons { Icon }
 import widgets/dialog
-import ./design { Playable }
 import ./frame { Frame }
-import ./making
+import ./opening
 import ./picker { Progress }
-import ./play
 import ./saved { MyRoom }
 import ./snapshot { Snapshot }
 
@@ -22,40 +20,22 @@ pub view MyRooms(on.make, on.choose) {
   </ul>
 }
 
-fn is_shown(id: Str) -> Bool {
-  if making.is_open { making.is_editing(id) } else { play.made?.id == id }
-}
-
 view MyTile(room: MyRoom, on.choose) {
-  fn open_in_maker() {
-    making.open(room.id, room.design)
+  fn choose() {
+    opening.choose_made(room.id, room.design)
     on.choose()
   }
 
-  fn open_to_play() {
-    playable = Playable(room.design) catch _ { return open_in_maker() }
-    making.leave()
-
-    // As with the 18, the open room is left alone.
-    if play.made == play.MadeRoom { id: room.id, room: playable } and play.is_as_kept() {
-      play.remember_room()
-    } else {
-      play.open_made(room.id, playable)
-    }
-
+  fn open_in_maker() {
+    opening.open_in_maker(room.id, room.design)
     on.choose()
   }
 
   (name, start) = (room.design.name, room.design.layout.start())
-  is_current = is_shown(room.id)
+  is_current = opening.shown == :made(room.id)
 
   <li>
-    <button
-      class="plain"
-      class.current={is_current}
-      autofocus={is_current}
-      on.click={open_to_play()}
-    >
+    <button class="plain" class.current={is_current} autofocus={is_current} on.click={choose()}>
       <Snapshot decor={room.design.decor()} frame={Frame.still(start)}/>
       <span class="name">{name}</span>
       if room.par is some(par) {
@@ -84,12 +64,5 @@ action ask_to_delete(room: MyRoom) {
     return
   }
 
-  saved.forget_room(room.id)
-
-  // Whichever room then comes into play is the last played, so none is opened behind the maker.
-  if not is_shown(room.id) { return }
-  making.leave()
-
-  // The room that was behind the maker may have been edited or deleted since it was opened.
-  if play.made is some(made) { play.open_as_kept(made.id) } else { play.remember_room() }
+  opening.delete(room.id)
 }

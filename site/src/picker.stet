@@ -3,9 +3,8 @@ import icons { Icon }
 import widgets/dialog
 import ./frame { Frame }
 import ./levels { Level, levels }
-import ./making
 import ./my_rooms { MyRooms }
-import ./play
+import ./opening
 import ./saved
 import ./scores { most_stars }
 import ./snapshot { Snapshot }
@@ -23,14 +22,7 @@ pub view Picker() {
 
   fn choose(index: Int) {
     close()
-    making.leave()
-
-    // The open room is left alone, unless it's won or another tab has changed its try.
-    if is_in_play(index) and play.is_as_kept() {
-      play.remember_room()
-    } else {
-      play.open_level(index)
-    }
+    opening.choose(:built_in(index))
   }
 
   <button class="icon" aria-label="Rooms" data-tip="Choose a room" on.click={@is_open = true}>
@@ -60,11 +52,9 @@ pub view Picker() {
   }
 }
 
-fn is_in_play(index: Int) -> Bool { index == play.level_index and play.made is none }
-
 view Tile(index: Int, on.choose) {
   level = levels[index]
-  is_current = is_in_play(index) and not making.is_open
+  is_current = opening.shown == :built_in(index)
 
   <button class="plain" class.current={is_current} autofocus={is_current} on.click={on.choose()}>
     <Snapshot decor={level.decor()} frame={Frame.still(level.start)}/>

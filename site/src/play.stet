@@ -16,10 +16,12 @@ pub data Replay { run: Run, beat: Beat }
 
 pub data MadeRoom { id: Text, room: Playable }
 
-// The one of the 18 that was last opened, which is in play unless a made room is.
-pub var level_index = saved.last_level_index()
-pub var made: MadeRoom? = none
-pub var game = Game(levels[@level_index].start)
+// One of the 18, or a room that a player has made.
+pub type InPlay = built_in(index: Int) | made(MadeRoom)
+
+// opening.stet decides which room this is. Until the page is ready, these only stand in for it.
+pub var room: InPlay = :built_in(0)
+pub var game = Game(levels[0].start)
 
 // The kept tries take a moment to read, and a run taken before then would replace this room's.
 pub var is_ready = false
@@ -37,7 +39,10 @@ pub var remark: Remark? = none
 pub var replay: Replay? = none
 var beat_progress = 0.0
 
-pub live level = @made?.room.level else levels[@level_index]
+pub live level = match @room {
+  :built_in(index) => levels[index]
+  :made(made) => made.room.level
+}
 
 pub live runs = runs_from(@game.scene)
 pub live aimed_run = if @aim is some(column) { @runs[column] } else { none }
@@ -52,9 +57,12 @@ pub live runs_to_undo = if @is_stuck { @advice.runs_to_undo } else { none }
 tested claim if @aim is some(column) { @can_move and 0 <= column < @game.scene.room.size }
 tested claim if @replay is some(playing) { playing.run.end() == @game.scene and not @is_won }
 
-pub fn resume_last_room() {
-  if saved.last_made_id() is some(id) { return open_as_kept(id) }
+// The room comes into play with the try that's kept for it.
+pub fn enter(next: InPlay) {
+  clear_stage()
+  @room = next
   @game = saved.game_in(@level)
+  @abandoned.clear()
   @is_ready = true
 }
 
@@ -172,38 +180,11 @@ fn keep_change() {
 
 // Another tab may have played since, so this is for each thing that counts as playing the room.
 pub fn remember_room() {
-  if @made is some(made) { saved.remember_made(made.id) } else { saved.remember_level(@level) }
-}
-
-pub fn open_level(index: Int) {
-  @level_index = index
-  @made = none
-  enter_room()
-}
-
-pub fn open_made(id: Str, room: Playable) {
-  @made = MadeRoom { id, room }
-  enter_room()
-}
-
-// If the made room has been deleted, or has become a draft, this opens one of the 18.
-pub fn open_as_kept(id: Str) {
-  design = saved.design_of(id) else return open_level(@level_index)
-  room = Playable(design) catch _ { return open_level(@level_index) }
-  open_made(id, room)
+  if @room is :made(made) { saved.remember_made(made.id) } else { saved.remember_level(@level) }
 }
 
 // This is false if the room is won, or another tab has changed its try.
 pub fn is_as_kept() -> Bool { @game == saved.game_in(@level) }
-
-fn enter_room() {
-  remember_room()
-  clear_stage()
-  @abandoned.clear()
-  @game = saved.game_in(@level)
-  @is_ready = true
-  Window.scroll("html", 0, 0)
-}
 
 // A small window may have been scrolled away from the room, and from the warnings that go over it.
 // After a win, it's the panel that has to be seen.

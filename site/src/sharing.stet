@@ -6,9 +6,7 @@ import widgets/dialog
 import widgets/toasts
 import ./design { Design }
 import ./link
-import ./making
-import ./play
-import ./saved
+import ./opening
 import ./wording
 
 data Offer { name: Text, address: Text }
@@ -29,14 +27,7 @@ pub fn open_link(fragment: Str) {
     return
   }
 
-  making.leave()
-  if saved.my_rooms.first_where(mine => mine.design.is_same_as(room.design)) is some(mine) {
-    return play.open_made(mine.id, room)
-  }
-
-  id = saved.new_room_id()
-  saved.keep_room(id, room.design, room.level.par)
-  play.open_made(id, room)
+  opening.open_shared(room)
 }
 
 pub view ShareDialog() {

@@ -3,13 +3,13 @@ import ./blueprint { Blueprint, narrowest, widest }
 import ./design { Design }
 import ./frame { Frame }
 import ./levels { levels }
-import ./making
+import ./opening
 import ./saved
 import ./snapshot { Snapshot }
 
 pub view Starts(on.begin) {
   fn begin(design: Design) {
-    making.begin(design)
+    opening.begin(design)
     on.begin()
   }
 

@@ -2,27 +2,31 @@
 import icons { Icon }
 import ./levels { levels }
 import ./maker { MadeTools }
+import ./opening
 import ./play
 import ./saved
 import ./scores { most_stars, stars_for }
 import ./sound
 import ./tunes
 
-// The rooms in order, going on from this one and round to it again.
-live coming_up = List.filled_by(levels.size, i => (play.level_index + 1 + i) % levels.size)
-live next_unsolved = @coming_up.first_where(i => saved.best.stars(levels[i]) == 0)
-live next_to_better = @coming_up.first_where(i => saved.best.stars(levels[i]) < most_stars)
-
 pub view Victory() {
   task cheer { sound.play(tunes.fanfare) }
 
   <div class="victory">
     <Stars count={stars_for(play.game.runs, play.level.par)}/>
-    if play.made is some(made) { <MadeTools made={made}/> } else { <WayOn/> }
+    match play.room {
+      :built_in(index) => <WayOn solved={index}/>
+      :made(made) => <MadeTools made={made}/>
+    }
   </div>
 }
 
-view WayOn() {
+view WayOn(solved: Int) {
+  // The rooms in order, going on from this one and round to it again.
+  live coming_up = List.filled_by(levels.size, i => (solved + 1 + i) % levels.size)
+  live next_unsolved = @coming_up.first_where(i => saved.stars(levels[i]) == 0)
+  live next_to_better = @coming_up.first_where(i => saved.stars(levels[i]) < most_stars)
+
   if @next_unsolved is none { <h3>"That's every toy in the house!"</h3> }
   <p>"You have {saved.total_stars} of {levels.size * most_stars} stars."</p>
   if @next_unsolved is some(index) {
@@ -35,7 +39,7 @@ view WayOn() {
 }
 
 view Onward(index: Int, label: Str) {
-  <button class="primary" autofocus on.click={play.open_level(index)}>{label}</button>
+  <button class="primary" autofocus on.click={opening.open(:built_in(index))}>{label}</button>
 }
 
 pub view Stars(count: Int) {
