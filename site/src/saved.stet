@@ -7,6 +7,7 @@ import ./game { Game }
 import ./levels { Level, levels }
 import ./run { Move }
 import ./scores { Scores }
+import ./yielding
 
 // Only the moves are kept, so the rules always have the last word on where they lead.
 data Try { moves: List<Move> }
@@ -19,45 +20,71 @@ KeptRoom is Json
 
 pub data MyRoom { key id: Text, design: Design, par: Int? }
 
-// This area outlasts a browser that's killed.
-live scores_slot = storage.slot("wins", Scores {}, area: :unsent)
+// What a ledger has for one room, and what can be written in it.
+data Account { stars: Int, current_try: Try? }
+type Entry = win(runs: Int) | new_try(Try) | no_try
+
+// The stars and tries of one set of rooms. With a record for each try, neither damage nor another
+// tab's save can reach from one room's to the next.
+helper ledger(wins: storage.slot<Scores>, tries: storage.records<Try>, earlier_wins: Scores) {
+  live best = wins.value.merged(earlier_wins)
+
+  pub fn look_up(level: Level) -> Account {
+    Account { stars: @best.stars(level), current_try: tries.all.get(level.key()) }
+  }
+
+  pub fn write(level: Level, entry: Entry) {
+    match entry {
+      :win(runs) => wins.change(it => it.record(level.key(), runs))
+      :new_try(kept) => tries.set(level.key(), kept)
+      :no_try => tries.remove(level.key())
+    }
+  }
+}
+
+// Records, and slots in this area, outlast a browser that's killed.
+live wins = storage.slot("wins", Scores {}, area: :unsent)
+live tries = storage.records<Try>("tries")
 
 // Earlier versions saved their scores here. They're read where they are, since copying them as the
 // page opens could write over scores that have yet to come back from a crash.
-live earlier_scores_slot = storage.slot("scores", Scores {})
-live room_slot = storage.slot("room", "")
-
-// These outlast it too. With a record for each room, neither damage nor another tab's save can
-// reach from one room's try to the next.
-live tries = storage.records<Try>("tries")
+live earlier_wins = storage.slot("scores", Scores {})
+live built_in = ledger(@wins, @tries, @earlier_wins.value)
 
 // Made rooms have their own stars and tries, by layout, which can't reach those of the 18.
-live made_scores_slot = storage.slot("made-wins", Scores {}, area: :unsent)
+live made_wins = storage.slot("made-wins", Scores {}, area: :unsent)
 live made_tries = storage.records<Try>("made-tries")
+live made = ledger(@made_wins, @made_tries, Scores {})
+
+// A helper can't be kept in a local or returned, so reading and writing each choose their ledger.
+fn look_up(level: Level) -> Account {
+  if level.is_made() { @made.look_up(level) } else { @built_in.look_up(level) }
+}
+
+fn write(level: Level, entry: Entry) {
+  if level.is_made() { @made.write(level, entry) } else { @built_in.write(level, entry) }
+}
+
+pub fn stars(level: Level) -> Int { look_up(level).stars }
+
+pub live total_stars = levels.sum(level => stars(level))
+
+pub fn record_win(level: Level, runs: Int) { write(level, :win(runs)) }
+
+// A room that's won, or hasn't been started, has no try to keep.
+pub fn keep_try(level: Level, game: Game) {
+  has_try = game.runs > 0 and not game.has_toy
+  write(level, if has_try { :new_try(Try { moves: game.moves }) } else { :no_try })
+}
+
+// The room as it was left, or afresh if it has no try that can be resumed.
+pub fn game_in(level: Level) -> Game {
+  kept = look_up(level).current_try else return Game(level.start)
+  Game.resume(level.start, kept.moves) else Game(level.start)
+}
+
+live room_slot = storage.slot("room", "")
 live made_room_slot = storage.slot<Text?>("made-room", none)
-live rooms = storage.records<KeptRoom>("rooms")
-
-// The oldest comes first, and any that can't be read or built is left out.
-pub live my_rooms = @rooms.all
-  .map((id, kept) => MyRoom { id, design: kept.design, par: kept.par })
-  .filter(room => room.design.layout.can_be_built())
-  .sorted_by(room => room.id[..])
-
-pub live is_loading = @tries.is_loading or @made_tries.is_loading or @rooms.is_loading
-pub live best = @scores_slot.value.merged(@earlier_scores_slot.value)
-pub live total_stars = levels.sum(level => @best.stars(level))
-
-pub fn stars(level: Level) -> Int {
-  if level.is_made() { @made_scores_slot.value.stars(level) } else { @best.stars(level) }
-}
-
-pub fn record_win(level: Level, runs: Int) {
-  if level.is_made() {
-    @made_scores_slot.change(it => it.record(level.key(), runs))
-  } else {
-    @scores_slot.change(it => it.record(level.key(), runs))
-  }
-}
 
 // Of the 18, the one that was last played.
 pub fn last_level_index() -> Int {
@@ -74,76 +101,30 @@ pub fn remember_level(level: Level) {
 
 pub fn remember_made(id: Str) { @made_room_slot.set(id) }
 
-// A room that's won, or hasn't been started, has no try to keep.
-pub fn keep_try(level: Level, game: Game) {
-  has_try = game.runs > 0 and not game.has_toy
-  match (level.is_made(), has_try) {
-    (false, true) => @tries.set(level.key(), Try { moves: game.moves })
-    (false, false) => @tries.remove(level.key())
-    (true, true) => @made_tries.set(level.key(), Try { moves: game.moves })
-    (true, false) => @made_tries.remove(level.key())
-  }
-}
+const rooms_name = "rooms"
+live rooms = storage.records<KeptRoom>(rooms_name)
+live rooms_writer = yielding.writer(@rooms, rooms_name)
 
-// The room as it was left, or afresh if it has no try that can be resumed.
-pub fn game_in(level: Level) -> Game {
-  found = if level.is_made() {
-    @made_tries.all.get(level.key())
-  } else {
-    @tries.all.get(level.key())
-  }
+pub live is_loading = @tries.is_loading or @made_tries.is_loading or @rooms.is_loading
 
-  kept = found else return Game(level.start)
-  Game.resume(level.start, kept.moves) else Game(level.start)
-}
+// The oldest comes first.
+pub live my_rooms = @rooms.all.keys().filter_map(id => my_room(id)).sorted_by(room => room.id[..])
 
 // The maker asks after every change, so this doesn't build every room, as `my_rooms` does.
-pub fn design_of(id: Str) -> Design? {
+pub fn design_of(id: Str) -> Design? { my_room(id)?.design }
+
+// A room that can't be read or built is left out.
+fn my_room(id: Str) -> MyRoom? {
   kept = try @rooms.all.get(id)
-  if kept.design.layout.can_be_built() { kept.design } else { none }
+  if not kept.design.layout.can_be_built() { return none }
+  MyRoom { id, design: kept.design, par: kept.par }
 }
 
 // Ids sort by age, and no other tab will pick the same one.
 pub fn new_room_id() -> Text { "{Clock.now().ms().zero_pad(15)}-{page.uuid()}" }
 
 pub fn keep_room(id: Str, design: Design, par: Int?) {
-  if @rooms.is_saved { @last_batch = Set() }
-  @last_batch.add(id)
-  @rooms.set(id, KeptRoom { design, par })
+  @rooms_writer.set(id, KeptRoom { design, par })
 }
 
 pub fn forget_room(id: Str) { @rooms.remove(id) }
-
-// The rooms that this tab last saved, or is still trying to.
-var last_batch = Set<Text>()
-var outside_changes = 0
-live other_tabs = storage.watch("rooms/", on.outside_change: @outside_changes += 1)
-
-// A room that couldn't be saved hides what another tab has saved of it since, and would replace
-// that at this tab's next save. So until then, the other tab's changes are read from the disk.
-task follow_disk {
-  run while @rooms.has_failed
-
-  var heard = @outside_changes
-  var before = await rooms_on_disk() else return
-  loop {
-    await until @outside_changes != heard
-    heard = @outside_changes
-    now = await rooms_on_disk() else continue
-    for id, kept in now {
-      if @last_batch.has(id) and kept != before.get(id) { @rooms.set(id, kept) }
-    }
-
-    before = now
-  }
-}
-
-fn rooms_on_disk() -> Map<Text, KeptRoom>? {
-  var found = Map<Text, KeptRoom>()
-  for (key, file) in try await Storage.files("rooms/") {
-    text = await Files.read_text(file) else continue
-    found[key["rooms/".size..]] = json.try_decode<KeptRoom>(text) else continue
-  }
-
-  found
-}
