@@ -36,7 +36,7 @@ pub view Maker() {
     <NameField/>
     <Verdict/>
     <div class="elsewhere" role="status">
-      if making.is_changed_elsewhere { <p>"This room was changed in another tab."</p> }
+      if making.edits.is_from_elsewhere { <p>"This room was changed in another tab."</p> }
     </div>
   </section>
   <Board/>
@@ -45,14 +45,14 @@ pub view Maker() {
 }
 
 view NameField() {
-  is_refused = Name.of(making.typed_name) is none
+  is_refused = Name.of(making.edits.typed_name) is none
 
   <label class="naming">
     <span>"Room's name"</span>
     <input
       autocomplete="off"
       aria-invalid={is_refused}
-      value={making.typed_name}
+      value={making.edits.typed_name}
       on.input={making.type_name(value)}
       on.blur={making.finish_typing()}
     />
@@ -74,7 +74,7 @@ view Verdict() {
 view Tools() {
   <div class="tools">
     <button
-      disabled={not making.can_undo}
+      disabled={not making.edits.can_undo()}
       data-tip="Take back the last change"
       data-tip-keys="Z"
       on.click={making.undo_change()}

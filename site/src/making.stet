@@ -1,8 +1,8 @@
 // The state of the room that's in the maker, and the things that a player can do to it.
-import extra/undo
 import ./blueprint { Blueprint, narrowest }
 import ./changes { Change, Objection, Tool, is_allowed, make_change }
-import ./design { Design, Name }
+import ./design { Design }
+import ./edits { Edits }
 import ./frame { Frame }
 import ./grid { Cell }
 import ./levels { Toy }
@@ -15,15 +15,7 @@ import ./verdict { judge }
 
 pub var is_open = false
 pub var id = ""
-pub var design = Design(Blueprint.empty(narrowest), :teddy)
-var history = undo.History<Design>.new(max_steps: Size.max_items())
-
-// Whether the latest change was another tab's.
-pub var is_changed_elsewhere = false
-
-// What's in the name's field, which may not be a name, and the design from before this typing.
-pub var typed_name = ""
-var before_typing: Design? = none
+pub var edits = Edits(Design(Blueprint.empty(narrowest), :teddy))
 
 pub var tool: Tool = :place(:toy_shelf)
 
@@ -42,12 +34,13 @@ var seconds_falling = 0.0
 // Why the last change was refused.
 pub var objection: Objection? = none
 
+pub live design = @edits.design
+
 // This stands between the design and its verdict, so that a new name or toy needs no new search.
 live layout = @design.layout
 pub live scene = @layout.start()
 pub live verdict = judge(@scene)
 pub live is_draft = @verdict is not :par(_)
-pub live can_undo = @history.can_undo() or (@before_typing is some(before) and before != @design)
 
 pub live would_allow = is_allowed(@scene, @tool, @cursor)
 
@@ -61,29 +54,21 @@ task follow_other_tabs {
 
   kept = saved.design_of(@id) else return
   if kept == @design { return }
-  take_up(kept)
-  @is_changed_elsewhere = true
+  clear_board()
+  @edits = Edits(kept, is_from_elsewhere: true)
 }
 
 // opening.stet decides when the maker is entered and left.
 pub fn enter(room_id: Str, first: Design) {
-  take_up(first)
+  clear_board()
   @id = room_id
-  @is_changed_elsewhere = false
+  @edits = Edits(first)
   @focused = none
   @cursor = Cell { x: 0, y: 0 }
   @is_open = true
 }
 
 pub fn leave() { @is_open = false }
-
-// Nothing from before is left for Undo, or a refused name, to bring back.
-fn take_up(next: Design) {
-  clear_board()
-  @history.clear()
-  @design = next
-  @typed_name = next.name
-}
 
 pub fn choose(chosen: Tool) {
   @tool = chosen
@@ -131,49 +116,34 @@ pub fn use_tool(used: Tool, square: Cell) {
     return
   }
 
-  revise(Design { ..@design, layout: Blueprint.of(change.end) })
+  change_design(Design { ..@design, layout: Blueprint.of(change.end) })
   if play.wants_motion() { play_out(change) }
 }
 
-pub fn choose_toy(toy: Toy) { revise(Design { ..@design, toy }) }
+pub fn choose_toy(toy: Toy) { change_design(Design { ..@design, toy }) }
 
-// Each key is kept at once, but it all makes one step for Undo.
-pub fn type_name(text: Str) {
-  before = @before_typing else @design
-  @before_typing = before
-  @typed_name = text
-  keep(Design { ..@design, name: Name.of(text) else before.name })
-}
-
-pub fn finish_typing() {
-  before = @before_typing.take() else return
-  if before != @design { @history.record(before) }
-}
-
-fn revise(next: Design) {
+fn change_design(next: Design) {
   clear_board()
-  if next.is_same_as(@design) { return }
-  @history.record(@design)
-  keep(next)
+  if @edits.change_to(next) { save() }
 }
 
-pub fn keep(next: Design) {
-  if next != @design { @is_changed_elsewhere = false }
-  @design = next
-  saved.keep_room(@id, @design, @verdict.to_par())
+pub fn type_name(text: Str) {
+  @edits.type_name(text)
+  save()
 }
+
+pub fn finish_typing() { @edits.finish_typing() }
 
 pub fn undo_change() {
-  if not @can_undo { return }
+  if not @edits.can_undo() { return }
   clear_board()
-  var earlier = copy @design
-  @history.undo(edit earlier)
-  @typed_name = earlier.name
-  keep(earlier)
+  @edits.undo()
+  save()
 }
 
+pub fn save() { saved.keep_room(@id, @design, @verdict.to_par()) }
+
 fn clear_board() {
-  finish_typing()
   play_out.stop()
   @falling = none
   stop_aiming()

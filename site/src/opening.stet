@@ -76,7 +76,7 @@ pub fn edit_from_play(made: MadeRoom) {
 
 pub fn begin(design: Design) {
   open_in_maker(saved.new_room_id(), design)
-  making.keep(design)
+  making.save()
 }
 
 pub fn delete(id: Str) {
