@@ -1,5 +1,6 @@
 // The maker's picture of the room, with a button over each square.
 import browser
+import ./aiming
 import ./art/picture { draw_picture }
 import ./art/samples { draw_aim }
 import ./grid { Cell }
@@ -12,14 +13,14 @@ import ./wording
 pub view Board() {
   size = making.scene.room.size
 
-  <div class="stage" class.refusing={making.objection is not none} class.scouting={scouting.is_on}>
+  <div class="stage" class.refusing={aiming.objection is not none} class.scouting={scouting.is_on}>
     <canvas
       id="room"
       role="img"
       aria-label={wording.describe_scene(making.scene)}
       on.mount={await animate(element)}
     ></canvas>
-    <div class="squares" role="group" aria-label="Squares" on.pointerleave={making.stop_aiming()}>
+    <div class="squares" role="group" aria-label="Squares" on.pointerleave={aiming.unmark()}>
       for y in reverse 0..size {
         <div>
           for x in 0..size { <Square square={Cell { x, y }}/> }
@@ -31,7 +32,7 @@ pub view Board() {
         <p class="no-square">"No square gives a par. Change the furniture, or move her."</p>
       }
     </div>
-    if making.objection is some(objection) {
+    if aiming.objection is some(objection) {
       <div class="objection"><p class="banner" role="alert">{wording.object(objection)}</p></div>
     }
   </div>
@@ -43,8 +44,8 @@ view Square(square: Cell) {
   // Enter and Space click the square that has the focus, though the pointer may have marked
   // another.
   fn press(event: PointerEvent) {
-    is_key = making.focused == square and event.click_count == 0
-    making.use_tool(making.tool, if is_key { making.cursor } else { square })
+    is_key = aiming.cursor.focused() == square and event.click_count == 0
+    making.use_tool(aiming.tool, if is_key { aiming.square } else { square })
   }
 
   name = wording.name_square(square)
@@ -52,14 +53,14 @@ view Square(square: Cell) {
   <button
     id="square-{square.x}-{square.y}"
     class="plain"
-    class.cursor={square == making.cursor}
+    class.cursor={square == aiming.square}
     aria-label={if @par is some(par) { "{name}, par {par}" } else { name }}
-    tabindex={if square == making.cursor { 0 } else { -1 }}
-    on.pointermove={if not event.touch { making.aim_at(square) }}
-    on.focus={making.note_focus(square)}
-    on.blur={making.note_focus(none)}
+    tabindex={if square == aiming.square { 0 } else { -1 }}
+    on.pointermove={if not event.touch { aiming.mark(square) }}
+    on.focus={aiming.note_focus(square)}
+    on.blur={aiming.note_blur()}
     on.keydown={
-      if event.key is "Delete" | "Backspace" { making.use_tool(:take_out, making.cursor) }
+      if event.key is "Delete" | "Backspace" { making.use_tool(:take_out, aiming.square) }
     }
     on.click={press(event)}
   >
@@ -76,10 +77,8 @@ fn animate(canvas: HTMLCanvasElement) {
     match_screen(canvas)
     clock = if play.wants_motion() { now / 1000.0 } else { 0.0 }
     draw_picture(pen, making.design.decor(), making.frame(), clock: clock)
-    if making.is_aiming {
-      draw_aim(
-        pen, making.scene.room, making.tool, making.cursor, making.design.toy, making.would_allow,
-      )
+    if aiming.cursor.marked is some(square) {
+      draw_aim(pen, making.scene.room, aiming.tool, square, making.design.toy, making.would_allow)
     }
   }
 }

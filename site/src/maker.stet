@@ -1,6 +1,7 @@
 // The screen where a room is made.
 import icons { Icon }
 import widgets/shortcuts { Command }
+import ./aiming
 import ./board { Board }
 import ./design { Name, longest_name }
 import ./making
@@ -26,7 +27,7 @@ var listener = shortcuts.Listener()
 pub fn press_key(event: KeyEvent) {
   chosen = @listener.press(event, @commands) else return
   match chosen {
-    :nudge(right, up) => making.nudge_cursor(right, up)
+    :nudge(right, up) => aiming.nudge(right, up, making.scene.room.size)
     :undo => making.undo_change()
   }
 }

@@ -1,5 +1,6 @@
 // Tries the toy's shelf on each square of the maker's room, while the shelf is the chosen piece.
 import worker
+import ./aiming
 import ./grid { Cell }
 import ./making
 import ./scene { Scene }
@@ -7,7 +8,7 @@ import ./shelf_pars { ShelfPars, Trial }
 
 var found = ShelfPars(making.scene)
 
-pub live is_on = making.is_open and making.tool == :place(:toy_shelf)
+pub live is_on = making.is_open and aiming.tool == :place(:toy_shelf)
 live known = @found.about(making.scene)
 pub live is_busy = @is_on and not @known.untried().is_empty()
 pub live has_no_square = @is_on and @known.rules_out_every_square()

@@ -2,6 +2,7 @@
 import browser
 import icons { Icon }
 import widgets/shortcuts { KeyCaps }
+import ./aiming
 import ./art/samples { draw_sample, draw_toy_sample }
 import ./blueprint { Shape }
 import ./changes { Tool }
@@ -16,9 +17,9 @@ const tools: List<Tool> =
 pub view Toolbox() {
   <section class="panel" aria-label="What's in the room">
     <div class="message">
-      <h3>{wording.name_tool(making.tool)}</h3>
+      <h3>{wording.name_tool(aiming.tool)}</h3>
       if scouting.is_busy { <small class="trying">"Trying each square…"</small> }
-      <p class="wide-only">{wording.advise_tool(making.tool)}</p>
+      <p class="wide-only">{wording.advise_tool(aiming.tool)}</p>
     </div>
     <div
       class="choices pieces"
@@ -52,8 +53,8 @@ view ToolChoice(tool: Tool) {
   <Choice
     group="tool"
     label={wording.name_tool(tool)}
-    is_chosen={making.tool == tool}
-    on.choose={making.choose(tool)}
+    is_chosen={aiming.tool == tool}
+    on.choose={aiming.choose(tool)}
   >
     if tool == :take_out {
       <Icon name={icons.eraser}/>
