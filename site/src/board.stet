@@ -3,11 +3,11 @@ import browser
 import ./aiming
 import ./art/picture { draw_picture }
 import ./art/samples { draw_aim }
+import ./art/shapes { Pen }
 import ./grid { Cell }
 import ./making
-import ./play
+import ./motion { animate }
 import ./scouting
-import ./stage { match_screen }
 import ./wording
 
 pub view Board() {
@@ -18,7 +18,7 @@ pub view Board() {
       id="room"
       role="img"
       aria-label={wording.describe_scene(making.scene)}
-      on.mount={await animate(element)}
+      on.mount={await animate(element, draw_board)}
     ></canvas>
     <div class="squares" role="group" aria-label="Squares" on.pointerleave={aiming.unmark()}>
       for y in reverse 0..size {
@@ -70,15 +70,9 @@ view Square(square: Cell) {
   </button>
 }
 
-fn animate(canvas: HTMLCanvasElement) {
-  pen = canvas.get_context("2d") else return
-  loop {
-    now = await Window.next_frame()
-    match_screen(canvas)
-    clock = if play.wants_motion() { now / 1000.0 } else { 0.0 }
-    draw_picture(pen, making.design.decor(), making.frame(), clock: clock)
-    if aiming.cursor.marked is some(square) {
-      draw_aim(pen, making.scene.room, aiming.tool, square, making.design.toy, making.would_allow)
-    }
+fn draw_board(pen: Pen, clock: F64) {
+  draw_picture(pen, making.design.decor(), making.frame(), clock: clock)
+  if aiming.cursor.marked is some(square) {
+    draw_aim(pen, making.scene.room, aiming.tool, square, making.design.toy, making.would_allow)
   }
 }

@@ -8,7 +8,7 @@ import ./falling
 import ./frame { Frame }
 import ./grid { Cell }
 import ./levels { Toy }
-import ./play
+import ./motion { wants_motion }
 import ./saved
 import ./sound
 import ./tunes
@@ -63,7 +63,7 @@ pub fn use_tool(tool: Tool, square: Cell) {
   }
 
   change_design(Design { ..@design, layout: Blueprint.of(change.end) })
-  if play.wants_motion() { falling.play_out(change) }
+  if wants_motion() { falling.play_out(change) }
 }
 
 pub fn choose_toy(toy: Toy) { change_design(Design { ..@design, toy }) }

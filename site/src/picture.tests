@@ -174,3 +174,22 @@ test "the wallpaper goes with the toy, and Ctrl+Z undoes in the maker and in pla
   tab.press("ctrl+z")
   expect standing(tab) == "A1 after 0"
 }
+
+fn middle_of_choice(tab: BrowserTab, label: Str) -> TestColor {
+  wait(200ms)
+  canvas = css("[aria-label=\"{label}\"] + canvas")
+  width = tab.bounding_box(canvas).width
+  tab.color_at(canvas, width / 2.0, width / 2.0)
+}
+
+test "each toy has its own picture in the maker's panel, and the shelf's follows the chosen one" {
+  set_time_limit(120s)
+  tab = open_game()
+  copy_room(tab, 1)
+  expect middle_of_choice(tab, "Teddy") != middle_of_choice(tab, "Duck")
+  with_teddy = middle_of_choice(tab, "Toy's shelf")
+  tab.click("Duck")
+  expect middle_of_choice(tab, "Toy's shelf") != with_teddy
+  tab.click("Undo")
+  expect middle_of_choice(tab, "Toy's shelf") == with_teddy
+}

@@ -4,6 +4,7 @@ import ./design { Playable }
 import ./frame { Frame }
 import ./game { Game }
 import ./levels { levels }
+import ./motion { wants_motion }
 import ./run { Run, runs_from }
 import ./saved
 import ./scene { Way }
@@ -120,9 +121,6 @@ pub fn go() {
   if wants_motion() { play_out(run) }
   show_room()
 }
-
-// A spinning room can make the player dizzy too.
-pub fn wants_motion() -> Bool { not Window.matches_media("(prefers-reduced-motion: reduce)") }
 
 action play_out(run: Run) {
   restart if running

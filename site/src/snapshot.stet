@@ -1,19 +1,24 @@
-// A small, still picture of a room.
+// Small, still pictures.
 import browser
 import ./art/picture { draw_picture }
+import ./art/shapes { Pen }
 import ./frame { Frame }
 import ./levels { Decor }
 
 pub view Snapshot(decor: Decor, frame: Frame) {
+  <Still pixels={480} subject={(decor, copy frame)} on.paint={draw_picture(value, decor, frame)}/>
+}
+
+// A square canvas, which is painted as it appears and whenever its subject changes.
+pub view Still<T: Copy + Owned + Equal>(pixels: Int, subject: T, on.paint: Pen) {
   var canvas: HTMLCanvasElement? = none
 
   task paint {
     run while @canvas is not none
-    restart on decor, frame
+    restart on subject
 
-    pen = @canvas?.get_context("2d") else return
-    draw_picture(pen, decor, frame)
+    on.paint(@canvas?.get_context("2d") else return)
   }
 
-  <canvas width="480" height="480" aria-hidden="true" on.mount={@canvas = element}></canvas>
+  <canvas width={pixels} height={pixels} aria-hidden="true" on.mount={@canvas = element}></canvas>
 }

@@ -3,7 +3,9 @@ import browser
 import icons { Icon }
 import ./art/effects { draw_confetti }
 import ./art/picture { draw_picture }
+import ./art/shapes { Pen }
 import ./art/trail { draw_trail }
+import ./motion { animate }
 import ./play
 import ./run { Run }
 import ./wording
@@ -14,7 +16,7 @@ pub view Stage() {
       id="room"
       role="img"
       aria-label={wording.describe_scene(play.game.scene)}
-      on.mount={await animate(element)}
+      on.mount={await animate(element, draw_stage)}
     ></canvas>
     <div
       class="landings"
@@ -75,22 +77,8 @@ view Landing(column: Int, run: Run?) {
   </button>
 }
 
-fn animate(canvas: HTMLCanvasElement) {
-  pen = canvas.get_context("2d") else return
-  loop {
-    now = await Window.next_frame()
-    match_screen(canvas)
-    clock = if play.wants_motion() { now / 1000.0 } else { 0.0 }
-    draw_picture(pen, play.level.decor(), play.frame(), clock: clock)
-    if play.aimed_run is some(run) { draw_trail(pen, run, clock) }
-    if play.is_won { draw_confetti(pen, play.game.scene.room.size, clock) }
-  }
-}
-
-// Gives the canvas a pixel for each of the screen's, so that it's sharp at any size.
-pub fn match_screen(canvas: HTMLCanvasElement) {
-  pixels = (F64(canvas.client_width) * window.device_pixel_ratio).to_int_clamped(1, 2048)
-  if canvas.width == pixels and canvas.height == pixels { return }
-  canvas.width = pixels
-  canvas.height = pixels
+fn draw_stage(pen: Pen, clock: F64) {
+  draw_picture(pen, play.level.decor(), play.frame(), clock: clock)
+  if play.aimed_run is some(run) { draw_trail(pen, run, clock) }
+  if play.is_won { draw_confetti(pen, play.game.scene.room.size, clock) }
 }

@@ -1,5 +1,4 @@
 // The maker's panel, where the player chooses what to place, and the toy.
-import browser
 import icons { Icon }
 import widgets/shortcuts { KeyCaps }
 import ./aiming
@@ -9,7 +8,10 @@ import ./changes { Tool }
 import ./levels { Toy }
 import ./making
 import ./scouting
+import ./snapshot { Still }
 import ./wording
+
+const sample_pixels = 160
 
 const tools: List<Tool> =
   [Tool.place_her] + Shape.all.map(shape => Tool.place(shape)) + [Tool.take_out]
@@ -50,6 +52,8 @@ fn keep_arrows(event: KeyEvent) {
 }
 
 view ToolChoice(tool: Tool) {
+  toy = making.design.toy
+
   <Choice
     group="tool"
     label={wording.name_tool(tool)}
@@ -59,7 +63,7 @@ view ToolChoice(tool: Tool) {
     if tool == :take_out {
       <Icon name={icons.eraser}/>
     } else {
-      <Sample tool={tool} toy={making.design.toy}/>
+      <Still pixels={sample_pixels} subject={(tool, toy)} on.paint={draw_sample(value, tool, toy)}/>
     }
   </Choice>
 }
@@ -71,7 +75,7 @@ view ToyChoice(toy: Toy) {
     is_chosen={making.design.toy == toy}
     on.choose={making.choose_toy(toy)}
   >
-    <Sample tool={none} toy={toy}/>
+    <Still pixels={sample_pixels} subject={toy} on.paint={draw_toy_sample(value, toy)}/>
   </Choice>
 }
 
@@ -87,19 +91,4 @@ view Choice(group: Literal, label: Str, is_chosen: Bool, on.choose, children: vi
     />
     children()
   </label>
-}
-
-// A picture of what the tool places, or with no tool, of the toy.
-view Sample(tool: Tool?, toy: Toy) {
-  var canvas: HTMLCanvasElement? = none
-
-  task paint {
-    run while @canvas is not none
-    restart on tool, toy
-
-    pen = @canvas?.get_context("2d") else return
-    if tool is some(shown) { draw_sample(pen, shown, toy) } else { draw_toy_sample(pen, toy) }
-  }
-
-  <canvas width="160" height="160" aria-hidden="true" on.mount={@canvas = element}></canvas>
 }
