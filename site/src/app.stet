@@ -3,10 +3,11 @@ import router
 import widgets/dialog
 import widgets/toasts
 import widgets/tooltips
-import ./controls { Tools, press_key }
+import ./controls { PlayButtons, press_key }
 import ./game { Game }
 import ./levels { levels }
-import ./maker { MadeTools, Maker }
+import ./made_buttons { MadeButtons }
+import ./maker { Maker }
 import ./making
 import ./opening
 import ./panel { Panel }
@@ -63,7 +64,7 @@ view Page() {
         <Brief/>
         <Stage/>
         <Panel/>
-        <Tools/>
+        <PlayButtons/>
       }
     }
     <sharing.ShareDialog/>
@@ -91,7 +92,7 @@ view Brief() {
     if play.room is :made(made) {
       // After a win, these are in the panel.
       <div class="tip">
-        if not play.is_won { <MadeTools made={made}/> }
+        if not play.is_won { <MadeButtons made={made}/> }
       </div>
     } else {
       <p class="tip">{play.level.tip}</p>

@@ -28,7 +28,7 @@ pub fn press_key(event: KeyEvent) {
   }
 }
 
-pub view Tools() {
+pub view PlayButtons() {
   <div class="tools">
     <button
       class.primary={play.is_stuck}

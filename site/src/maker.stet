@@ -6,7 +6,6 @@ import ./board { Board }
 import ./design { Name, longest_name }
 import ./making
 import ./opening
-import ./play { MadeRoom }
 import ./sharing
 import ./toolbox { Toolbox }
 import ./wording
@@ -42,7 +41,7 @@ pub view Maker() {
   </section>
   <Board/>
   <Toolbox/>
-  <Tools/>
+  <MakerButtons/>
 }
 
 view NameField() {
@@ -72,7 +71,7 @@ view Verdict() {
   </p>
 }
 
-view Tools() {
+view MakerButtons() {
   <div class="tools">
     <button
       disabled={not making.edits.can_undo()}
@@ -92,19 +91,5 @@ view Tools() {
     >
       <Icon name={icons.play}/>"Play"
     </button>
-  </div>
-}
-
-// What can be done with a made room while it's being played.
-pub view MadeTools(made: MadeRoom) {
-  <div class="made-tools">
-    <button
-      class.primary={play.is_won}
-      autofocus={play.is_won}
-      on.click={opening.edit_from_play(made)}
-    >
-      <Icon name={icons.pencil}/>"Edit"
-    </button>
-    <button on.click={sharing.share(made.room.design)}><Icon name={icons.share_2}/>"Share"</button>
   </div>
 }

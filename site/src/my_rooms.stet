@@ -3,7 +3,7 @@ import icons { Icon }
 import widgets/dialog
 import ./frame { Frame }
 import ./opening
-import ./picker { Progress }
+import ./progress { Progress }
 import ./saved { MyRoom }
 import ./snapshot { Snapshot }
 

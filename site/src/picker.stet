@@ -2,14 +2,14 @@
 import icons { Icon }
 import widgets/dialog
 import ./frame { Frame }
-import ./levels { Level, levels }
+import ./levels { levels }
 import ./my_rooms { MyRooms }
 import ./opening
+import ./progress { Progress }
 import ./saved
 import ./scores { most_stars }
 import ./snapshot { Snapshot }
 import ./starts { Starts }
-import ./victory { Stars }
 
 pub view Picker() {
   var is_open = false
@@ -61,13 +61,4 @@ view Tile(index: Int, on.choose) {
     <span class="name">"{index + 1}. {level.name}"</span>
     <Progress level={level}/>
   </button>
-}
-
-pub view Progress(level: Level) {
-  live runs = saved.game_in(level).runs
-
-  <Stars count={saved.stars(level)}/>
-  if @runs > 0 {
-    <span class="try">"{@runs.with_noun("run", "runs")} so far"</span>
-  }
 }

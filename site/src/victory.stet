@@ -1,9 +1,9 @@
 // What the panel shows once she has the toy.
-import icons { Icon }
 import ./levels { levels }
-import ./maker { MadeTools }
+import ./made_buttons { MadeButtons }
 import ./opening
 import ./play
+import ./progress { Stars }
 import ./saved
 import ./scores { most_stars, stars_for }
 import ./sound
@@ -16,7 +16,7 @@ pub view Victory() {
     <Stars count={stars_for(play.game.runs, play.level.par)}/>
     match play.room {
       :built_in(index) => <WayOn solved={index}/>
-      :made(made) => <MadeTools made={made}/>
+      :made(made) => <MadeButtons made={made}/>
     }
   </div>
 }
@@ -40,12 +40,4 @@ view WayOn(solved: Int) {
 
 view Onward(index: Int, label: Str) {
   <button class="primary" autofocus on.click={opening.open(:built_in(index))}>{label}</button>
-}
-
-pub view Stars(count: Int) {
-  <span class="stars" role="img" aria-label={count.with_noun("star", "stars")}>
-    for number in 1..=most_stars {
-      <span class.earned={number <= count}><Icon name={icons.star}/></span>
-    }
-  </span>
 }
