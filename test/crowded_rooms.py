@@ -6,7 +6,7 @@ import sys
 import zlib
 
 sys.dont_write_bytecode = True
-from killed_browser import doomed_tab, with_site
+from chromium import doomed_tab, with_site
 
 SHAPES = {"*": "toy_shelf", "#": "cupboard", "b": "books", "c": "cushion", "d": "drum"}
 
@@ -45,9 +45,8 @@ class LongPause(Exception):
 
 
 def expect_no_long_pause(tab, step):
-    result = tab.call("Runtime.evaluate", awaitPromise=True, expression="""
+    longest = tab.value("""
       new Promise(done => setTimeout(() => done(Math.max(0, ...pauses.splice(0))), 200))""")
-    longest = result["result"]["value"]
     print(f"{step}: {longest} ms")
     if longest >= 1000:
         raise LongPause(f"{step} held the page up for {longest} ms")
@@ -63,9 +62,9 @@ def expect_refusal(tab, verdict):
 
 def expect_numbers(tab):
     tab.wait_for("document.querySelector('.scouting') && !document.querySelector('.trying')")
-    result = tab.call("Runtime.evaluate", expression="""[...document.querySelectorAll('.par')]
+    numbers = tab.value("""[...document.querySelectorAll('.par')]
       .map(par => par.parentNode.ariaLabel.slice(0, 2) + "=" + par.textContent).sort().join(" ")""")
-    assert result["result"]["value"] == NUMBERS, result
+    assert numbers == NUMBERS, numbers
 
 
 def number_squares(profile, url, is_offline):

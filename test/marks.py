@@ -5,7 +5,7 @@ import re
 import sys
 
 sys.dont_write_bytecode = True
-from killed_browser import doomed_tab, with_site
+from chromium import doomed_tab, with_site
 
 RINGED = """[...document.querySelectorAll('.squares button')].filter(square => {
   const style = getComputedStyle(square)
@@ -40,16 +40,9 @@ def press_key(tab, key):
         tab.call("Input.dispatchKeyEvent", type=kind, key=key)
 
 
-def copy_room_one(tab):
-    tab.press("Rooms")
-    tab.click(".heading button")
-    tab.click(".rooms ~ .rooms button")
-    tab.wait_for("document.querySelector('.squares') != null")
-
-
 def check_ring(tab):
     """The canvas marks the square that's aimed at, so the keys' ring has to be there too."""
-    copy_room_one(tab)
+    tab.copy_room(1)
     tab.press("Take out")
     for step, ringed in [
         (lambda: press_key(tab, "ArrowUp"), "A2"),
@@ -140,7 +133,7 @@ def check_every_mark(tab):
     tab.press("3 cartwheels to the right")
     tab.wait_for("document.querySelector('.victory') != null")
     unseen += unseen_marks(tab)
-    copy_room_one(tab)
+    tab.copy_room(1)
     tab.press("Drum")
     unseen += unseen_marks(tab)
     tab.press("Rooms")
@@ -167,7 +160,7 @@ def check_forced_colors(tab):
     tab.expect(".aimed .count", "1")
     expect_filled(tab, ".count", 0.2, 0.5, "#.......")
 
-    copy_room_one(tab)
+    tab.copy_room(1)
     for choice in ["Drum", "Rocket"]:
         tab.press(choice)
     expect_filled(tab, ".choices label", 0.5, 0.04, ".....#........." + "..#...")

@@ -4,7 +4,7 @@ import sys
 import time
 
 sys.dont_write_bytecode = True
-from killed_browser import Tab, doomed_tab, with_site
+from chromium import Tab, doomed_tab, with_site
 
 MESSAGE = "This room was changed in another tab."
 
@@ -20,9 +20,7 @@ def toy_in(tab):
 
 def play(profile, url):
     with doomed_tab(profile, url) as first:
-        first.press("Rooms")
-        first.click(".heading button")
-        first.click(".rooms ~ .rooms button:nth-child(2)")
+        first.copy_room(2)
         first.press("Take out")
         second = Tab(first.browser, url)
         edit(second)
