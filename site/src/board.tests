@@ -1,6 +1,7 @@
 // Which square the maker's keys act on.
 import random
 import test_tabs { BrowserTab, css }
+import ./helpers { draw_step }
 import ./page_helpers { button_on, copy_room, make_room, open_game, place, room_of, verdict_of }
 
 with test_tabs
@@ -134,9 +135,8 @@ test "in the room, each key acts on the marked square, or with none, on the one 
   make_room(tab, "6 squares wide")
   tab.click("Cupboard")
   var session = Session {}, rng = random.new(1)
-  steps = Step.all.flat_map(step => List.filled(step.weight, step))
   for _ in 0..250 {
-    session.do(tab, steps[rng.below(steps.size)], rng.below(600))
+    session.do(tab, draw_step(edit rng, Step.all, step => step.weight), rng.below(600))
     cupboards = session.cupboards.map(square => "A cupboard: {wording.name_square(square)}.")
     expect room_of(tab) == "She's at A1. {cupboards.join(" ")}".trim()
     expect tab.count(css(".squares :focus")) == (if session.focused is none { 0 } else { 1 })

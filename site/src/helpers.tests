@@ -1,7 +1,10 @@
+import random
 import ./blueprint { Blueprint, Shape }
 import ./changes { Tool, make_change }
+import ./design { Design }
 import ./grid { Cell }
 import ./layout
+import ./link
 import ./run { Move }
 import ./scene { Scene, Way }
 
@@ -55,3 +58,16 @@ pub fn made(size: Int, steps: Str) -> Scene { changed(Blueprint.empty(size).buil
 pub const tangle =
   "her F1, cupboard E4, cupboard F7, cupboard I7, bookcase A1, books B1, books D1, "
     + "drum C1, cushion H1, cushion I8, toy_shelf B9"
+
+// A picture of a room that's too tangled to check, though three runs win it.
+pub const winnable_tangle =
+  "..#...#.b .##..b#.c #.d.bbdb* ..#cc###. bc#cdbd#c #b.dcbdcc #bbccbc#b .######## @........"
+
+// The address that opens a room.
+pub fn link_to(design: Design) -> Text { "/#{link.fragment_for(design)}" }
+
+// Draws a step for a random session, in proportion to its weight.
+pub fn draw_step<Step: Copy>(edit rng: random.Rng, steps: [Step], weight: fn(Step) -> Int) -> Step {
+  weighted = steps.flat_map(step => List.filled(weight(step), step))
+  weighted[rng.below(weighted.size)]
+}

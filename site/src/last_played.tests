@@ -3,8 +3,8 @@ import random
 import test_tabs { BrowserTab, css }
 import ./blueprint { Blueprint }
 import ./design { Design }
+import ./helpers { draw_step, link_to }
 import ./levels { levels }
-import ./link
 import ./page_helpers {
   choose_my_room, choose_room, copy_room, delete_room, edit_my_room, go, open_game, rename,
   standing,
@@ -12,8 +12,8 @@ import ./page_helpers {
 
 with test_tabs
 
-fn link_to(name: Str) -> Text {
-  "/#{link.fragment_for(Design { name, toy: :boat, layout: Blueprint.of(levels[1].start) })}"
+fn room_called(name: Str) -> Design {
+  Design { name, toy: :boat, layout: Blueprint.of(levels[1].start) }
 }
 
 fn room_in_play(tab: BrowserTab) -> Text? { tab.texts(css(".brief h2")).first() }
@@ -22,7 +22,7 @@ test "a run, or choosing the room that's open, makes it the one that a reload op
   set_time_limit(120s)
   first = open_game()
   choose_room(first, 9)
-  open_game(address: link_to("Gift")).close()
+  open_game(address: link_to(room_called("Gift"))).close()
   go(first, "1 right, 2 right")
   first.reload()
   expect room_in_play(first) == "Moving Day" and standing(first) == "D1 after 2"
@@ -57,7 +57,7 @@ test "a run counts even in a tab that was frozen while another played" {
 
 test "deleting a room from the maker changes the last played only if a room then comes into play" {
   set_time_limit(120s)
-  first = open_game(address: link_to("Gift"))
+  first = open_game(address: link_to(room_called("Gift")))
   copy_room(first, 1)
   second = open_game()
   choose_room(second, 9)
@@ -121,7 +121,7 @@ fn Session.do(edit self, tab: BrowserTab, step: Step, choice: Int) -> Bool {
       if @mine.is_empty() { return false }
       choose_my_room(tab, @mine[choice % @mine.size])
     }
-    :open_link => tab.visit(link_to(@new_name()))
+    :open_link => tab.visit(link_to(room_called(@new_name())))
     :run => {
       if not click_if_offered(tab, "Hint") { return false }
       tab.press("enter")
@@ -157,10 +157,9 @@ test "after any step in either tab, a reload opens the room last played" {
   set_time_limit(600s)
   (tabs, reloaded) = ([open_game(), open_game()], open_game())
   var session = Session {}, rng = random.new(1)
-  steps = Step.all.flat_map(step => List.filled(step.weight, step))
   for turn in 0..80 {
     tab = tabs[turn % 2]
-    if session.do(tab, steps[rng.below(steps.size)], rng.below(1000)) {
+    if session.do(tab, draw_step(edit rng, Step.all, step => step.weight), rng.below(1000)) {
       session.last = room_in_play(tab) else panic("no room is in play")
       if levels.any(level => level.name == session.last) { session.last_of_the_18 = session.last }
     }

@@ -46,15 +46,15 @@ test "a link whose checksum is right may still hold no design" {
   expect room_in("room={body}.{checksum(body)}") fails :unreadable
 }
 
-fn link_to(layout: Blueprint) -> Text { fragment_for(Design(layout, :duck)) }
+fn send_and_open(layout: Blueprint) -> Playable { room_in(fragment_for(Design(layout, :duck))) }
 
 test "a link to a room that the maker wouldn't share is refused, with the reason" {
   draft = Blueprint.of(changed(levels[0].start, "out C1"))
-  expect room_in(link_to(draft)) fails :unplayable(:draft(:out_of_reach))
-  expect room_in(link_to(Blueprint.of(made(9, tangle)))) fails :unplayable(:draft(:too_tangled))
+  expect send_and_open(draft) fails :unplayable(:draft(:out_of_reach))
+  expect send_and_open(Blueprint.of(made(9, tangle))) fails :unplayable(:draft(:too_tangled))
   in_the_air = Blueprint { ..draft, pieces: draft.pieces + [(:cushion, 6, 4)] }
-  expect room_in(link_to(in_the_air)) fails :unplayable(:flawed(:not_at_rest))
-  expect room_in(link_to(Blueprint { ..draft, size: 1000 })) fails :unplayable(:flawed(:wrong_size))
+  expect send_and_open(in_the_air) fails :unplayable(:flawed(:not_at_rest))
+  expect send_and_open(Blueprint { ..draft, size: 1000 }) fails :unplayable(:flawed(:wrong_size))
 }
 
 expect not is_for_a_room("") and not is_for_a_room("top")

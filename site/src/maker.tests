@@ -1,8 +1,8 @@
 import test_tabs { BrowserTab, css, role }
 import ./helpers { step_of, tangle }
 import ./page_helpers {
-  button_on, choose_room, copy_room, go, her_square, make_room, open_game, place, rename, room_of,
-  score, verdict_of,
+  button_on, choose_room, copy_room, expect_on_phone, go, her_square, make_room, open_game,
+  open_phone, phone_height, place, rename, room_of, score, verdict_of,
 }
 import ./wording { name_tool }
 
@@ -138,20 +138,17 @@ test "a room can be made with keys alone" {
 
 test "a room can be made by finger, with it, its verdict and the pieces all in sight" {
   set_time_limit(120s)
-  tab = open_game(has_touch: true)
-  tab.resize(390, 700)
+  tab = open_phone()
   for button in ["Rooms", "Make a room", "6 squares wide"] { tab.tap(button) }
   build_a_loft(tab, step => {
     (tool, square) = step_of(step)
     tab.tap(name_tool(tool))
     tab.tap(button_on(square))
-    for box in tab.bounding_boxes(css("h1, .verdict, #room, .tools, .pieces")) {
-      expect box.y > -1.0 and box.y + box.height <= 700.0
-    }
+    expect_on_phone(tab, "h1, .verdict, #room, .tools, .pieces")
   })
 
   for width in [390, 320] {
-    tab.resize(width, 700)
+    tab.resize(width, phone_height)
     expect not tab.overflows_horizontally(css("html"))
   }
 }

@@ -1,8 +1,8 @@
 // What the maker keeps, and what it can undo, as other tabs and the list of rooms are used.
 import test_tabs { BrowserTab, becomes_true, css, role }
 import ./page_helpers {
-  choose_my_room, copy_room, delete_room, edit_my_room, go, my_rooms, open_game, place, rename,
-  room_of, says_changed_elsewhere, score, verdict_of,
+  choose_my_room, copy_room, delete_room, edit_my_room, expect_on_phone, go, my_rooms, open_game,
+  open_phone, place, rename, room_of, says_changed_elsewhere, score, verdict_of,
 }
 
 with test_tabs
@@ -67,8 +67,7 @@ test "a room that another tab has deleted can still be edited, and its next chan
 
 test "a hidden tab takes up a change too, and a phone has the message and the pieces in sight" {
   set_time_limit(120s)
-  first = open_game(has_touch: true)
-  first.resize(390, 700)
+  first = open_phone()
   copy_room(first, 2)
   first.hide()
   second = open_game()
@@ -76,9 +75,7 @@ test "a hidden tab takes up a change too, and a phone has the message and the pi
   place(second, "out F4")
   first.show()
   expect verdict_of(first) == "Par 3" and says_changed_elsewhere(first)
-  for box in first.bounding_boxes(css(".verdict, .elsewhere p, #room, .tools, .pieces")) {
-    expect box.y > -1.0 and box.y + box.height <= 700.0
-  }
+  expect_on_phone(first, ".verdict, .elsewhere p, #room, .tools, .pieces")
 }
 
 test "choosing the draft that's in the maker, or its Edit, leaves the maker as it was" {

@@ -1,6 +1,7 @@
 // Edits two rooms at random from two tabs, beside a plain record of what each maker should show.
 import random
 import test_tabs { BrowserTab, css, wait }
+import ./helpers { draw_step }
 import ./page_helpers {
   copy_room, open_game, place, rename, room_of, says_changed_elsewhere, verdict_of,
 }
@@ -152,10 +153,9 @@ test "every maker shows its room as it was last changed, and can undo just its o
 
   var session = Session { rooms: [Copy2 {}, Copy2 {}], makers: [Maker { room: 1 }, none] }
   var rng = random.new(1), who = 0
-  steps = Step.all.flat_map(step => List.filled(step.weight, step))
   for _ in 0..150 {
     if rng.below(3) == 0 { who = 1 - who }
-    session.do(who, tabs[who], steps[rng.below(steps.size)], rng.below(1000))
+    session.do(who, tabs[who], draw_step(edit rng, Step.all, step => step.weight), rng.below(1000))
     for index, tab in tabs { session.check(index, tab) }
   }
 

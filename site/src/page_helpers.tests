@@ -19,6 +19,27 @@ pub fn open_game(
   tab
 }
 
+pub const phone_height = 700
+
+pub fn open_phone() -> BrowserTab {
+  tab = open_game(has_touch: true)
+  tab.resize(390, phone_height)
+  tab
+}
+
+// A scroll is by whole pixels, so an edge may be part of one out.
+pub fn is_in_sight(tab: BrowserTab, selector: Str, window_height: Int) -> Bool {
+  box = tab.bounding_box(css(selector))
+  box.y > -1.0 and box.y + box.height < F64(window_height) + 1.0
+}
+
+// This is for all that match, and is stricter: not even part of a pixel is below the phone's foot.
+pub fn expect_on_phone(tab: BrowserTab, selectors: Str) {
+  for box in tab.bounding_boxes(css(selectors)) {
+    expect box.y > -1.0 and box.y + box.height <= F64(phone_height)
+  }
+}
+
 // The runs so far, and then the par.
 pub fn score(tab: BrowserTab) -> List<Text> { tab.texts(css(".score dd")) }
 

@@ -1,7 +1,8 @@
 import test_tabs { BrowserTab, TabStorageArea, becomes_true, css, wait }
 import ./helpers { square_of }
 import ./page_helpers {
-  button_on, copy_room, make_room, open_game, place, room_of, score, verdict_of,
+  button_on, copy_room, expect_on_phone, make_room, open_game, open_phone, place, room_of, score,
+  verdict_of,
 }
 
 with test_tabs
@@ -123,8 +124,7 @@ test "another room has its own numbers, which a screen reader is given" {
 
 test "a finger gets every number, with the room and its verdict in sight and nothing over them" {
   set_time_limit(120s)
-  tab = open_game(has_touch: true)
-  tab.resize(390, 700)
+  tab = open_phone()
   for button in ["Rooms", "Make a room", "9 squares wide", "Dresser", "D1", "Toy's shelf"] {
     tab.tap(button)
   }
@@ -132,9 +132,7 @@ test "a finger gets every number, with the room and its verdict in sight and not
   expect numbers(tab)
     == "1: A7 A9 C1 F9 H9; 2: A3 A4 A5 A6 C9 D9 E9 F1 I3 I5; 3: B9 G1 G9 I2 I6 I7; 4: A8 H1 I8"
   tab.tap("D1")
-  for box in tab.bounding_boxes(css("h1, .verdict, #room, .banner, .pieces")) {
-    expect box.y > -1.0 and box.y + box.height <= 700.0
-  }
+  expect_on_phone(tab, "h1, .verdict, #room, .banner, .pieces")
 
   (boxes, reason) = (tab.bounding_boxes(css(".par")), tab.bounding_box(css(".banner")))
   for box in boxes {

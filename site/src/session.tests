@@ -3,7 +3,7 @@
 import json
 import random
 import test_tabs { BrowserTab, css }
-import ./helpers { picture_of, scene_of }
+import ./helpers { draw_step, picture_of, scene_of }
 import ./levels { levels }
 import ./model { Model }
 import ./page_helpers { choose_room, hold, open_game, score }
@@ -142,9 +142,8 @@ test "each press does just what it says, and each win is saved under its room" {
   set_time_limit(600s)
   var session = Session { has_motion: each(true, false) }, rng = random.new(1)
   tab = open_game(has_motion: session.has_motion)
-  steps = Step.all.flat_map(step => List.filled(step.weight, step))
   for _ in 0..300 {
-    session.do(tab, steps[rng.below(steps.size)], rng.below(1000))
+    session.do(tab, draw_step(edit rng, Step.all, step => step.weight), rng.below(1000))
     session.check(tab)
   }
 

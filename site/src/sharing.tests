@@ -1,8 +1,7 @@
 import test_tabs { BrowserTab, css }
 import ./blueprint { Blueprint }
-import ./helpers { changed, made, tangle }
+import ./helpers { changed, link_to, made, tangle }
 import ./levels { levels }
-import ./scene { Scene }
 import ./page_helpers {
   choose_room, copy_room, go, make_room, message, my_rooms, open_game, place, rename, room_of,
   score, standing, stars_in_all, verdict_of,
@@ -23,11 +22,7 @@ fn shared_link(tab: BrowserTab) -> Text {
   "/#{address.cut('#').1 else panic("the link has no fragment")}"
 }
 
-fn link_to(start: Scene) -> Text { link_for(Blueprint.of(start)) }
-
-fn link_for(layout: Blueprint) -> Text {
-  "/#{link.fragment_for(Design { name: odd_name, toy: :rocket, layout })}"
-}
+fn oddly_named(layout: Blueprint) -> Design { Design { name: odd_name, toy: :rocket, layout } }
 
 test "a link opens the same room in another browser, with none of the progress, and adds it once" {
   set_time_limit(120s)
@@ -64,7 +59,7 @@ test "a link is added unless a room has its layout, name and toy, in any order o
   copy_room(tab, 2)
   rename(tab, odd_name)
   tab.click("Rocket")
-  address = link_to(changed(levels[1].start, "out F4, cupboard F4"))
+  address = link_to(oddly_named(Blueprint.of(changed(levels[1].start, "out F4, cupboard F4"))))
   tab.visit(address)
   expect my_rooms(tab) == [odd_name] and score(tab) == ["0", "2"]
   for button in ["Edit", "Duck"] { tab.click(button) }
@@ -80,22 +75,20 @@ test "a bad link is refused with its reason, adds nothing, and leaves the page a
   go(tab, "3 right")
   tab.click("Next room")
   go(tab, "1 left")
-  good = link_to(made(7, two_armchairs))
+  good = link_to(oddly_named(Blueprint.of(made(7, two_armchairs))))
   room_one = Blueprint.of(levels[0].start)
+  draft = oddly_named(Blueprint.of(changed(levels[0].start, "out C1")))
+  tangled = oddly_named(Blueprint.of(made(9, tangle)))
+  in_the_air = oddly_named(Blueprint { ..room_one, pieces: room_one.pieces + [(:cushion, 6, 4)] })
+  too_wide = oddly_named(Blueprint { ..room_one, size: 1000 })
   for (address, why) in [
     (good[..good.size - 1], "It's been cut short."),
     (good[..good.size / 2], "It's been cut short."),
     (good.replace("room=e", "room=%ff"), "It can't be read."),
-    (
-      link_to(changed(levels[0].start, "out C1")),
-      "Its room is only a draft: The toy can't be reached.",
-    ),
-    (link_to(made(9, tangle)), "Its room is only a draft: Too tangled to check."),
-    (
-      link_for(Blueprint { ..room_one, pieces: room_one.pieces + [(:cushion, 6, 4)] }),
-      "Something in its room is in mid-air.",
-    ),
-    (link_for(Blueprint { ..room_one, size: 1000 }), "Its room isn't 6 to 9 squares wide."),
+    (link_to(draft), "Its room is only a draft: The toy can't be reached."),
+    (link_to(tangled), "Its room is only a draft: Too tangled to check."),
+    (link_to(in_the_air), "Something in its room is in mid-air."),
+    (link_to(too_wide), "Its room isn't 6 to 9 squares wide."),
   ] {
     other = open_game(address: address)
     expect other.is_visible("That link can't be opened. {why}")
@@ -126,7 +119,7 @@ test "a bad link that's pasted over the maker's address leaves the maker and its
       "Something in its room overlaps, or sticks out.",
     ),
   ] {
-    tab.visit(link_for(layout))
+    tab.visit(link_to(oddly_named(layout)))
     expect tab.is_visible("That link can't be opened. {why}")
     expect verdict_of(tab) == "The toy can't be reached"
   }

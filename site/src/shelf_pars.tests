@@ -1,5 +1,5 @@
 import ./blueprint { Blueprint }
-import ./helpers { changed, made, scene_of, square_of }
+import ./helpers { changed, made, scene_of, square_of, winnable_tangle }
 import ./levels { levels }
 import ./model { Model, scattered }
 import ./solver { shortest_solution }
@@ -31,9 +31,7 @@ test "a square has no number if moving the shelf there would drop something on h
 
 test "a square has no number if the room would be too tangled, though it could be won" {
   set_time_limit(120s)
-  scene = scene_of(
-    "..#...#.b .##..b#.c #.d.bbdb* ..#cc###. bc#cdbd#c #b.dcbdcc #bbccbc#b .######## @........"
-  )
+  scene = scene_of(winnable_tangle)
   expect shortest_solution(scene)?.size == 3 and par_with_shelf_on(scene, square_of("I7")) is none
 }
 

@@ -1,6 +1,9 @@
 // What the player is told has to be in the window, and not just somewhere on the page.
 import test_tabs { BrowserTab, css }
-import ./page_helpers { choose_room, copy_room, her_square, open_game, rename, score }
+import ./page_helpers {
+  choose_room, copy_room, her_square, is_in_sight, open_game, open_phone, phone_height, rename,
+  score,
+}
 
 with test_tabs
 
@@ -8,12 +11,6 @@ with test_tabs
 const windows: List<(Int, Int)> = [
   (300, 480), (375, 600), (568, 320), (683, 340), (736, 500), (740, 340), (768, 900), (1280, 800),
 ]
-
-// A scroll is by whole pixels, so an edge may be part of one out.
-fn is_in_sight(tab: BrowserTab, selector: Str, window_height: Int) -> Bool {
-  box = tab.bounding_box(css(selector))
-  box.y > -1.0 and box.y + box.height < F64(window_height) + 1.0
-}
 
 test "on a phone that's on its side, the reason for a refusal is in sight" {
   tab = open_game(has_touch: true)
@@ -109,12 +106,6 @@ test "in any window, and however a room is opened, it's seen from the top" {
   }
 }
 
-fn open_phone() -> BrowserTab {
-  tab = open_game(has_touch: true)
-  tab.resize(390, 700)
-  tab
-}
-
 // Taps a number once, and expects it to stay where it is, with the run's last picture in sight.
 fn look_at(tab: BrowserTab, column: Int) {
   number = css("#column-{column} span")
@@ -125,7 +116,7 @@ fn look_at(tab: BrowserTab, column: Int) {
   // A run that she has no room for has no pictures.
   if tab.count(css(".forecast li")) == 0 { return }
   picture = tab.bounding_box(css(".forecast li:last-child canvas"))
-  expect is_in_sight(tab, ".forecast li:last-child", 700) and picture.width >= 140.0
+  expect is_in_sight(tab, ".forecast li:last-child", phone_height) and picture.width >= 140.0
   for other in tab.bounding_boxes(css(".stage, .tools, .message")) {
     expect not picture.overlaps(other)
   }
@@ -137,7 +128,7 @@ test "on an upright phone, a tap shows the last quarter with the room, and a sec
   expect tab.name_of(css("#column-2")) == "5 cartwheels to the left"
   look_at(tab, 2)
   expect tab.texts(css(".forecast li:last-child")) == ["Quarter 5"]
-  expect is_in_sight(tab, ".stage", 700) and score(tab)[0] == "0"
+  expect is_in_sight(tab, ".stage", phone_height) and score(tab)[0] == "0"
   tab.tap(css("#column-2 span"))
   expect her_square(tab) == "C1" and score(tab)[0] == "1"
 }
@@ -149,11 +140,12 @@ test "on an upright phone, each first run of each room has its last picture and 
     choose_room(tab, room)
     for column in 0..tab.count(css(".landings button")) {
       look_at(tab, column)
-      expect is_in_sight(tab, ".stage", 700) and is_in_sight(tab, ".message", 700)
+      expect is_in_sight(tab, ".stage", phone_height) and is_in_sight(tab, ".message", phone_height)
     }
 
     tab.tap("Hint")
-    expect is_in_sight(tab, ".hint", 700) and is_in_sight(tab, ".forecast li:last-child", 700)
+    expect is_in_sight(tab, ".hint", phone_height)
+      and is_in_sight(tab, ".forecast li:last-child", phone_height)
   }
 }
 
@@ -182,5 +174,6 @@ test "on an upright phone, a made room with a long name still has a run's last p
   rename(tab, "Grandma's Wonderful Music Room")
   tab.tap("Play")
   look_at(tab, 2)
-  expect is_in_sight(tab, ".forecast li:last-child", 700) and is_in_sight(tab, ".brief", 700)
+  expect is_in_sight(tab, ".forecast li:last-child", phone_height)
+    and is_in_sight(tab, ".brief", phone_height)
 }

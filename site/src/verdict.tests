@@ -1,4 +1,4 @@
-import ./helpers { changed, made, scene_of, tangle }
+import ./helpers { changed, made, scene_of, tangle, winnable_tangle }
 import ./levels { levels }
 import ./solver { shortest_solution }
 
@@ -26,9 +26,7 @@ test "a room with over 7,000 scenes is too tangled, and one with 1,332 has a par
 }
 
 test "a room is too tangled even if its toy can be reached" {
-  scene = scene_of(
-    "..#...#.b .##..b#.c #.d.bbdb* ..#cc###. bc#cdbd#c #b.dcbdcc #bbccbc#b .######## @........"
-  )
+  scene = scene_of(winnable_tangle)
   expect shortest_solution(scene)?.size == 3 and judge(scene) == :too_tangled
 }
 
