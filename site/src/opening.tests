@@ -1,10 +1,38 @@
 // Which room comes into play, and whether it's left alone or opened as it's kept.
-import test_tabs { css }
+import test_tabs { css, wait }
 import ./page_helpers {
-  choose_my_room, choose_room, copy_room, delete_room, go, make_room, open_game, rename, standing,
+  choose_my_room, choose_room, copy_room, delete_room, go, her_square, make_room, message,
+  open_game, rename, score, standing,
 }
 
 with test_tabs
+
+test "choosing the room that's open keeps the runs so far" {
+  tab = open_game()
+  tab.click("1 cartwheel to the right")
+  choose_room(tab, 1)
+  expect score(tab) == ["1", "1"]
+}
+
+test "choosing the room that's just been won starts it afresh, and that new try is kept" {
+  tab = open_game()
+  tab.click("3 cartwheels to the right")
+  choose_room(tab, 1)
+  expect her_square(tab) == "A1" and score(tab) == ["0", "1"]
+  tab.click("1 cartwheel to the right")
+  expect score(tab) == ["1", "1"]
+  tab.reload()
+  expect her_square(tab) == "B1" and score(tab) == ["1", "1"]
+}
+
+test "a smaller room can be chosen in mid-spin, or while aiming beyond its walls" {
+  tab = open_game(has_motion: true)
+  choose_room(tab, 17)
+  tab.click(each("3 cartwheels to the left", "3 cartwheels to the right"))
+  choose_room(tab, 2)
+  wait(1s)
+  expect her_square(tab) == "C1" and message(tab)[0] == "How many cartwheels?"
+}
 
 test "choosing the made room that's open leaves it alone, until another has been opened" {
   set_time_limit(120s)

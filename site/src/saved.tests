@@ -186,6 +186,23 @@ test "of two tabs in one room, the later change is kept, and the other tab can c
   expect standing(first) == "B1 after 1"
 }
 
+test "wins in two tabs are both kept" {
+  (first, second) = (open_game(), open_game())
+  choose_room(second, 2)
+  follow_hints(first)
+  follow_hints(second)
+  expect first.is_visible("Room 1 of 18") and first.is_visible("You have 6 of 54 stars.")
+}
+
+test "nonsense in the browser's storage starts a new game" {
+  tab = open_game()
+  for key in ["scores", "room"] { tab.store(:local, key, "\"The Attic\"") }
+  tab.store(:unsent, "wins", "\"The Attic\"")
+  tab.reload()
+  tab.click("3 cartwheels to the right")
+  expect tab.is_visible("You have 3 of 54 stars.")
+}
+
 test "with storage full, the player is told, and a try lasts as long as the page" {
   tab = open_game()
   tab.set_storage_full(true)

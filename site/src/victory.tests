@@ -1,7 +1,7 @@
 import json
-import test_tabs { css, wait }
+import test_tabs { css }
 import ./levels { levels }
-import ./page_helpers { choose_room, follow_hints, her_square, message, open_game, score }
+import ./page_helpers { choose_room, follow_hints, message, open_game, score }
 import ./scores { Scores }
 
 with test_tabs
@@ -55,24 +55,6 @@ test "solving the last room first isn't the ending" {
   expect tab.is_visible("Room 1 of 18")
 }
 
-test "choosing the room that's open keeps the runs so far" {
-  tab = open_game()
-  tab.click("1 cartwheel to the right")
-  choose_room(tab, 1)
-  expect score(tab) == ["1", "1"]
-}
-
-test "choosing the room that's just been won starts it afresh, and that new try is kept" {
-  tab = open_game()
-  tab.click("3 cartwheels to the right")
-  choose_room(tab, 1)
-  expect her_square(tab) == "A1" and score(tab) == ["0", "1"]
-  tab.click("1 cartwheel to the right")
-  expect score(tab) == ["1", "1"]
-  tab.reload()
-  expect her_square(tab) == "B1" and score(tab) == ["1", "1"]
-}
-
 test "with every room solved, the next one offered is one that has stars to win" {
   var scores = Scores {}
   for index, level in levels { scores.record(level.name, level.par + Int(index == 4)) }
@@ -83,30 +65,4 @@ test "with every room solved, the next one offered is one that has stars to win"
   expect tab.is_visible("You have 53 of 54 stars.")
   tab.click("Try for more stars")
   expect tab.is_visible("Room 5 of 18")
-}
-
-test "a smaller room can be chosen in mid-spin, or while aiming beyond its walls" {
-  tab = open_game(has_motion: true)
-  choose_room(tab, 17)
-  tab.click(each("3 cartwheels to the left", "3 cartwheels to the right"))
-  choose_room(tab, 2)
-  wait(1s)
-  expect her_square(tab) == "C1" and message(tab)[0] == "How many cartwheels?"
-}
-
-test "wins in two tabs are both kept" {
-  (first, second) = (open_game(), open_game())
-  choose_room(second, 2)
-  follow_hints(first)
-  follow_hints(second)
-  expect first.is_visible("Room 1 of 18") and first.is_visible("You have 6 of 54 stars.")
-}
-
-test "nonsense in the browser's storage starts a new game" {
-  tab = open_game()
-  for key in ["scores", "room"] { tab.store(:local, key, "\"The Attic\"") }
-  tab.store(:unsent, "wins", "\"The Attic\"")
-  tab.reload()
-  tab.click("3 cartwheels to the right")
-  expect tab.is_visible("You have 3 of 54 stars.")
 }
