@@ -3,17 +3,17 @@ import ./blueprint { Blueprint, Shape }
 import ./changes { Tool, make_change }
 import ./design { Design }
 import ./grid { Cell }
-import ./layout
+import ./letters
 import ./link
 import ./run { Move }
 import ./scene { Scene, Way }
 
 // Tests write a picture on one line, with a space after each row.
 pub fn scene_of(picture: Str) -> Scene {
-  layout.parse(picture.replace(" ", "\n")) else panic("the picture isn't of a scene at rest")
+  letters.parse(picture.replace(" ", "\n")) else panic("the picture isn't of a scene at rest")
 }
 
-pub fn picture_of(scene: Scene) -> Text { layout.print(scene).replace("\n", " ") }
+pub fn picture_of(scene: Scene) -> Text { letters.print(scene).replace("\n", " ") }
 
 // Reads moves such as "3 left, 2 right".
 pub fn moves_of(text: Str) -> List<Move> {

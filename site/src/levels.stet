@@ -1,6 +1,6 @@
-// The playrooms, in the order that they're played. layout.stet has the key to their letters.
+// The playrooms, in the order that they're played. letters.stet has the key to their pictures.
 import json { Json }
-import ./layout
+import ./letters
 import ./scene { Scene }
 
 pub type Toy = teddy | duck | rocket | rabbit | boat | robot
@@ -32,7 +32,7 @@ pub data Decor { toy: Toy, hue: Int, window: F64 }
 pub fn Level.decor(self) -> Decor { Decor { toy: @toy, hue: @hue, window: @window } }
 
 fn drawn(picture: Str) -> Scene {
-  layout.parse(picture) else panic("a level's picture isn't of a scene at rest")
+  letters.parse(picture) else panic("a level's picture isn't of a scene at rest")
 }
 
 pub const levels: List<Level> = [

@@ -53,8 +53,8 @@ expect Set.of(levels.map(level => level.name)).size == levels.size
 test "no room has so many scenes that searching them all would freeze the page" {
   var waiting: List<Scene> = [levels[each(0..levels.size)].start], seen = Set<Text>()
   while waiting.pop() is some(scene) {
-    if seen.has(layout.print(scene)) { continue }
-    seen.add(layout.print(scene))
+    if seen.has(letters.print(scene)) { continue }
+    seen.add(letters.print(scene))
     expect seen.size <= 300
     for column in 0..scene.room.size {
       run = plan(scene, move_to(scene, column) else continue)

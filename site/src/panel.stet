@@ -31,7 +31,7 @@ view Message() {
     <p aria-hidden="true">{wording.narrate(replay.run, replay.beat)}</p>
   } else if play.is_won {
     <h3>"She got the {play.level.toy.name}!"</h3>
-    <p>{wording.judge(play.game.runs, play.level.par)}</p>
+    <p>{wording.compare_with_par(play.game.runs, play.level.par)}</p>
   } else if play.aimed_run is some(run) {
     <h3>
       {wording.name_move(run.move)}

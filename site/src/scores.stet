@@ -8,8 +8,8 @@ pub const most_stars = 3
 pub data Scores { fewest_runs: Map<Text, Int> = Map() }
 Scores is Json
 
-pub fn Scores.record(edit self, name: Str, runs: Int) {
-  claim @fewest_runs.get(name) == min(runs, (old @fewest_runs).get(name) else runs)
+pub fn Scores.record(edit self, room_key: Str, runs: Int) {
+  claim @fewest_runs.get(room_key) == min(runs, (old @fewest_runs).get(room_key) else runs)
 
   // Playing again never costs anyone a score.
   claim every room, before in old @fewest_runs {
@@ -18,10 +18,10 @@ pub fn Scores.record(edit self, name: Str, runs: Int) {
 
   // Nor does it give them one in a room that they didn't play.
   claim every room: Text {
-    room == name or @fewest_runs.get(room) == (old @fewest_runs).get(room)
+    room == room_key or @fewest_runs.get(room) == (old @fewest_runs).get(room)
   }
 
-  @fewest_runs[name] = min(runs, @fewest_runs.get(name) else runs)
+  @fewest_runs[room_key] = min(runs, @fewest_runs.get(room_key) else runs)
 }
 
 // Each room's better score, from these or the others.
@@ -35,8 +35,8 @@ pub fn Scores.merged(self, others: Scores) -> Scores {
   }
 
   var fewest_runs = copy @fewest_runs
-  for name, runs in others.fewest_runs {
-    fewest_runs[name] = min(runs, @fewest_runs.get(name) else runs)
+  for room_key, runs in others.fewest_runs {
+    fewest_runs[room_key] = min(runs, @fewest_runs.get(room_key) else runs)
   }
 
   Scores { fewest_runs }

@@ -31,7 +31,7 @@ pub spec fn is_best(start: Scene, solution: List<Move>?) -> Bool {
 }
 
 // Returns none if the toy can't be reached from here at all.
-// The page waits for this, so a room with too many scenes can't be played.
+// Only tests call this. The page uses a Solver for its hints, and `survey` for its verdicts.
 pub fn shortest_solution(start: Scene) -> List<Move>? {
   claim if result is some(moves) { wins(start, moves) }
 

@@ -42,14 +42,14 @@ pub fn advise_undo(runs: Int, toy: Toy) -> Text {
   "{runs.with_noun("run", "runs")} must be undone to bring the {toy.name} back in reach."
 }
 
-pub fn judge(runs: Int, par: Int) -> Text {
-  verdict = if runs == par {
+pub fn compare_with_par(runs: Int, par: Int) -> Text {
+  comparison = if runs == par {
     "and it can't be done in fewer"
   } else {
     "but it can be done in {par}"
   }
 
-  "That took {runs.with_noun("run", "runs")}, {verdict}."
+  "That took {runs.with_noun("run", "runs")}, {comparison}."
 }
 
 pub fn name_tool(tool: Tool) -> Text {

@@ -33,7 +33,8 @@ pub fn draw_dust(pen: Pen, age: F64) {
   }
 }
 
-// Outlines the squares of the piece that would hit her, leaving out the edges that they share.
+// Outlines squares in red, leaving out the edges that they share. In play, they're the piece that
+// would hit her. In the maker, they're a piece to take out, or a change that would be refused.
 pub fn draw_warning(pen: Pen, cells: [Cell]) {
   for cell in cells {
     for side, (right, up) in [(0, 1), (1, 0), (0, -1), (-1, 0)] {
