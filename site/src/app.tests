@@ -1,5 +1,5 @@
 import test_tabs { css, wait }
-import ./page_helpers { choose_room, message, open_game, score }
+import ./page_helpers { choose_room, her_square, message, open_game, room_of, score }
 
 with test_tabs
 
@@ -11,6 +11,22 @@ test "the first room is solved by cartwheeling up its steps" {
   expect message(tab)[0] == "She got the teddy!" and score(tab) == ["1", "1"]
   tab.click("1 cartwheel to the left")
   expect score(tab) == ["1", "1"]
+}
+
+test "the example in README.md plays as it's told" {
+  tab = open_game()
+  tab.click("Rooms")
+  tab.click(css(".name", text: "2. Wrong Way First"))
+  expect her_square(tab) == "C1"
+  tab.hover("1 cartwheel to the left")
+  expect message(tab)[1] == "The room turns 1 quarter clockwise."
+  tab.click("1 cartwheel to the left")
+  expect room_of(tab)
+    == "She's at B1. A cupboard: D1. The toy's shelf: E3. The armchair: A3 A2 B3. "
+      + "A pile of books: D2. A cushion: A1. A cushion: C1."
+  tab.click("2 cartwheels to the right")
+  expect message(tab) == ["She got the duck!", "That took 2 runs, and it can't be done in fewer."]
+  expect tab.name_of(css(".stars")) == "3 stars"
 }
 
 test "each column has its count from where she stands, and is marked if it would be refused" {
